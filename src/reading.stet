@@ -1,0 +1,39 @@
+// A machine's readings: what they're called, what they hold, and what counts as a change.
+import decimal
+
+pub const max_value_size = 256
+
+pub data Name { machine: Text, reading: Text }
+
+// Numbers are exact to six places, so that a move from 0.1 to 0.3 reaches a step of 0.2.
+pub type Number = Decimal(6)
+pub type Step = Number where it >= 0
+
+// `text` is what the machine wrote. It's either a number, or words such as "cutting".
+pub type Value { pub readonly text: Text, pub readonly number: Number? }
+
+pub type BadValue = too_long | not_text | empty | number_too_large
+
+pub fn Value.read(payload: [u8]) -> Value fails BadValue {
+  if payload.size > max_value_size { fail :too_long }
+  text = (payload.utf8() else fail :not_text).trim()
+  if text.is_empty() { fail :empty }
+  if decimal.split(text) is none { return Value { text, number: none } }
+
+  // A number that doesn't fit is refused. As words, it would slip past every observer's step.
+  number = Number.read(text) else rounded(text) else fail :number_too_large
+  Value { text, number }
+}
+
+// Machines often print floats in full, as in 21.299999999999997.
+fn rounded(text: Str) -> Number? { Number.from_float(try text.to_float(), :half_even) }
+
+// Steps only apply between two numbers. With words on either side, any difference counts.
+pub fn Value.has_moved_from(self, earlier: Value, step: Step) -> Bool {
+  if @number is some(to) and earlier.number is some(from) {
+    distance = i128(max(to, from).units) - i128(min(to, from).units)
+    distance > 0 and distance >= step.units
+  } else {
+    @text != earlier.text
+  }
+}
