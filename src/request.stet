@@ -1,0 +1,112 @@
+// What a request's options mean, and the responses that a request can get.
+import ./message { Message, Option }
+import ./reading { Name }
+
+pub const get: u8 = 1
+pub const put: u8 = 3
+pub const plain_text = 0  // The only content format here.
+
+// The options that a request may have, with their sizes in bytes (RFC 7252, section 5.10).
+pub table OptionName | number: u16 | min_size: Int | max_size: Int | repeats: Bool {
+  uri_host           | 3           | 1             | 255           | false
+  observe            | 6           | 0             | 3             | false
+  uri_port           | 7           | 0             | 2             | false
+  uri_path           | 11          | 0             | 255           | true
+  content_format     | 12          | 0             | 2             | false
+  max_age            | 14          | 0             | 4             | false
+  uri_query          | 15          | 0             | 255           | true
+  accept             | 17          | 0             | 2             | false
+  proxy_uri          | 35          | 1             | 1034          | false
+  proxy_scheme       | 39          | 1             | 255           | false
+}
+
+// A number is sent big-endian, with no leading zeros.
+pub fn OptionName.holding(self, number: u32) -> Option {
+  bytes = number.be_bytes()
+  Option { number: @number, value: copy bytes[number.leading_zeros() / 8..] }
+}
+
+// In a code, the top three bits are the class, so 0x45 is 2.05 and 0x84 is 4.04.
+pub table Success | code: u8 {
+  created         | 0x41
+  changed         | 0x44
+  content         | 0x45
+}
+
+pub table Refusal   | code: u8 | reason: Str {
+  not_text          | 0x80     | "text has to be UTF-8"
+  empty_value       | 0x80     | "the value is empty"
+  number_too_large  | 0x80     | "the number is too large"
+  wrong_key         | 0x81     | "that isn't this machine's key"
+  bad_option        | 0x82     | "an option isn't supported"
+  too_many_readings | 0x83     | "this machine has too many readings"
+  not_found         | 0x84     | "there's no such reading"
+  bad_method        | 0x85     | "use GET or PUT"
+  not_acceptable    | 0x86     | "readings are text/plain"
+  value_too_long    | 0x8d     | "the value is too long"
+  bad_format        | 0x8f     | "readings are text/plain"
+  not_a_proxy       | 0xa5     | "this isn't a proxy"
+}
+
+pub data Response { code: u8, options: List<Option> = [], payload: List<u8> = [] }
+
+pub fn Refusal.response(self) -> Response { Response { code: @code, payload: copy @reason.bytes } }
+
+pub data Request {
+  method: u8,
+  path: List<Text> = [],
+  query: List<Text> = [],
+  observe: u32? = none,
+  content_format: u32 = plain_text,
+  accept: u32 = plain_text,
+  payload: List<u8> = [],
+}
+
+pub fn is_request(received: Message) -> Bool {
+  received.kind is :confirmable | :non_confirmable and 1 <= received.code <= 31
+}
+
+pub fn Request.read(received: Message) -> Request fails Refusal {
+  var request = Request { method: received.code, payload: received.payload }
+  for at, option in received.options {
+    is_repeat = at > 0 and received.options[at - 1].number == option.number
+    name = recognize(option, is_repeat) else {
+      // An odd number marks an option that mustn't be ignored.
+      if option.number % 2 == 1 { fail :bad_option }
+      continue
+    }
+
+    match name {
+      :uri_path => request.path.push(option.value.utf8() else fail :not_text)
+      :uri_query => request.query.push(option.value.utf8() else fail :not_text)
+      :observe => request.observe = number_in(option.value)
+      :content_format => request.content_format = number_in(option.value)
+      :accept => request.accept = number_in(option.value)
+      :proxy_uri | :proxy_scheme => fail :not_a_proxy
+      :uri_host | :uri_port | :max_age => {}
+    }
+  }
+
+  request
+}
+
+// CoAP treats an option of the wrong size, or one that's wrongly repeated, as an unknown one.
+fn recognize(option: Option, is_repeat: Bool) -> OptionName? {
+  name = try OptionName.all.first_where(known => known.number == option.number)
+  fits = name.min_size <= option.value.size <= name.max_size
+  if fits and (name.repeats or not is_repeat) { name } else { none }
+}
+
+// `recognize` has limited the option to four bytes.
+fn number_in(bytes: [u8]) -> u32 {
+  var number = u32(0)
+  for byte in bytes { number = (number <<% 8) | u32(byte) }
+  number
+}
+
+// Every reading is at /machines/MACHINE/READING.
+pub fn Request.name(self) -> Name fails Refusal {
+  ["machines", machine, reading] = @path[..] else fail :not_found
+  if reading.is_empty() { fail :not_found }
+  Name { machine, reading }
+}
