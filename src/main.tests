@@ -1,11 +1,14 @@
 // These tests run the real main on a simulated network and clock.
 import server/scenarios { checkpoint, send_sigterm, udp_connect_to, write_bytes }
+import ./client { blue_key, get, number_option, put, red_key, summary, with_option }
+import ./message { Message }
 
 with scenarios
 
 fn with_server(scenario: fn()) {
-  scenarios.run(main, settings: ["--listen", "127.0.0.1:8090"], () => {
-    udp_connect_to("door", 8090)
+  settings: List<Str> = ["MACHINE_KEYS={client.keys_setting}", "--listen", "127.0.0.1:8090"]
+  scenarios.run(main, settings: settings, () => {
+    for name in ["cutter", "door"] { udp_connect_to(name, 8090) }
     scenario()
   })
 }
@@ -13,6 +16,63 @@ fn with_server(scenario: fn()) {
 // Sends a datagram, unless it's empty, and returns the next one that arrives within the time limit.
 fn send(client: Str, bytes: [u8], limit: Duration = 100ms) -> List<u8> {
   write_bytes(client, bytes, limit).bytes()
+}
+
+fn exchange(name: Str, sent: Message) -> Message { message.decode(send(name, sent.encode())) }
+
+fn ask(name: Str, sent: Message) -> Text { summary(exchange(name, sent)) }
+
+test "a machine writes a reading, and anyone can read it" {
+  with_server(() => {
+    expect ask("door", get("red/state", 1)) == "4.04 there's no such reading"
+    expect ask("cutter", put("red/state", red_key, "idle", 1)) == "2.01"
+    expect ask("cutter", put("red/state", red_key, "cutting", 2)) == "2.04"
+
+    // An acknowledgment with the request's id and token, text/plain, and a Max-Age of 0.
+    expect send("door", client.request(1, "red/state", 2, token: "t").encode())
+      == concat([[0x61, 0x45, 0, 2, 't', 0xc0, 0x20, 0xff], "cutting"])
+    expect ask("door", get("blue/state", 3)) == "4.04 there's no such reading"
+  })
+}
+
+test "only a machine's own key can write its readings" {
+  with_server(() => {
+    expect ask("cutter", put("red/state", red_key, "cutting", 1)) == "2.01"
+    for id, key in ["", "guess", blue_key, "{red_key}x"] {
+      expect ask("door", put("red/state", key, "idle", u16(id))).starts_with("4.01")
+    }
+
+    expect ask("door", client.request(3, "red/state", 5)).starts_with("4.01")
+    expect ask("door", put("green/state", red_key, "idle", 6)).starts_with("4.01")
+    expect ask("door", get("red/state", 7)) == "2.05 cutting"
+  })
+}
+
+test "a request that's refused says why, and changes nothing" {
+  with_server(() => {
+    expect ask("cutter", put("red/temp", red_key, "20", 1)) == "2.01"
+    expect ask("cutter", put("red/temp", red_key, "", 2)) == "4.00 the value is empty"
+    expect ask("cutter", put("red/temp", red_key, "1e99", 3)) == "4.00 the number is too large"
+    expect ask("cutter", put("red/temp", red_key, "x".repeat(257), 4)).starts_with("4.13")
+    expect ask("cutter", with_option(put("red/temp", red_key, "1", 5), 12, [50]))
+      .starts_with("4.15")
+    expect ask("cutter", client.request(4, "red/temp", 6)) == "4.05 use GET or PUT"
+    expect ask("door", with_option(get("red/temp", 1), 17, [50])).starts_with("4.06")
+    expect ask("door", with_option(get("red/temp", 2), 1, "tag")).starts_with("4.02")
+    expect ask("door", get("red/temp", 3)) == "2.05 20"
+  })
+}
+
+test "a non-confirmable request gets a non-confirmable response" {
+  with_server(() => {
+    write = Message { ..put("red/temp", red_key, "20", 1), kind: :non_confirmable, token: [9] }
+    response = exchange("cutter", write)
+    expect response.kind == :non_confirmable and response.token == [9]
+    expect summary(response) == "2.01"
+
+    unusable = Message { ..with_option(get("red/temp", 2), 1, "tag"), kind: :non_confirmable }
+    expect exchange("door", unusable) == Message { kind: :reset, id: 2 }
+  })
 }
 
 test "a ping or a malformed confirmable message gets a reset" {

@@ -1,5 +1,5 @@
 // What a request's options mean, and the responses that a request can get.
-import ./message { Message, Option }
+import ./message { Kind, Message, Option, Token }
 import ./reading { Name }
 
 pub const get: u8 = 1
@@ -49,6 +49,11 @@ pub table Refusal   | code: u8 | reason: Str {
 }
 
 pub data Response { code: u8, options: List<Option> = [], payload: List<u8> = [] }
+
+pub fn Response.in_message(take self, kind: Kind, id: u16, token: Token) -> Message {
+  Response { code, options, payload } = take self
+  Message { kind, id, code, token, options, payload }
+}
 
 pub fn Refusal.response(self) -> Response { Response { code: @code, payload: copy @reason.bytes } }
 
@@ -109,4 +114,9 @@ pub fn Request.name(self) -> Name fails Refusal {
   ["machines", machine, reading] = @path[..] else fail :not_found
   if reading.is_empty() { fail :not_found }
   Name { machine, reading }
+}
+
+// A machine gives its key in the query, as in ?key=KEY.
+pub fn Request.key(self) -> Str? {
+  (try @query.first_where(parameter => parameter.starts_with("key="))).strip_prefix("key=")
 }

@@ -1,0 +1,42 @@
+// A client's side of the protocol, for the other tests. The numbers are from the RFCs.
+import ./message { Message, Option }
+
+pub const red_key = "red-0123456789abcdef"
+pub const blue_key = "blue-0123456789abcdef"
+pub const keys_setting = "red:{red_key},blue:{blue_key}"
+
+// `target` is a path under /machines/, and may have a query, as in "red/temp?st=2&pmin=5".
+pub fn request(method: u8, target: Str, id: u16, token: Str = "") -> Message {
+  (path, query) = target.cut('?')
+  var options = "machines/{path}".split('/').map(part => option(11, part))
+  if query is some(parameters) {
+    options += parameters.split('&').map(part => option(15, part))
+  }
+
+  Message { kind: :confirmable, id, code: method, token: copy token.bytes, options }
+}
+
+pub fn option(number: u16, value: [u8]) -> Option { Option { number, value: copy value } }
+
+pub fn with_option(base: Message, number: u16, value: [u8]) -> Message {
+  Message { ..base, options: base.options + [option(number, value)] }
+}
+
+pub fn get(target: Str, id: u16) -> Message { request(1, target, id) }
+
+pub fn put(path: Str, key: Str, value: Str, id: u16) -> Message {
+  Message { ..request(3, "{path}?key={key}", id), payload: copy value.bytes }
+}
+
+// Returns the status and the payload, as in "2.05 idle".
+pub fn summary(response: Message) -> Text {
+  status = "{response.code >> 5}.{(response.code & 31).zero_pad(2)}"
+  "{status} {response.payload.utf8_lossy()}".trim()
+}
+
+pub fn number_option(response: Message, number: u16) -> Int? {
+  found = try response.options.first_where(each_option => each_option.number == number)
+  var value = 0
+  for byte in found.value { value = value * 256 + byte }
+  value
+}

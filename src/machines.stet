@@ -1,0 +1,34 @@
+// The machines, and the latest value of each of their readings.
+import server/auth
+import server/config { Tokens }
+import ./reading { Name, Value }
+import ./request { Refusal, Success }
+
+pub const max_readings_per_machine = 1000
+
+pub type Machines { keys: Tokens, readings: Map<Text, Map<Text, Value>> = Map() }
+
+// `keys` has each machine's name and key.
+pub fn Machines.new(take keys: Tokens) -> Machines { Machines { keys } }
+
+pub fn Machines.value(self, name: Name) -> read Value? {
+  (try @readings.get(name.machine)).get(name.reading)
+}
+
+// Shows that the writer has the key of the machine that this reading belongs to.
+pub check MayWrite { name: Name }
+
+pub fn Machines.check_key(self, name: Name, key: Str) -> MayWrite? {
+  owner = try auth.verify_token_text(key, @keys)
+  if owner.id == name.machine { MayWrite { name } } else { none }
+}
+
+// The first write creates a reading, and nothing removes one.
+pub fn Machines.write(edit self, allowed: MayWrite, take value: Value) -> Success fails Refusal {
+  name = allowed.name
+  edit readings = @readings.get_or_insert(name.machine, Map())
+  is_new = not readings.has(name.reading)
+  if is_new and readings.size >= max_readings_per_machine { fail :too_many_readings }
+  readings[name.reading] = value
+  if is_new { :created } else { :changed }
+}
