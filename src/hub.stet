@@ -5,11 +5,14 @@ import ./machines { Machines }
 import ./message { Kind, Message }
 import ./message_ids { MessageIds }
 import ./reading { Value }
+import ./replies { Fingerprint, Replies }
 import ./request { OptionName, Refusal, Request, Response, Success }
 
-pub type Hub { machines: Machines, ids: MessageIds }
+pub type Hub { machines: Machines, ids: MessageIds, replies: Replies }
 
-pub fn Hub.new(take keys: Tokens) -> Hub { Hub { machines: Machines(keys), ids: MessageIds() } }
+pub fn Hub.new(take keys: Tokens) -> Hub {
+  Hub { machines: Machines(keys), ids: MessageIds(), replies: Replies() }
+}
 
 // Returns the reply, if there is one.
 pub fn Hub.receive(edit self, sender: Peer, bytes: [u8], now: MonotonicTime) -> Message? {
@@ -18,7 +21,15 @@ pub fn Hub.receive(edit self, sender: Peer, bytes: [u8], now: MonotonicTime) -> 
   }
 
   if not request.is_request(received) { return rejection(received.kind, received.id) }
-  @reply_to_request(sender, received, now)
+
+  fingerprint = Fingerprint(sender, bytes)
+  if @replies.find(fingerprint, now) is some(earlier) {
+    return if received.kind is :confirmable { earlier } else { none }
+  }
+
+  reply = try @reply_to_request(sender, received, now)
+  @replies.keep(fingerprint, reply, now)
+  reply
 }
 
 // A confirmable message that can't be used gets a reset, which is also the answer to a ping.

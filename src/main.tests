@@ -75,6 +75,24 @@ test "a non-confirmable request gets a non-confirmable response" {
   })
 }
 
+test "a late copy of a write doesn't undo the next one" {
+  with_server(() => {
+    first = Message {
+      ..put("red/state", red_key, "idle", 1),
+      kind: each(:confirmable, :non_confirmable),
+    }
+
+    reply = send("cutter", first.encode())
+    expect ask("cutter", put("red/state", red_key, "cutting", 2)) == "2.04"
+    expect send("cutter", first.encode()) == if first.kind is :confirmable { reply } else { [] }
+    expect ask("door", get("red/state", 1)) == "2.05 cutting"
+
+    // A machine that has restarted may use the same id for something new.
+    expect ask("cutter", put("red/state", red_key, "starting", 1)) == "2.04"
+    expect ask("door", get("red/state", 2)) == "2.05 starting"
+  })
+}
+
 test "a ping or a malformed confirmable message gets a reset" {
   with_server(() => {
     expect send("door", [0x40, 0, 0, 7]) == [0x70, 0, 0, 7]
