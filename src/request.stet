@@ -37,6 +37,9 @@ pub table Refusal   | code: u8 | reason: Str {
   not_text          | 0x80     | "text has to be UTF-8"
   empty_value       | 0x80     | "the value is empty"
   number_too_large  | 0x80     | "the number is too large"
+  unknown_condition | 0x80     | "give each of st, pmin and pmax at most once, and nothing else"
+  bad_step          | 0x80     | "st has to be 0 or more, with at most 6 decimal places"
+  bad_period        | 0x80     | "0 <= pmin <= pmax, and 1 <= pmax <= 86400, to the millisecond"
   wrong_key         | 0x81     | "that isn't this machine's key"
   bad_option        | 0x82     | "an option isn't supported"
   too_many_readings | 0x83     | "this machine has too many readings"
