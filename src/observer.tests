@@ -37,3 +37,15 @@ test "a held change that no longer qualifies is dropped, and starts no quiet per
 test "the longest silence sends the current value, which later changes are measured from" {
   expect notices("st=3 pmax=3", "10 11 12 12 13 15 15 15 15") == "10 . . 12 . 15 . . 15"
 }
+
+test "Observe numbers rise even within one tick, and wrap at 24 bits" {
+  now = Clock.monotonic()
+  epoch = now - 50us * 0xff_fffe
+  var observer = Observer(Conditions.read([]), value("1"), now)
+  expect observer.last.observe_number(epoch) == 0xff_fffe
+  expect observer.wake(value("2"), now) is :notify
+  expect observer.last.observe_number(epoch) == 0xff_ffff
+
+  renewed = Observer(observer.conditions, value("2"), now, observer.last.stamp)
+  expect renewed.last.observe_number(epoch) == 0
+}

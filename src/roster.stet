@@ -1,0 +1,99 @@
+// Everyone who is observing, and whose turn is next.
+import addr { Addr }
+import net { Peer }
+import ./conditions { Conditions }
+import ./machines { Machines }
+import ./message { Token }
+import ./message_ids { MessageIds }
+import ./observer { Observer }
+import ./reading { Name, Value }
+import ./timers { Timers }
+
+pub const max_observers = 50_000
+pub const max_observers_per_host = 1000
+
+// A client tells its observations apart only by their tokens, so it has one for each token.
+pub data ObserverId { client: Peer, token: Token }
+
+data Entry { name: Name, observer: Observer }
+
+// The other fields are indexes of `entries`.
+pub type Roster {
+  entries: Map<ObserverId, Entry> = Map(),
+  by_reading: Map<Name, Set<ObserverId>> = Map(),
+  count_by_host: Map<Addr?, Int> = Map(),
+  timers: Timers<ObserverId> = Timers(),
+}
+
+pub fn Roster.new() -> Roster { Roster {} }
+
+fn host_of(id: ObserverId) -> Addr? { id.client.endpoint()?.address }
+
+// Replaces any observer with the same id, and returns the new one, or none if there's no room.
+pub fn Roster.register(
+  edit self,
+  id: ObserverId,
+  name: Name,
+  conditions: Conditions,
+  current: Value,
+  now: MonotonicTime,
+) -> Observer? {
+  replaced = @remove(id)
+  host_count = @count_by_host.get(host_of(id)) else 0
+  if @entries.size >= max_observers or host_count >= max_observers_per_host { return none }
+
+  added = Observer(conditions, current, now, replaced?.last.stamp)
+  @entries[id] = Entry { name, observer: added }
+  @by_reading.get_or_insert(name, Set()).add(id)
+  @count_by_host[host_of(id)] = host_count + 1
+  @timers.set(id, added.due_at(current))
+  added
+}
+
+pub fn Roster.remove(edit self, id: ObserverId) -> ignorable Observer? {
+  entry = try @entries.swap_remove(id)
+  @timers.cancel(id)
+
+  edit same_reading = @by_reading.get(entry.name) else panic("every observer is indexed")
+  same_reading.swap_remove(id)
+  if same_reading.is_empty() { @by_reading.swap_remove(entry.name) }
+
+  edit host_count = @count_by_host.get(host_of(id)) else panic("every observer is counted")
+  if host_count > 1 { host_count -= 1 } else { @count_by_host.swap_remove(host_of(id)) }
+  entry.observer
+}
+
+pub fn Roster.reading_changed(edit self, name: Name, current: Value) {
+  for id in @by_reading.get(name) else return {
+    entry = @entries.get(id) else panic("only observers are indexed")
+    @timers.set(id, entry.observer.due_at(current))
+  }
+}
+
+pub fn Roster.next_deadline(self) -> MonotonicTime? { @timers.next_deadline() }
+
+// The observer's last notice, which has to be sent.
+pub data Delivery { to: ObserverId, observer: Observer, message_id: u16 }
+
+// Gives a turn to the observer that has been due for longest, if any is due.
+pub fn Roster.wake_next(
+  edit self,
+  readings: Machines,
+  edit ids: MessageIds,
+  now: MonotonicTime,
+) -> Delivery? {
+  id = try @timers.first_due(now)
+  edit entry = @entries.get(id) else panic("only observers have timers")
+  current = readings.value(entry.name) else panic("a reading is never removed")
+  message_id = ids.next_for(id.client, now) catch exhausted {
+    @timers.set(id, exhausted.until)
+    return none
+  }
+
+  action = entry.observer.wake(current, now)
+  @timers.set(id, entry.observer.due_at(current))
+  match action {
+    :wait => none
+    :notify => Delivery { to: id, observer: entry.observer, message_id }
+  }
+}
