@@ -24,6 +24,14 @@ pub fn with_option(base: Message, number: u16, value: [u8]) -> Message {
 
 pub fn get(target: Str, id: u16) -> Message { request(1, target, id) }
 
+pub fn observe(target: Str, token: Str, id: u16) -> Message {
+  with_option(request(1, target, id, token), 6, [])
+}
+
+pub fn stop_observing(target: Str, token: Str, id: u16) -> Message {
+  with_option(request(1, target, id, token), 6, [1])
+}
+
 pub fn put(path: Str, key: Str, value: Str, id: u16) -> Message {
   Message { ..request(3, "{path}?key={key}", id), payload: copy value.bytes }
 }

@@ -1,17 +1,44 @@
 // The whole server, apart from its socket: it's given each datagram, and says what to send.
 import net { Peer }
 import server/config { Tokens }
+import ./conditions { Conditions }
 import ./machines { Machines }
 import ./message { Kind, Message }
 import ./message_ids { MessageIds }
+import ./observer { Observer }
 import ./reading { Value }
 import ./replies { Fingerprint, Replies }
 import ./request { OptionName, Refusal, Request, Response, Success }
+import ./roster { ObserverId, Roster }
 
-pub type Hub { machines: Machines, ids: MessageIds, replies: Replies }
+// The values of the Observe option in a request.
+const register = 0
+const deregister = 1
 
-pub fn Hub.new(take keys: Tokens) -> Hub {
-  Hub { machines: Machines(keys), ids: MessageIds(), replies: Replies() }
+// A notice stays fresh a little past the longest silence, so that the next has time to arrive.
+const freshness_margin = 5s
+
+pub type Hub {
+  epoch: MonotonicTime,
+  machines: Machines,
+  roster: Roster = Roster(),
+  ids: MessageIds = MessageIds(),
+  replies: Replies = Replies(),
+}
+
+// Observe numbers count from `epoch`.
+pub fn Hub.new(take keys: Tokens, epoch: MonotonicTime) -> Hub {
+  Hub { epoch, machines: Machines(keys) }
+}
+
+// When `wake_next` will next have something to do, unless a datagram arrives first.
+pub fn Hub.next_deadline(self) -> MonotonicTime? { @roster.next_deadline() }
+
+// Gives one observer its turn, if any is due, and returns what to send to it.
+pub fn Hub.wake_next(edit self, now: MonotonicTime) -> (Peer, Message)? {
+  delivery = try @roster.wake_next(@machines, edit @ids, now)
+  notice = @notice_for(delivery.observer)
+  (delivery.to.client, notice.in_message(:non_confirmable, delivery.message_id, delivery.to.token))
 }
 
 // Returns the reply, if there is one.
@@ -50,7 +77,8 @@ fn Hub.reply_to_request(
     (Kind.non_confirmable, @ids.next_for(sender, now) catch _ { return none })
   }
 
-  response = @respond(Request.read(received)) catch refusal {
+  asker = ObserverId { client: sender, token: received.token }
+  response = @respond(asker, Request.read(received), now) catch refusal {
     // RFC 7252, section 5.4.1, has such a request rejected, and not answered.
     if refusal is :bad_option and received.kind is :non_confirmable {
       return Message { kind: :reset, id: received.id }
@@ -62,23 +90,47 @@ fn Hub.reply_to_request(
   response.in_message(kind, id, received.token)
 }
 
-fn Hub.respond(edit self, asked: Request) -> Response fails Refusal {
-  if asked.method == request.get { return @read(asked) }
+fn Hub.respond(edit self, asker: ObserverId, asked: Request, now: MonotonicTime) -> Response
+    fails Refusal {
   if asked.method == request.put { return @write(asked) }
-  fail :bad_method
+  if asked.method != request.get { fail :bad_method }
+  if asked.observe == deregister { @roster.remove(asker) }
+  if asked.observe != register { return content(@read(asked), 0s) }
+
+  @observe(asker, asked, now) catch refusal {
+    @roster.remove(asker)  // A client takes an error for the end of that token's observation.
+    fail refusal
+  }
 }
 
-fn Hub.read(self, asked: Request) -> Response fails Refusal {
+fn Hub.read(self, asked: Request) -> Value fails Refusal {
   value = @machines.value(asked.name()) else fail :not_found
   if asked.accept != request.plain_text { fail :not_acceptable }
-  content(value)
+  value
 }
 
-// A reading can change at any moment, so a copy mustn't be cached.
-fn content(value: Value) -> Response {
+fn Hub.observe(edit self, asker: ObserverId, asked: Request, now: MonotonicTime) -> Response
+    fails Refusal {
+  current = @read(asked)
+  added = @roster.register(asker, asked.name(), Conditions.read(asked.query), current, now)
+
+  // With no room, the client gets a plain response, as RFC 7641 asks in section 4.1.
+  @notice_for(added else return content(current, 0s))
+}
+
+fn Hub.notice_for(self, to: Observer) -> Response {
+  var notice = content(to.last.value, to.conditions.silence + freshness_margin)
+  notice.options.push(OptionName.observe.holding(to.last.observe_number(@epoch)))
+  notice
+}
+
+fn content(value: Value, fresh_for: Duration) -> Response {
   Response {
     code: Success.content.code,
-    options: [OptionName.content_format.holding(request.plain_text), OptionName.max_age.holding(0)],
+    options: [
+      OptionName.content_format.holding(request.plain_text),
+      OptionName.max_age.holding(u32(fresh_for.seconds())),
+    ],
     payload: copy value.text.bytes,
   }
 }
@@ -97,5 +149,7 @@ fn Hub.write(edit self, asked: Request) -> Response fails Refusal {
     }
   }
 
-  Response { code: @machines.write(allowed, value).code }
+  outcome = @machines.write(allowed, value)
+  @roster.reading_changed(name, value)
+  Response { code: outcome.code }
 }

@@ -8,25 +8,58 @@ import serving
 import tasks
 import server/config
 import ./hub { Hub }
+import ./message { Message }
 
 // CoAP expects a message to fit in 1,152 bytes. A datagram over this size is dropped.
 const max_datagram_size = 2048
+const send_timeout = 100ms
 
 data Options is cli.Cli {
   listen: net.Address,  // where to receive datagrams. CoAP's usual port is 5683
 }
 
-// Returns once it's canceled, or if the socket fails.
+// A datagram that can't be sent promptly is as good as lost, which the protocol allows for.
+fn transmit(socket: net.Socket, to: net.Peer, sent: Message) {
+  _ = tasks.limit_waits(send_timeout, () => Udp.reply(socket, to, sent.encode()))
+}
+
+type Arrival = from(net.Peer) | nothing | ended
+
+fn receive(socket: net.Socket, edit bytes: List<u8>, wait: Duration) -> Arrival {
+  if wait <= 0s {
+    return match Udp.receive_now(socket, edit bytes, max_datagram_size) {
+      :ok(_, sender) => :from(sender)
+      :empty | :refused => :nothing
+      :closed => :ended
+    }
+  }
+
+  // Time that runs out can look like a cancel here, so `serve` checks for a real one.
+  match tasks.limit_waits(wait, () => Udp.receive(socket, edit bytes, max_datagram_size)) {
+    :ok(_, sender) => :from(sender)
+    :refused | :timed_out | :canceled => :nothing
+    :closed | :malformed => :ended
+  }
+}
+
+// Sends one notice and takes one datagram in turn, so that a burst of either can't hold up the
+// other. Returns once it's canceled, or if the socket fails.
 fn serve(socket: net.Socket, keys: config.Tokens) {
-  var server = Hub(keys)
+  // With 1970 as their epoch, Observe numbers go on rising across a restart.
+  var server = Hub(keys, Clock.monotonic() - (Clock.now() - Moment.epoch()))
   while tasks.yield_now() {
+    if server.wake_next(Clock.monotonic()) is some((client, notice)) {
+      transmit(socket, client, notice)
+    }
+
     var bytes = List<u8>()
-    match Udp.receive(socket, edit bytes, max_datagram_size) {
-      :ok(_, sender) => if server.receive(sender, bytes, Clock.monotonic()) is some(reply) {
-        _ = Udp.reply(socket, sender, reply.encode())
+    wait = if server.next_deadline() is some(due) { due - Clock.monotonic() } else { forever }
+    match receive(socket, edit bytes, wait) {
+      :from(sender) => if server.receive(sender, bytes, Clock.monotonic()) is some(reply) {
+        transmit(socket, sender, reply)
       }
-      :refused | :timed_out => {}
-      :closed | :canceled | :malformed => return
+      :nothing => {}
+      :ended => return
     }
   }
 }

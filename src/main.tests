@@ -1,6 +1,6 @@
 // These tests run the real main on a simulated network and clock.
-import server/scenarios { checkpoint, send_sigterm, udp_connect_to, write_bytes }
-import ./client { blue_key, get, number_option, put, red_key, summary, with_option }
+import server/scenarios { checkpoint, send_sigterm, start, udp_connect_to, write_bytes }
+import ./client { blue_key, get, number_option, observe, put, red_key, summary, with_option }
 import ./message { Message }
 
 with scenarios
@@ -8,7 +8,7 @@ with scenarios
 fn with_server(scenario: fn()) {
   settings: List<Str> = ["MACHINE_KEYS={client.keys_setting}", "--listen", "127.0.0.1:8090"]
   scenarios.run(main, settings: settings, () => {
-    for name in ["cutter", "door"] { udp_connect_to(name, 8090) }
+    for name in ["cutter", "door", "watch"] { udp_connect_to(name, 8090) }
     scenario()
   })
 }
@@ -90,6 +90,104 @@ test "a late copy of a write doesn't undo the next one" {
     // A machine that has restarted may use the same id for something new.
     expect ask("cutter", put("red/state", red_key, "starting", 1)) == "2.04"
     expect ask("door", get("red/state", 2)) == "2.05 starting"
+  })
+}
+
+fn write_temp(value: Str, id: u16) {
+  expect ask("cutter", put("red/temp", red_key, value, id)) is "2.01" | "2.04"
+}
+
+// Returns the next notice that arrives within the time limit.
+fn next_notice(name: Str, limit: Duration = 100ms) -> Message? {
+  bytes = send(name, [], limit)
+  if bytes.is_empty() { none } else { message.decode(bytes) }
+}
+
+fn next_value(name: Str, limit: Duration = 100ms) -> Text? {
+  (try next_notice(name, limit)).payload.utf8_lossy()
+}
+
+test "each observer gets the changes that reach its own step" {
+  with_server(() => {
+    write_temp("20", 1)
+    first = exchange("door", observe("red/temp", "d", 1))
+    expect summary(first) == "2.05 20" and number_option(first, 14) == 305
+    expect ask("watch", observe("red/temp?st=2", "w", 1)) == "2.05 20"
+
+    write_temp("21", 2)
+    notice = next_notice("door") else panic("no notice")
+    expect summary(notice) == "2.05 21" and notice.token == ['d']
+    expect is_newer(notice, first)
+    expect next_value("watch") is none
+
+    write_temp("22", 3)
+    expect next_value("door") == "22" and next_value("watch") == "22"
+    expect ask("cutter", put("red/state", red_key, "idle", 4)) == "2.01"
+    expect next_value("door") is none
+  })
+}
+
+// This is a client's test, from section 3.4 of RFC 7641.
+fn is_newer(notice: Message, earlier: Message) -> Bool {
+  number = number_option(notice, 6) else return false
+  earlier_number = number_option(earlier, 6) else return false
+  0 < (number - earlier_number).floor_mod(1 << 24) < 1 << 23
+}
+
+test "a held change and the longest silence are sent on time, with no datagram to prompt them" {
+  with_server(() => {
+    write_temp("20", 1)
+    since = checkpoint()
+    expect ask("door", observe("red/temp?pmin=10&pmax=30", "d", 1)) == "2.05 20"
+    write_temp("25", 2)
+    expect next_value("door", 1m) == "25" and 10_000 <= checkpoint().at - since.at <= 10_200
+    expect next_value("door", 1m) == "25" and 40_000 <= checkpoint().at - since.at <= 40_200
+  })
+}
+
+test "registering again with the same token replaces the observation" {
+  with_server(() => {
+    write_temp("20", 1)
+    for id in 1..=3 {
+      expect ask("door", observe("red/temp", "d", u16(id))) == "2.05 20"
+    }
+
+    write_temp("21", 2)
+    expect next_value("door") == "21" and next_value("door") is none
+
+    expect ask("cutter", put("red/state", red_key, "idle", 3)) == "2.01"
+    expect ask("door", observe("red/state", "d", 4)) == "2.05 idle"
+    write_temp("22", 4)
+    expect next_value("door") is none
+  })
+}
+
+test "an observation ends when it's canceled or its renewal is refused" {
+  with_server(() => {
+    write_temp("20", 1)
+    expect ask("door", observe("red/temp", "d", 1)) == "2.05 20"
+    (last, status) = each(
+      (client.stop_observing("red/temp", "d", 2), "2.05"),
+      (observe("red/temp?st=-1", "d", 2), "4.00"),
+      (observe("red/typo", "d", 2), "4.04"),
+    )
+
+    response = exchange("door", last)
+    expect summary(response).starts_with(status) and number_option(response, 6) is none
+    write_temp("21", 2)
+    expect next_value("door", 6m) is none
+  })
+}
+
+test "a restart forgets everything, but Observe numbers go on rising" {
+  with_server(() => {
+    write_temp("20", 1)
+    first = exchange("door", observe("red/temp", "d", 1))
+    send_sigterm()
+    start([])
+    expect ask("cutter", put("red/temp", red_key, "21", 2)) == "2.01"
+    expect next_value("door") is none
+    expect is_newer(exchange("door", observe("red/temp", "d", 2)), first)
   })
 }
 
