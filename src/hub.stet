@@ -38,7 +38,8 @@ pub fn Hub.next_deadline(self) -> MonotonicTime? { @roster.next_deadline() }
 pub fn Hub.wake_next(edit self, now: MonotonicTime) -> (Peer, Message)? {
   delivery = try @roster.wake_next(@machines, edit @ids, now)
   notice = @notice_for(delivery.observer)
-  (delivery.to.client, notice.in_message(:non_confirmable, delivery.message_id, delivery.to.token))
+  kind: Kind = if delivery.observer.is_being_checked() { :confirmable } else { :non_confirmable }
+  (delivery.to.client, notice.in_message(kind, delivery.message_id, delivery.to.token))
 }
 
 // Returns the reply, if there is one.
@@ -47,6 +48,12 @@ pub fn Hub.receive(edit self, sender: Peer, bytes: [u8], now: MonotonicTime) -> 
     return if e is :malformed(kind, id) { rejection(kind, id) } else { none }
   }
 
+  is_empty = received.code == 0
+  if is_empty and received.kind is :acknowledgment {
+    @roster.acknowledge(@machines, sender, received.id, now)
+  }
+
+  if is_empty and received.kind is :reset { @roster.reset(sender, received.id) }
   if not request.is_request(received) { return rejection(received.kind, received.id) }
 
   fingerprint = Fingerprint(sender, bytes)

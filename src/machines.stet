@@ -12,6 +12,8 @@ pub type Machines { keys: Tokens, readings: Map<Text, Map<Text, Value>> = Map() 
 pub fn Machines.new(take keys: Tokens) -> Machines { Machines { keys } }
 
 pub fn Machines.value(self, name: Name) -> read Value? {
+  from self
+
   (try @readings.get(name.machine)).get(name.reading)
 }
 

@@ -97,14 +97,22 @@ fn write_temp(value: Str, id: u16) {
   expect ask("cutter", put("red/temp", red_key, value, id)) is "2.01" | "2.04"
 }
 
-// Returns the next notice that arrives within the time limit.
+// Returns the next notice that arrives within the time limit, and leaves it unanswered.
 fn next_notice(name: Str, limit: Duration = 100ms) -> Message? {
   bytes = send(name, [], limit)
   if bytes.is_empty() { none } else { message.decode(bytes) }
 }
 
+// This doesn't read, so whatever the answer prompts is left for the next call.
+fn answer(name: Str, kind: message.Kind, id: u16) {
+  expect send(name, Message { kind, id }.encode(), 0s).is_empty()
+}
+
+// Returns the next notice's value, and acknowledges the notice if it's a check.
 fn next_value(name: Str, limit: Duration = 100ms) -> Text? {
-  (try next_notice(name, limit)).payload.utf8_lossy()
+  notice = try next_notice(name, limit)
+  if notice.kind is :confirmable { answer(name, :acknowledgment, notice.id) }
+  notice.payload.utf8_lossy()
 }
 
 test "each observer gets the changes that reach its own step" {
@@ -118,6 +126,7 @@ test "each observer gets the changes that reach its own step" {
     notice = next_notice("door") else panic("no notice")
     expect summary(notice) == "2.05 21" and notice.token == ['d']
     expect is_newer(notice, first)
+    answer("door", :acknowledgment, notice.id)
     expect next_value("watch") is none
 
     write_temp("22", 3)
@@ -176,6 +185,57 @@ test "an observation ends when it's canceled or its renewal is refused" {
     expect summary(response).starts_with(status) and number_option(response, 6) is none
     write_temp("21", 2)
     expect next_value("door", 6m) is none
+  })
+}
+
+test "an observer that never answers gets five copies of one check, and is forgotten" {
+  with_server(() => {
+    write_temp("20", 1)
+    expect ask("door", observe("red/temp", "d", 1)) == "2.05 20"
+    check = next_notice("door", 6m) else panic("no check")
+    expect check.kind == :confirmable and summary(check) == "2.05 20"
+
+    // Someone else's answer doesn't count, and nor does one with another id.
+    answer("watch", each(:acknowledgment, :reset), check.id)
+    answer("door", :acknowledgment, check.id +% 100)
+    for _ in 0..4 { expect next_notice("door", 25s) == check }
+
+    expect next_notice("door", 50s) is none
+    write_temp("21", 2)
+    expect next_notice("door", 6m) is none
+  })
+}
+
+test "an answer to the last attempt keeps an observer, and releases the change that waited" {
+  with_server(() => {
+    write_temp("20", 1)
+    expect ask("door", observe("red/temp", "d", 1)) == "2.05 20"
+    write_temp("21", 2)
+    check = next_notice("door") else panic("no check")
+    for _ in 0..4 { expect next_notice("door", 25s) == check }
+
+    write_temp("22", 3)
+    expect next_notice("door", 30s) is none
+    released = exchange("door", Message { kind: :acknowledgment, id: check.id })
+    expect released.kind == :non_confirmable and summary(released) == "2.05 22"
+    expect next_value("door", 6m) == "22"
+  })
+}
+
+test "a reset ends only the observation whose notice it answers" {
+  with_server(() => {
+    write_temp("20", 1)
+    expect ask("door", observe("red/temp", "d", 1)) == "2.05 20"
+    expect ask("door", observe("red/temp?st=5", "e", 2)) == "2.05 20"
+    write_temp("21", 2)
+    if each(false, true) {
+      expect next_value("door") == "21"
+      write_temp("22", 3)
+    }
+
+    answer("door", :reset, next_notice("door")?.id else panic("no notice"))
+    write_temp("30", 4)
+    expect next_notice("door")?.token == ['e'] and next_notice("door") is none
   })
 }
 

@@ -19,9 +19,33 @@ pub fn Notice.observe_number(self, epoch: MonotonicTime) -> u32 {
   u32(((@stamp - epoch) / stamp_tick).floor_mod(1 << 24))
 }
 
+// A check is a notice that has to be acknowledged. The first notice after a registration is one, so
+// that a forged registration can't start a stream to someone else.
+const notices_per_check = 10
+const check_interval = 1m
+
+// These are CoAP's defaults (RFC 7252, section 4.8). The timeout doubles with each attempt.
+const max_attempts = 5
+pub type AckTimeout = Duration where 2s <= it <= 3s
+
+type Attempts = Int where 1 <= it <= max_attempts
+type Unchecked = Int where 0 <= it < notices_per_check
+
+type Contact =
+  | registered
+  | checking(attempts: Attempts, timeout: Duration, retry_at: MonotonicTime)
+  | answered(at: MonotonicTime, unchecked: Unchecked)
+
 // A held change isn't stored. Whenever a notice could go out, the reading's current value is
 // compared with the last one sent.
-pub type Observer { pub readonly conditions: Conditions, pub readonly last: Notice }
+pub type Observer {
+  pub readonly conditions: Conditions,
+  pub readonly last: Notice,
+  contact: Contact = :registered,
+  // The ids that an answer may have, oldest first: those of the latest check, or of the last
+  // notice.
+  pub readonly message_ids: List<u16> = [],
+}
 
 // The response to a registration is the observer's first notice. `last_stamp` is from the
 // observer that this one replaces.
@@ -34,17 +58,55 @@ pub fn Observer.new(
   Observer { conditions, last: notice_of(current, now, last_stamp) }
 }
 
-// When `wake` has something to do, unless the reading changes first.
-pub fn Observer.due_at(self, current: Value) -> MonotonicTime {
+pub fn Observer.is_being_checked(self) -> Bool { @contact is :checking(..) }
+
+fn Observer.notice_due_at(self, current: Value) -> MonotonicTime {
   qualifies = current.has_moved_from(@last.value, @conditions.step)
   @last.sent_at + if qualifies { @conditions.gap } else { @conditions.silence }
 }
 
-// After `notify`, the caller has to send `last`.
-pub type Action = wait | notify
+// When `wake` has something to do, unless the reading changes or the observer answers first.
+pub fn Observer.due_at(self, current: Value) -> MonotonicTime {
+  if @contact is :checking(_, _, retry_at) { retry_at } else { @notice_due_at(current) }
+}
 
-pub fn Observer.wake(edit self, current: Value, now: MonotonicTime) -> Action {
+// After `notify` or `repeat`, the caller has to send `last`, with the last of `message_ids`.
+pub type Action = wait | notify | repeat | forget
+
+// A new notice gets `message_id`, and a new check waits for `ack_timeout` at first.
+pub fn Observer.wake(
+  edit self,
+  current: Value,
+  now: MonotonicTime,
+  message_id: u16,
+  ack_timeout: AckTimeout,
+) -> Action {
   if now < @due_at(current) { return :wait }
+
+  match @contact {
+    :checking(attempts, timeout, _) => {
+      if attempts == max_attempts { return :forget }
+      @contact = :checking(attempts + 1, timeout * 2, now + timeout * 2)
+
+      // A notice that's due takes the retry's place, and the attempts still add up.
+      if now < @notice_due_at(current) { return :repeat }
+      @message_ids.push(message_id)
+    }
+    :answered(at, unchecked) if unchecked + 1 < notices_per_check and now - at < check_interval => {
+      @contact = :answered(at, unchecked + 1)
+      @message_ids = [message_id]
+    }
+    :registered | :answered(..) => {
+      @contact = :checking(1, ack_timeout, now + ack_timeout)
+      @message_ids = [message_id]
+    }
+  }
+
   @last = notice_of(current, now, @last.stamp)
   :notify
+}
+
+// An answer to any attempt of a check shows that the observer is still there.
+pub fn Observer.acknowledge(edit self, message_id: u16, now: MonotonicTime) {
+  if @is_being_checked() and @message_ids.has(message_id) { @contact = :answered(now, 0) }
 }

@@ -3,14 +3,17 @@ fn value(text: Str) -> Value {
 }
 
 // Each word of `script` is the reading during one second, starting with the registration. The
-// result has the same form, with the value that was sent in each second, or else a dot.
+// result has the same form, with the value that was sent in each second, or else a dot. The
+// observer answers every check at once.
 fn notices(query: Str, script: Str) -> Text {
   values = script.words().map(word => value(word))
   start = Clock.monotonic()
   asked = Conditions.read(query.words().map(word => copy word))
   var observer = Observer(asked, values[0], start), sent: List<Text> = [values[0].text]
   for second in 1..values.size {
-    action = observer.wake(values[second], start + 1s * second)
+    now = start + 1s * second
+    action = observer.wake(values[second], now, 1, 2s)
+    observer.acknowledge(1, now)
     sent.push(if action is :notify { observer.last.value.text } else { "." })
   }
 
@@ -43,9 +46,50 @@ test "Observe numbers rise even within one tick, and wrap at 24 bits" {
   epoch = now - 50us * 0xff_fffe
   var observer = Observer(Conditions.read([]), value("1"), now)
   expect observer.last.observe_number(epoch) == 0xff_fffe
-  expect observer.wake(value("2"), now) is :notify
+  expect observer.wake(value("2"), now, 1, 2s) is :notify
   expect observer.last.observe_number(epoch) == 0xff_ffff
 
   renewed = Observer(observer.conditions, value("2"), now, observer.last.stamp)
   expect renewed.last.observe_number(epoch) == 0
+}
+
+test "the first notice is a check, and so is every tenth, and any after a minute" {
+  now = Clock.monotonic()
+  var observer = Observer(Conditions.read([]), value("0"), now), checks = List<Int>()
+  for n in 1..=25 {
+    expect observer.wake(value("{n}"), now, u16(n), 2s) is :notify
+    if observer.is_being_checked() { checks.push(n) }
+    observer.acknowledge(u16(n), now)
+  }
+
+  expect checks == [1, 11, 21]
+  expect observer.wake(value("a"), now + 59s, 26, 2s) is :notify and not observer.is_being_checked()
+  expect observer.wake(value("b"), now + 60s, 27, 2s) is :notify and observer.is_being_checked()
+}
+
+test "a silent observer is tried five times and forgotten, whether or not the reading changes" {
+  start = Clock.monotonic()
+  keeps_changing = each(false, true)
+  var observer = Observer(Conditions.read([]), value("start"), start), seen = List<(Int, Action)>()
+  for second in 0..=62 {
+    current = value(if keeps_changing { "{second}" } else { "0" })
+    action = observer.wake(current, start + 1s * second, u16(second), 2s)
+    if action is not :wait { seen.push((second, action)) }
+  }
+
+  retry = if keeps_changing { Action.notify } else { Action.repeat }
+  expect seen == [(0, :notify), (2, retry), (6, retry), (14, retry), (30, retry), (62, :forget)]
+}
+
+test "a late answer to an earlier attempt counts, but one to an earlier check doesn't" {
+  start = Clock.monotonic()
+  var observer = Observer(Conditions.read([]), value("0"), start)
+  expect observer.wake(value("1"), start, 1, 2s) is :notify
+  expect observer.wake(value("2"), start + 2s, 2, 2s) is :notify
+  observer.acknowledge(1, start + 3s)
+  expect not observer.is_being_checked()
+
+  expect observer.wake(value("3"), start + 2m, 3, 2s) is :notify
+  observer.acknowledge(2, start + 2m)
+  expect observer.is_being_checked()
 }

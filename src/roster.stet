@@ -5,7 +5,7 @@ import ./conditions { Conditions }
 import ./machines { Machines }
 import ./message { Token }
 import ./message_ids { MessageIds }
-import ./observer { Observer }
+import ./observer { AckTimeout, Observer }
 import ./reading { Name, Value }
 import ./timers { Timers }
 
@@ -17,10 +17,31 @@ pub data ObserverId { client: Peer, token: Token }
 
 data Entry { name: Name, observer: Observer }
 
+fn Entry.current(self, readings: Machines) -> read Value {
+  from readings
+
+  readings.value(@name) else panic("a reading is never removed")
+}
+
+// An acknowledgment or a reset has no token, only the id of the message that it answers.
+type MessageIndex = Map<(Peer, u16), ObserverId>
+
+fn index_messages(edit index: MessageIndex, id: ObserverId, message_ids: [u16]) {
+  for message_id in message_ids { index[(id.client, message_id)] = id }
+}
+
+// An old message's id may since have gone to another of the client's observers.
+fn unindex_messages(edit index: MessageIndex, id: ObserverId, message_ids: [u16]) {
+  for message_id in message_ids {
+    if index.get((id.client, message_id)) == id { index.swap_remove((id.client, message_id)) }
+  }
+}
+
 // The other fields are indexes of `entries`.
 pub type Roster {
   entries: Map<ObserverId, Entry> = Map(),
   by_reading: Map<Name, Set<ObserverId>> = Map(),
+  by_message: MessageIndex = Map(),
   count_by_host: Map<Addr?, Int> = Map(),
   timers: Timers<ObserverId> = Timers(),
 }
@@ -53,6 +74,7 @@ pub fn Roster.register(
 pub fn Roster.remove(edit self, id: ObserverId) -> ignorable Observer? {
   entry = try @entries.swap_remove(id)
   @timers.cancel(id)
+  unindex_messages(edit @by_message, id, entry.observer.message_ids)
 
   edit same_reading = @by_reading.get(entry.name) else panic("every observer is indexed")
   same_reading.swap_remove(id)
@@ -70,6 +92,25 @@ pub fn Roster.reading_changed(edit self, name: Name, current: Value) {
   }
 }
 
+pub fn Roster.acknowledge(
+  edit self,
+  readings: Machines,
+  client: Peer,
+  message_id: u16,
+  now: MonotonicTime,
+) {
+  id = @by_message.get((client, message_id)) else return
+  edit entry = @entries.get(id) else panic("only observers are indexed")
+  entry.observer.acknowledge(message_id, now)
+  @timers.set(id, entry.observer.due_at(entry.current(readings)))
+}
+
+// A client resets a notice to say that it's no longer interested.
+pub fn Roster.reset(edit self, client: Peer, message_id: u16) {
+  id = @by_message.get((client, message_id)) else return
+  @remove(id)
+}
+
 pub fn Roster.next_deadline(self) -> MonotonicTime? { @timers.next_deadline() }
 
 // The observer's last notice, which has to be sent.
@@ -84,16 +125,28 @@ pub fn Roster.wake_next(
 ) -> Delivery? {
   id = try @timers.first_due(now)
   edit entry = @entries.get(id) else panic("only observers have timers")
-  current = readings.value(entry.name) else panic("a reading is never removed")
-  message_id = ids.next_for(id.client, now) catch exhausted {
+  current = entry.current(readings)
+  fresh_id = ids.next_for(id.client, now) catch exhausted {
     @timers.set(id, exhausted.until)
     return none
   }
 
-  action = entry.observer.wake(current, now)
+  unindex_messages(edit @by_message, id, entry.observer.message_ids)
+  action = entry.observer.wake(current, now, fresh_id, random_ack_timeout())
+  index_messages(edit @by_message, id, entry.observer.message_ids)
   @timers.set(id, entry.observer.due_at(current))
   match action {
     :wait => none
-    :notify => Delivery { to: id, observer: entry.observer, message_id }
+    :notify | :repeat => {
+      message_id = entry.observer.message_ids.last() else panic("a notice has an id")
+      Delivery { to: id, observer: entry.observer, message_id }
+    }
+    :forget => {
+      @remove(id)
+      none
+    }
   }
 }
+
+// This spreads out the retries of checks that began together.
+fn random_ack_timeout() -> AckTimeout { 2s + 1ms * Random.below(1000) }
