@@ -1,0 +1,129 @@
+#!/usr/bin/env python3
+"""Runs the built server on real sockets, with the most observers and the largest datagrams that it
+allows. The client here shares no code with the server."""
+import os
+import random
+import select
+import signal
+import socket
+import subprocess
+import time
+
+CON, NON, ACK, RST = range(4)
+GET, PUT, CREATED, CHANGED, CONTENT = 1, 3, 0x41, 0x44, 0x45
+KEY = "0123456789abcdef0123"
+SERVER = ("127.0.0.1", int(os.environ["PORT"]))
+HOSTS, OBSERVERS_PER_HOST = 50, 1000
+
+
+def encode(kind, code, message_id, token=b"", options=(), payload=b""):
+    data = bytes([0x40 | kind << 4 | len(token), code]) + message_id.to_bytes(2, "big") + token
+    previous = 0
+    for number, value in options:
+        data += bytes([(number - previous) << 4 | min(len(value), 13)])
+        data += (bytes([len(value) - 13]) if len(value) >= 13 else b"") + value
+        previous = number
+    return data + (b"\xff" + payload if payload else b"")
+
+
+class Received:
+    def __init__(self, data):
+        self.kind, self.code = data[0] >> 4 & 3, data[1]
+        self.id = int.from_bytes(data[2:4], "big")
+        at = 4 + (data[0] & 15)
+        self.token = data[4:at]
+        self.has_observe = at < len(data) and data[at] >> 4 == 6
+        while at < len(data) and data[at] != 0xFF:
+            at += 1 + (data[at] & 15)  # The server's options are all short.
+        self.payload = data[at + 1 :]
+
+
+class Client:
+    def __init__(self, host):
+        self.socket = socket.socket(socket.AF_INET, socket.SOCK_DGRAM)
+        self.socket.bind((f"127.0.0.{host}", 0))
+        self.socket.connect(SERVER)
+        self.next_id = 0
+
+    def receive(self, timeout):
+        if select.select([self.socket], [], [], timeout)[0]:
+            return Received(self.socket.recv(2048))
+
+    def ask(self, method, reading, query, token=b"", payload=b""):
+        options = [(6, b"")] if token else []
+        options += [(11, part) for part in (b"machines", b"red", reading.encode())]
+        options += [(15, part.encode()) for part in query]
+        self.next_id += 1
+        for _ in range(5):
+            self.socket.send(encode(CON, method, self.next_id, token, options, payload))
+            while reply := self.receive(3):
+                if reply.kind == ACK and reply.id == self.next_id:
+                    return reply
+        raise AssertionError("no reply")
+
+    def write(self, reading, value):
+        return self.ask(PUT, reading, [f"key={KEY}"], payload=value).code
+
+    def acknowledge(self, notice):
+        if notice.kind == CON:
+            self.socket.send(encode(ACK, 0, notice.id))
+
+
+def check_quiet_period(cutter, door):
+    assert cutter.write("temp", b"20") == CREATED
+    start = time.monotonic()
+    assert door.ask(GET, "temp", ["st=2", "pmin=1"], b"d").payload == b"20"
+    assert cutter.write("temp", b"22.5") == CHANGED
+    notice = door.receive(20)
+    assert notice.payload == b"22.5" and time.monotonic() - start >= 1
+    door.socket.send(encode(RST, 0, notice.id))
+
+
+def send_junk(stranger):
+    rng = random.Random(1)
+    for n in range(20_000):
+        size = rng.choice([0, 1, 8, 40, 2044, 60_000])
+        body = rng.randbytes(size) if n % 2 else bytes(size)  # Zeros are empty options.
+        stranger.socket.send(encode(n % 4, rng.choice([0, GET, PUT]), n) + body)
+
+
+def check_full_roster(cutter, latecomer):
+    reading, value = "r" * 255, b"v" * 256
+    assert cutter.write(reading, b"w" * 256) == CREATED
+    clients = [Client(10 + n) for n in range(HOSTS)]
+    for token in range(OBSERVERS_PER_HOST):
+        for client in clients:
+            assert client.ask(GET, reading, [], token.to_bytes(8, "big")).has_observe
+    refused = latecomer.ask(GET, reading, [], b"late")
+    assert refused.code == CONTENT and not refused.has_observe
+
+    # The burst overflows the clients' buffers, so it takes retries to reach everyone.
+    start = time.monotonic()
+    assert cutter.write(reading, value) == CHANGED
+    by_socket = {client.socket: client for client in clients}
+    notice_ids = {}
+    while len(notice_ids) < HOSTS * OBSERVERS_PER_HOST:
+        assert time.monotonic() - start < 90, f"only {len(notice_ids)} were notified"
+        for ready in select.select(by_socket, [], [], 1)[0]:
+            notice = Received(ready.recv(2048))
+            by_socket[ready].acknowledge(notice)
+            assert notice.payload == value
+            assert notice_ids.setdefault((ready, notice.token), notice.id) == notice.id, "doubled"
+    print(f"{len(notice_ids)} observers were notified in {time.monotonic() - start:.1f} s")
+
+
+server = subprocess.Popen(
+    [os.environ["PROGRAM"], "--listen", "%s:%d" % SERVER],
+    env={**os.environ, "MACHINE_KEYS": f"red:{KEY}"},
+    stdout=subprocess.PIPE,
+)
+try:
+    assert server.stdout.readline().startswith(b"listening on")
+    cutter = Client(2)
+    check_quiet_period(cutter, Client(3))
+    send_junk(Client(4))
+    check_full_roster(cutter, Client(5))
+    server.send_signal(signal.SIGTERM)
+    assert server.wait(10) == 0
+finally:
+    server.kill()
