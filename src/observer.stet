@@ -1,6 +1,6 @@
 // One observer's schedule: when it's sent a notice, and what the notice holds.
 import ./conditions { Conditions }
-import ./reading { Value }
+import ./reading { Value, is_change }
 
 // Observe numbers have 24 bits, and may not rise by more than 2^23 in 256 s (RFC 7641, section
 // 4.4).
@@ -55,6 +55,10 @@ pub fn Observer.new(
   now: MonotonicTime,
   last_stamp: MonotonicTime? = none,
 ) -> Observer {
+  claim result.conditions == conditions
+    and result.last.value == current
+    and result.last.sent_at == now
+
   Observer { conditions, last: notice_of(current, now, last_stamp) }
 }
 
@@ -70,6 +74,12 @@ pub fn Observer.due_at(self, current: Value) -> MonotonicTime {
   if @contact is :checking(_, _, retry_at) { retry_at } else { @notice_due_at(current) }
 }
 
+spec fn Observer.is_owed_notice(self, current: Value, now: MonotonicTime) -> Bool {
+  is_quiet = now < @last.sent_at + @conditions.gap
+  is_silence_up = now >= @last.sent_at + @conditions.silence
+  not is_quiet and (is_change(@last.value, current, @conditions.step) or is_silence_up)
+}
+
 // After `notify` or `repeat`, the caller has to send `last`, with the last of `message_ids`.
 pub type Action = wait | notify | repeat | forget
 
@@ -81,6 +91,35 @@ pub fn Observer.wake(
   message_id: u16,
   ack_timeout: AckTimeout,
 ) -> Action {
+  claim (result is :wait) == (now < (old self).due_at(current))
+  claim if result is :wait { self == old self }
+  claim @conditions == old @conditions
+
+  // A new notice goes out only if it's owed, and always then unless an answer is awaited.
+  claim if result is :notify { (old self).is_owed_notice(current, now) }
+  claim if (old self).is_owed_notice(current, now) and not (old self).is_being_checked() {
+    result is :notify
+  }
+
+  // Changes are measured from what was last sent, and from nothing else.
+  claim if result is :notify {
+    @last.value == current and @last.sent_at == now
+  } else {
+    @last == old @last
+  }
+
+  // A display that's out of its quiet period is never left wrong by a whole step.
+  claim if not @is_being_checked() and now >= @last.sent_at + @conditions.gap {
+    if @last.value.number is some(shown) and current.number is some(actual) {
+      shown == actual or (shown.units - actual.units).abs() < @conditions.step.units
+    } else {
+      @last.value.text == current.text
+    }
+  }
+
+  // The same value never comes twice within a second, whatever the observer asked for.
+  claim if result is :notify and current == old @last.value { now >= old @last.sent_at + 1s }
+
   if now < @due_at(current) { return :wait }
 
   match @contact {
@@ -108,5 +147,7 @@ pub fn Observer.wake(
 
 // An answer to any attempt of a check shows that the observer is still there.
 pub fn Observer.acknowledge(edit self, message_id: u16, now: MonotonicTime) {
+  claim @last == old @last and @conditions == old @conditions
+
   if @is_being_checked() and @message_ids.has(message_id) { @contact = :answered(now, 0) }
 }

@@ -29,7 +29,17 @@ pub fn Value.read(payload: [u8]) -> Value fails BadValue {
 fn rounded(text: Str) -> Number? { Number.from_float(try text.to_float(), :half_even) }
 
 // Steps only apply between two numbers. With words on either side, any difference counts.
+pub spec fn is_change(from: Value, to: Value, step: Step) -> Bool {
+  match (from.number, to.number) {
+    (some(a), some(b)) =>
+      a != b and (b.units >= a.units + step.units or b.units <= a.units - step.units)
+    else => from.text != to.text
+  }
+}
+
 pub fn Value.has_moved_from(self, earlier: Value, step: Step) -> Bool {
+  claim result == is_change(earlier, self, step)
+
   if @number is some(to) and earlier.number is some(from) {
     distance = i128(max(to, from).units) - i128(min(to, from).units)
     distance > 0 and distance >= step.units
