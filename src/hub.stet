@@ -132,6 +132,8 @@ fn Hub.notice_for(self, to: Observer) -> Response {
 }
 
 fn content(value: Value, fresh_for: Duration) -> Response {
+  proved require 0s <= fresh_for <= conditions.max_silence + freshness_margin
+
   Response {
     code: Success.content.code,
     options: [

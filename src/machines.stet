@@ -27,6 +27,11 @@ pub fn Machines.check_key(self, name: Name, key: Str) -> MayWrite? {
 
 // The first write creates a reading, and nothing removes one.
 pub fn Machines.write(edit self, allowed: MayWrite, take value: Value) -> Success fails Refusal {
+  claim if succeeds { @value(allowed.name) == old value }
+  claim every other: Name {
+    (succeeds and other == allowed.name) or @value(other) == (old self).value(other)
+  }
+
   name = allowed.name
   edit readings = @readings.get_or_insert(name.machine, Map())
   is_new = not readings.has(name.reading)

@@ -1,6 +1,10 @@
 // MACHINE_KEYS=NAME:KEY,... observers --listen HOST:PORT
 //
 // A CoAP server where members observe the readings of a workshop's machines.
+
+// One task owns all of the state, so a panic would end the server.
+must only panic explicitly
+
 import cli
 import io
 import net

@@ -46,6 +46,9 @@ pub type Observer {
   // notice.
   pub readonly message_ids: List<u16> = [],
 }
+  claim if @contact is :checking(attempts, timeout, _) {
+    1s * (1 << attempts) <= timeout <= 1500ms * (1 << attempts) and not @message_ids.is_empty()
+  }
 
 // The response to a registration is the observer's first notice. `last_stamp` is from the
 // observer that this one replaces.
@@ -58,6 +61,7 @@ pub fn Observer.new(
   claim result.conditions == conditions
     and result.last.value == current
     and result.last.sent_at == now
+  claim result.contact is :registered
 
   Observer { conditions, last: notice_of(current, now, last_stamp) }
 }
@@ -78,6 +82,11 @@ spec fn Observer.is_owed_notice(self, current: Value, now: MonotonicTime) -> Boo
   is_quiet = now < @last.sent_at + @conditions.gap
   is_silence_up = now >= @last.sent_at + @conditions.silence
   not is_quiet and (is_change(@last.value, current, @conditions.step) or is_silence_up)
+}
+
+// How many times the check that's under way has been tried, or 0 if there's none.
+spec fn Observer.attempts(self) -> Int {
+  if @contact is :checking(attempts, _, _) { attempts } else { 0 }
 }
 
 // After `notify` or `repeat`, the caller has to send `last`, with the last of `message_ids`.
@@ -120,6 +129,34 @@ pub fn Observer.wake(
   // The same value never comes twice within a second, whatever the observer asked for.
   claim if result is :notify and current == old @last.value { now >= old @last.sent_at + 1s }
 
+  // A notice is a check, unless the observer has answered one in the last minute and ten notices.
+  claim if result is :notify and not @is_being_checked() {
+    old @contact is :answered(at, unchecked)
+      and now - at < 1m
+      and unchecked < 9
+      and @contact == :answered(at, unchecked + 1)
+  }
+
+  // Each attempt is sent, gets 2 to 48 s, and can still be answered during the later ones.
+  claim if result is :notify | :repeat and ((old self).is_being_checked() or @is_being_checked()) {
+    @attempts() == (old self).attempts() + 1 and now + 2s <= @due_at(current) <= now + 48s
+  }
+
+  claim if result is :notify {
+    @message_ids.last() == message_id
+  } else {
+    @message_ids == old @message_ids
+  }
+
+  claim if (old self).is_being_checked() {
+    every earlier in old @message_ids { @message_ids.has(earlier) }
+  }
+
+  claim if result is :repeat { (old self).is_being_checked() }
+
+  // An observer is forgotten when its fifth attempt runs out, and only then.
+  claim (result is :forget) == ((old self).attempts() == 5 and now >= (old self).due_at(current))
+
   if now < @due_at(current) { return :wait }
 
   match @contact {
@@ -148,6 +185,11 @@ pub fn Observer.wake(
 // An answer to any attempt of a check shows that the observer is still there.
 pub fn Observer.acknowledge(edit self, message_id: u16, now: MonotonicTime) {
   claim @last == old @last and @conditions == old @conditions
+  claim if (old self).is_being_checked() and (old @message_ids).has(message_id) {
+    @contact == :answered(now, 0)
+  } else {
+    self == old self
+  }
 
   if @is_being_checked() and @message_ids.has(message_id) { @contact = :answered(now, 0) }
 }

@@ -59,6 +59,19 @@ pub fn Roster.register(
   current: Value,
   now: MonotonicTime,
 ) -> Observer? {
+  claim if result is some(added) {
+    @entries.get(id) == Entry { name, observer: added } and added.last.value == current
+  } else {
+    not @entries.has(id)
+  }
+
+  claim every other: ObserverId {
+    other == id or @entries.get(other) == (old @entries).get(other)
+  }
+
+  // Registering again never adds an observer.
+  claim if (old @entries).has(id) { @entries.size <= (old @entries).size }
+
   replaced = @remove(id)
   host_count = @count_by_host.get(host_of(id)) else 0
   if @entries.size >= max_observers or host_count >= max_observers_per_host { return none }
