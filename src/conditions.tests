@@ -14,6 +14,7 @@ test "a condition that can't be met is refused, and not ignored" {
 }
 
 test "periods have to be in order and in range" {
-  query = each("pmin=-1", "pmin=soon", "pmin=3 pmax=2", "pmax=0.999", "pmax=86401", "pmin=9e15")
+  query =
+    each("pmin=-1", "pmin=soon", "pmax=", "pmin=3 pmax=2", "pmax=0.999", "pmax=86401", "pmin=9e15")
   expect read(query) fails :bad_period
 }

@@ -1,4 +1,5 @@
 // These tests run the real main on a simulated network and clock.
+import tasks
 import server/scenarios { checkpoint, send_sigterm, start, udp_connect_to, write_bytes }
 import ./client { blue_key, get, number_option, observe, put, red_key, summary, with_option }
 import ./message { Message }
@@ -56,6 +57,8 @@ test "a request that's refused says why, and changes nothing" {
     expect ask("cutter", put("red/temp", red_key, "x".repeat(257), 4)).starts_with("4.13")
     expect ask("cutter", with_option(put("red/temp", red_key, "1", 5), 12, [50]))
       .starts_with("4.15")
+    expect ask("cutter", Message { ..put("red/temp", red_key, "", 7), payload: [0xff] })
+      == "4.00 text has to be UTF-8"
     expect ask("cutter", client.request(4, "red/temp", 6)) == "4.05 use GET or PUT"
     expect ask("door", with_option(get("red/temp", 1), 17, [50])).starts_with("4.06")
     expect ask("door", with_option(get("red/temp", 2), 1, "tag")).starts_with("4.02")
@@ -236,6 +239,36 @@ test "a reset ends only the observation whose notice it answers" {
     answer("door", :reset, next_notice("door")?.id else panic("no notice"))
     write_temp("30", 4)
     expect next_notice("door")?.token == ['e'] and next_notice("door") is none
+  })
+}
+
+// The gadgets share a token, and each registers twice while the cutter is writing.
+test "gadgets that act at the same time each end up with the last value, once" {
+  with_server(() => {
+    write_temp("0", 1)
+    for n in 0..3 { udp_connect_to("gadget-{n}", 8090) }
+    (_, shown) = simulate(
+      only: [],
+      () => tasks.all(
+        () => {
+          for value in 1..=4 { write_temp("{value}", u16(value + 1)) }
+        },
+        () => tasks.map_index(3, n => {
+          var values = List<Text>()
+          for id in 1..=2 {
+            response = exchange("gadget-{n}", observe("red/temp?pmin=10", "t", u16(id)))
+            values = [response.payload.utf8_lossy()]
+          }
+
+          while next_value("gadget-{n}", 30s) is some(value) { values.push(value) }
+          values
+        }),
+      ),
+    )
+
+    for values in shown {
+      expect values.last() == "4" and values.count(value => value == "4") == 1
+    }
   })
 }
 
