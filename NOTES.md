@@ -18,7 +18,31 @@
 2. I get no new notice during my quiet period, and none for less than my step unless my longest
    silence is up.
 3. A change that was held in my quiet period reaches me when that ends, if it still qualifies.
-4. While I answer, I never go longer without a notice than my longest silence.
+4. While I answer checks promptly, I never go longer without a notice than my longest silence.
 5. Registering again with the same token never doubles my notices.
 6. If I answer checks I'm never forgotten, and if I never answer I am.
 7. Only a machine can change its own readings, and a repeated datagram never undoes a later write.
+
+## Other rules
+- A value has 1 to 256 bytes of UTF-8, and whitespace around it is dropped.
+- Numbers are compared to six decimal places, so `20` and `20.0` are the same, but are sent as the
+  machine wrote them. One beyond about ±9.2e12 is refused with 4.00.
+- An observer gets the value that's current at its turn. One that was replaced sooner is skipped.
+- Writes take effect in the order that they arrive.
+- The response to a registration counts as a notice: it starts a quiet period, and changes are
+  measured from it. Registering again also ends an unanswered check.
+- The same token from another port is another observer.
+- A reading that has never been written can't be observed, and gets 4.04.
+- An unknown, repeated or impossible condition gets 4.00. A registration that's refused for its path,
+  conditions or format also ends the observation that had its token.
+- A wrong or missing key gets 4.01. A short key only gets a warning at startup, and nothing slows
+  down guesses.
+- A datagram that's the same as a request from the last 247 s, id included, has no new effect, and
+  gets the same reply if it's confirmable. So a gadget should start its ids at random when it boots.
+  The latest 250,000 writes and 50,000 other requests are remembered.
+- A machine may have 1,000 readings, and gets 4.03 for more.
+- There may be 50,000 observers, and 1,000 from one address. Any more get the value with no Observe
+  option.
+- A client that has been sent over 60,000 messages in 247 s has used up CoAP's ids. Its notices wait
+  until some are free, and its non-confirmable requests are dropped.
+- A datagram of over 2,048 bytes is dropped. There's no block-wise transfer, discovery or proxying.
