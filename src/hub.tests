@@ -54,12 +54,35 @@ fn Bench.due_notices(edit self) -> List<(Peer, Message)> {
   notices
 }
 
-// The model is written from SPEC.md and README.md, in whole seconds, and calls none of the server.
+// The model is written from SPEC.md and README.md, and calls none of the server. Its times are in
+// milliseconds.
 type Two = Int where 0 <= it <= 1
 type Small = Int where 0 <= it <= 5
 data Who { port: Two, token: Two }
-data Asked { reading: Two, st: Small, pmin: Small, pmax_over_pmin: Small }
 
+// Some of these are a millisecond apart, to land on each side of a deadline.
+table Span    | ms: Int {
+  zero        | 0
+  instant     | 1
+  quarter     | 250
+  almost_one  | 999
+  one         | 1000
+  almost_two  | 1999
+  two         | 2000
+  three       | 3000
+  five        | 5000
+  twelve      | 12_000
+  almost_long | 59_999
+  long        | 60_000
+}
+
+fn in_seconds(ms: Int) -> Text { "{ms / 1000}.{(ms % 1000).zero_pad(3)}" }
+
+data Asked { reading: Two, st: Small, pmin: Span, pmax_over_pmin: Span }
+
+fn Asked.pmax(self) -> Int { max(1000, @pmin.ms + @pmax_over_pmin.ms) }
+
+// Notices only go out in the last three steps, so a datagram may arrive while some are overdue.
 type Step =
   | write(reading: Two, value: Small)
   | register(Who, Asked)
@@ -67,8 +90,10 @@ type Step =
   | acknowledge(Who)
   | reset(Who)
   | toggle_answering(port: Two)
-  | pass(seconds: Small)
-  | pass_a_minute
+  | stall(Span)
+  | give_one_turn
+  | catch_up
+  | pass(Span)
 
 data Watch {
   who: Who,
@@ -82,35 +107,35 @@ data Watch {
   notices_since_answer: Int = 0,
 }
 
-fn Asked.pmax(self) -> Int { max(1, @pmin + @pmax_over_pmin * @pmax_over_pmin * 3) }
-
-// Returns what the observer is sent in this second.
-fn Watch.turn(edit self, value: Int, now: Int) -> Text? {
-  if @tries > 0 and now < @tried_at + 2.pow(@tries) { return none }
-
+fn Watch.is_owed_notice(self, value: Int, now: Int) -> Bool {
   qualifies = value != @sent and (value - @sent).abs() >= @asked.st
-  is_due = (qualifies and now >= @sent_at + @asked.pmin) or now >= @sent_at + @asked.pmax()
-  if @tries == 0 and not is_due { return none }
+  (qualifies and now >= @sent_at + @asked.pmin.ms) or now >= @sent_at + @asked.pmax()
+}
 
-  if is_due {
+fn Watch.is_due(self, values: [Int], now: Int) -> Bool {
+  if @tries > 0 { return now >= @tried_at + 1000 * 2.pow(@tries) }
+  @is_owed_notice(values[@asked.reading], now)
+}
+
+// Checks what an observer was sent when it was due.
+fn Watch.receive(edit self, notice: Message, is_repeat: Bool, value: Int, now: Int) {
+  expect is_repeat != @is_owed_notice(value, now)
+  if not is_repeat {
     @sent = value
     @sent_at = now
     @has_had_notice = true
     @notices_since_answer += 1
   }
 
-  is_trusted = @answered_at is some(at) and now < at + 60 and @notices_since_answer < 10
+  is_trusted = @answered_at is some(at) and now < at + 60_000 and @notices_since_answer < 10
   if @tries > 0 or not is_trusted {
     @tries += 1
     @tried_at = now
   }
 
-  if @tries > 5 { return none }
-  line(@who, is_check: @tries > 0, is_repeat: not is_due, "2.05 {@sent}")
-}
-
-fn line(who: Who, is_check: Bool, is_repeat: Bool, contents: Str) -> Text {
-  "{who.port}/{who.token} check={is_check} repeat={is_repeat} {contents}"
+  expect @tries <= 5
+  expect notice.kind == if @tries > 0 { Kind.confirmable } else { Kind.non_confirmable }
+  expect summary(notice) == "2.05 {@sent}"
 }
 
 // The real hub beside the model, with the id of the last notice that each observer has seen.
@@ -118,7 +143,7 @@ type World {
   bench: Bench,
   watches: List<Watch> = [],
   values: [Int; 2] = [0, 0],
-  second: Int = 0,
+  now: Int = 0,
   is_answering: [Bool; 2] = [true, false],
   last_ids: Map<Who, u16> = Map(),
 }
@@ -132,36 +157,58 @@ fn World.answer(edit self, who: Who, kind: Kind) {
   for edit watch in @watches {
     if watch.who != who or watch.tries == 0 { continue }
     watch.tries = 0
-    watch.answered_at = @second
+    watch.answered_at = @now
     watch.notices_since_answer = 0
   }
 }
 
-fn World.compare_notices(edit self) {
-  var expected = List<Text>(), actual = List<Text>(), to_answer = List<Who>()
-  for edit watch in @watches {
-    if watch.turn(@values[watch.asked.reading], @second) is some(text) { expected.push(text) }
-  }
-
-  @watches.retain(watch => watch.tries <= 5)
-  for (to, notice) in @bench.due_notices() {
-    who = Who { port: if to == peer(0) { 0 } else { 1 }, token: Int(notice.token[0] - '0') }
-    is_repeat = @last_ids.put(who, notice.id) == notice.id
-    actual.push(line(who, notice.kind is :confirmable, is_repeat, summary(notice)))
-    if notice.kind is :confirmable and @is_answering[who.port] { to_answer.push(who) }
-  }
-
-  expect actual.sorted() == expected.sorted()
-  for who in to_answer { @answer(who, :acknowledgment) }
-  if not to_answer.is_empty() { @compare_notices() }
+fn World.due_by(self, time: Int) -> List<Watch> {
+  @watches.filter(watch => watch.is_due(@values, time))
 }
 
-fn World.pass(edit self, seconds: Int) {
-  for _ in 0..seconds {
-    @second += 1
-    @bench.now += 1s
-    @compare_notices()
+// The hub's deadline has to be the first moment at which anyone is due.
+fn World.checked_deadline(self) -> Int? {
+  real = @bench.hub.next_deadline()
+  expect (real is none) == @watches.is_empty()
+  deadline = @now + ((try real) - @bench.now).ms()
+  expect @due_by(deadline - 1).is_empty() and not @due_by(deadline).is_empty()
+  deadline
+}
+
+fn World.stall(edit self, ms: Int) {
+  @now += ms
+  @bench.now += 1ms * ms
+}
+
+// The turn may go to any of those that have been due for longest.
+fn World.give_one_turn(edit self) {
+  first_due = @due_by(min(@now, @checked_deadline() else @now))
+  (to, notice) = @bench.hub.wake_next(@bench.now) else {
+    if first_due.is_empty() { return }
+    gone = first_due.first_where(watch => watch.tries == 5) else panic("a notice was due")
+    return @watches.retain(watch => watch.who != gone.who)
   }
+
+  who = Who { port: if to == peer(0) { 0 } else { 1 }, token: Int(notice.token[0] - '0') }
+  expect to == peer(who.port) and first_due.any(watch => watch.who == who)
+  is_repeat = @last_ids.put(who, notice.id) == notice.id
+  edit woken = @watches.first_where(watch => watch.who == who) else panic("it was due")
+  woken.receive(notice, is_repeat, @values[woken.asked.reading], @now)
+
+  // Nothing shows which observer a turn forgets, so keep their last attempts apart.
+  if woken.tries == 5 { @stall(1) }
+  if notice.kind is :confirmable and @is_answering[who.port] { @answer(who, :acknowledgment) }
+}
+
+// Gives every turn on time.
+fn World.pass(edit self, ms: Int) {
+  end = @now + ms
+  while @checked_deadline() is some(deadline) and deadline <= end {
+    @stall(max(0, deadline - @now))
+    @give_one_turn()
+  }
+
+  @stall(max(0, end - @now))
 }
 
 fn World.apply(edit self, step: Step) {
@@ -171,11 +218,12 @@ fn World.apply(edit self, step: Step) {
       @values[number] = value
     }
     :register(who, asked) => {
-      target = "red/{asked.reading}?st={asked.st}&pmin={asked.pmin}&pmax={asked.pmax()}"
+      periods = "pmin={in_seconds(asked.pmin.ms)}&pmax={in_seconds(asked.pmax())}"
+      target = "red/{asked.reading}?st={asked.st}&{periods}"
       value = @values[asked.reading]
       expect summary(@bench.ask(who.port, observe(target, "{who.token}", 0))) == "2.05 {value}"
       @watches.retain(watch => watch.who != who)
-      @watches.push(Watch { who, asked, sent: value, sent_at: @second })
+      @watches.push(Watch { who, asked, sent: value, sent_at: @now })
     }
     :deregister(who) => {
       _ = @bench.ask(who.port, client.stop_observing("red/0", "{who.token}", 0))
@@ -184,16 +232,22 @@ fn World.apply(edit self, step: Step) {
     :acknowledge(who) => @answer(who, :acknowledgment)
     :reset(who) => @answer(who, :reset)
     :toggle_answering(port) => @is_answering[port] = not @is_answering[port]
-    :pass(seconds) => @pass(seconds)
-    :pass_a_minute => @pass(60)
+    :stall(span) => @stall(span.ms)
+    :give_one_turn => @give_one_turn()
+    :catch_up => @pass(0)
+    :pass(span) => @pass(span.ms)
   }
 
-  @compare_notices()
+  _ = @checked_deadline()
 }
+
+// How many notices go out between two steps. The real loop sends one.
+type Pace = none_between | one_between | all_between
 
 type Steps = List<Step> where it.size <= 30
 
-test "the hub sends just what a plain model does" (first: [Asked; 4], steps: Steps) {
+test "the hub sends just what a plain model does" (first: [Asked; 4], steps: Steps, pace: Pace) {
+  set_time_limit(120s)
   var world = World { bench: Bench() }
   for number in 0..2 { expect world.bench.write("red/{number}", "0") == "2.01" }
   for n, asked in first {
@@ -202,10 +256,17 @@ test "the hub sends just what a plain model does" (first: [Asked; 4], steps: Ste
 
   // Going round several times reaches the tenth notice and the last attempt.
   for _ in 0..6 {
-    for step in steps { world.apply(step) }
+    for step in steps {
+      world.apply(step)
+      match pace {
+        :none_between => {}
+        :one_between => world.give_one_turn()
+        :all_between => world.pass(0)
+      }
+    }
   }
 
-  world.pass(140)
+  world.pass(190_000)
 }
 
 test "a client that has used up its message ids gets the latest value once some are free" {
