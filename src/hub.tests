@@ -2,7 +2,7 @@
 import net { fake_sender }
 import system { FakeEnv }
 import server/config
-import ./client { observe, put, red_key, summary }
+import ./client { number_option, observe, put, red_key, summary }
 
 // With this, a check's first timeout is always 2 s.
 data NoJitter {}
@@ -23,9 +23,10 @@ with Random = NoJitter {}, Env = env_with_keys()
 // A hub, its clock, and a counter for the ids of requests.
 type Bench { hub: Hub, now: MonotonicTime, request_id: u16 = 0 }
 
+// Observe numbers wrap after 838.9 s, which is a few seconds into each test.
 fn Bench.new() -> Bench {
   now = Clock.monotonic()
-  Bench { hub: Hub(config.tokens_from_env("MACHINE_KEYS"), now), now }
+  Bench { hub: Hub(config.tokens_from_env("MACHINE_KEYS"), now - 835s), now }
 }
 
 fn peer(port: Int) -> Peer { fake_sender([10, 0, 0, 1], u16(port)) }
@@ -57,7 +58,6 @@ fn Bench.due_notices(edit self) -> List<(Peer, Message)> {
 // The model is written from SPEC.md and README.md, and calls none of the server. Its times are in
 // milliseconds.
 type Two = Int where 0 <= it <= 1
-type Small = Int where 0 <= it <= 5
 data Who { port: Two, token: Two }
 
 // Some of these are a millisecond apart, to land on each side of a deadline.
@@ -78,13 +78,44 @@ table Span    | ms: Int {
 
 fn in_seconds(ms: Int) -> Text { "{ms / 1000}.{(ms % 1000).zero_pad(3)}" }
 
-data Asked { reading: Two, st: Small, pmin: Span, pmax_over_pmin: Span }
+// What a machine may write, and the number that it stands for, in millionths.
+table Sample | text: Str            | number: Int? {
+  zero       | "0"                  | 0
+  minus_zero | "-0.0"               | 0
+  tenth      | "0.1"                | 100_000
+  short      | "0.299999"           | 299_999
+  rounded_up | "0.2999999999999999" | 300_000
+  negative   | "-.1"                | -100_000
+  minus_two  | "-2"                 | -2_000_000
+  one        | "1"                  | 1_000_000
+  two        | "2"                  | 2_000_000
+  also_two   | "+20e-1"             | 2_000_000
+  three      | "3"                  | 3_000_000
+  five       | "5"                  | 5_000_000
+  highest    | "9e12"               | 9_000_000_000_000_000_000
+  lowest     | "-9e12"              | -9_000_000_000_000_000_000
+  idle       | "idle"               | none
+  jobs       | "2 jobs"             | none
+}
+
+table StepSize | text: Str  | number: Int {
+  zero         | "0"        | 0
+  least        | "0.000001" | 1
+  fifth        | "0.2"      | 200_000
+  one          | "1"        | 1_000_000
+  two          | "2"        | 2_000_000
+  three        | "3"        | 3_000_000
+  five         | "5"        | 5_000_000
+  huge         | "9e12"     | 9_000_000_000_000_000_000
+}
+
+data Asked { reading: Two, st: StepSize, pmin: Span, pmax_over_pmin: Span }
 
 fn Asked.pmax(self) -> Int { max(1000, @pmin.ms + @pmax_over_pmin.ms) }
 
 // Notices only go out in the last three steps, so a datagram may arrive while some are overdue.
 type Step =
-  | write(reading: Two, value: Small)
+  | write(reading: Two, value: Sample)
   | register(Who, Asked)
   | deregister(Who)
   | acknowledge(Who)
@@ -98,7 +129,7 @@ type Step =
 data Watch {
   who: Who,
   asked: Asked,
-  sent: Int,
+  sent: Sample,
   sent_at: Int,
   has_had_notice: Bool = false,
   tries: Int = 0,
@@ -107,18 +138,23 @@ data Watch {
   notices_since_answer: Int = 0,
 }
 
-fn Watch.is_owed_notice(self, value: Int, now: Int) -> Bool {
-  qualifies = value != @sent and (value - @sent).abs() >= @asked.st
+fn Watch.is_owed_notice(self, value: Sample, now: Int) -> Bool {
+  qualifies = if value.number is some(to) and @sent.number is some(from) {
+    to != from and i128(max(to, from)) - i128(min(to, from)) >= @asked.st.number
+  } else {
+    value != @sent
+  }
+
   (qualifies and now >= @sent_at + @asked.pmin.ms) or now >= @sent_at + @asked.pmax()
 }
 
-fn Watch.is_due(self, values: [Int], now: Int) -> Bool {
+fn Watch.is_due(self, values: [Sample], now: Int) -> Bool {
   if @tries > 0 { return now >= @tried_at + 1000 * 2.pow(@tries) }
   @is_owed_notice(values[@asked.reading], now)
 }
 
 // Checks what an observer was sent when it was due.
-fn Watch.receive(edit self, notice: Message, is_repeat: Bool, value: Int, now: Int) {
+fn Watch.receive(edit self, notice: Message, is_repeat: Bool, value: Sample, now: Int) {
   expect is_repeat != @is_owed_notice(value, now)
   if not is_repeat {
     @sent = value
@@ -135,17 +171,37 @@ fn Watch.receive(edit self, notice: Message, is_repeat: Bool, value: Int, now: I
 
   expect @tries <= 5
   expect notice.kind == if @tries > 0 { Kind.confirmable } else { Kind.non_confirmable }
-  expect summary(notice) == "2.05 {@sent}"
+  @check_contents(notice)
 }
+
+fn Watch.check_contents(self, notice: Message) {
+  expect summary(notice) == "2.05 {@sent.text}" and notice.token == "{@who.token}".bytes
+  expect number_option(notice, 12) == 0 and number_option(notice, 14) == @asked.pmax() / 1000 + 5
+}
+
+// The Observe number that a gadget last saw for a token, and when.
+data Seen { number: Int, at: Int }
 
 // The real hub beside the model, with the id of the last notice that each observer has seen.
 type World {
   bench: Bench,
   watches: List<Watch> = [],
-  values: [Int; 2] = [0, 0],
+  values: [Sample; 2] = [:zero, :zero],
   now: Int = 0,
   is_answering: [Bool; 2] = [true, false],
   last_ids: Map<Who, u16> = Map(),
+  seen: Map<Who, Seen> = Map(),
+}
+
+// A gadget throws away a notice that fails this test, from section 3.4 of RFC 7641.
+fn World.check_observe_number(edit self, who: Who, notice: Message, is_repeat: Bool) {
+  number = number_option(notice, 6) else panic("no Observe option")
+  expect number < 1 << 24
+  if is_repeat {
+    expect number == @seen.get(who)?.number
+  } else if @seen.put(who, Seen { number, at: @now }) is some(earlier) {
+    expect 0 < (number - earlier.number).floor_mod(1 << 24) < 1 << 23 or @now > earlier.at + 128_000
+  }
 }
 
 fn World.answer(edit self, who: Who, kind: Kind) {
@@ -192,6 +248,7 @@ fn World.give_one_turn(edit self) {
   who = Who { port: if to == peer(0) { 0 } else { 1 }, token: Int(notice.token[0] - '0') }
   expect to == peer(who.port) and first_due.any(watch => watch.who == who)
   is_repeat = @last_ids.put(who, notice.id) == notice.id
+  @check_observe_number(who, notice, is_repeat)
   edit woken = @watches.first_where(watch => watch.who == who) else panic("it was due")
   woken.receive(notice, is_repeat, @values[woken.asked.reading], @now)
 
@@ -214,16 +271,25 @@ fn World.pass(edit self, ms: Int) {
 fn World.apply(edit self, step: Step) {
   match step {
     :write(number, value) => {
-      expect @bench.write("red/{number}", "{value}") == "2.04"
+      expect @bench.write("red/{number}", value.text) == "2.04"
       @values[number] = value
     }
     :register(who, asked) => {
       periods = "pmin={in_seconds(asked.pmin.ms)}&pmax={in_seconds(asked.pmax())}"
-      target = "red/{asked.reading}?st={asked.st}&{periods}"
-      value = @values[asked.reading]
-      expect summary(@bench.ask(who.port, observe(target, "{who.token}", 0))) == "2.05 {value}"
+      target = "red/{asked.reading}?st={asked.st.text}&{periods}"
+      response = @bench.ask(who.port, observe(target, "{who.token}", 0))
+      added = Watch { who, asked, sent: @values[asked.reading], sent_at: @now }
+      added.check_contents(response)
+
+      // Once an observation has ended, the next one's numbers start from the clock.
+      is_renewal = @watches.any(watch => watch.who == who)
+      if not is_renewal and @seen.get(who) is some(last) and @now < last.at + 50 {
+        @seen.swap_remove(who)
+      }
+
+      @check_observe_number(who, response, is_repeat: false)
       @watches.retain(watch => watch.who != who)
-      @watches.push(Watch { who, asked, sent: value, sent_at: @now })
+      @watches.push(added)
     }
     :deregister(who) => {
       _ = @bench.ask(who.port, client.stop_observing("red/0", "{who.token}", 0))
