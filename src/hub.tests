@@ -113,13 +113,32 @@ data Asked { reading: Two, st: StepSize, pmin: Span, pmax_over_pmin: Span }
 
 fn Asked.pmax(self) -> Int { max(1000, @pmin.ms + @pmax_over_pmin.ms) }
 
+table WrongKey | text: Str {
+  blank        | ""
+  blue         | client.blue_key
+  almost       | "red-0123456789abcde"
+}
+
+type Call =
+  | write(reading: Two, value: Sample)
+  | forge(reading: Two, value: Sample, key: WrongKey)
+  | register(Who, Asked)
+  | register_badly(Who)
+  | deregister(Who)
+  | read(Who, reading: Two)
+
+// Counts back from the latest datagram.
+type Back = Int where 0 <= it <= 7
+
 // Notices only go out in the last three steps, so a datagram may arrive while some are overdue.
 type Step =
   | write(reading: Two, value: Sample)
   | register(Who, Asked)
-  | deregister(Who)
+  | call(Call, is_confirmable: Bool)
+  | repeat_call(Back)
   | acknowledge(Who)
   | reset(Who)
+  | answer_any(port: Two, notice: Back, is_reset: Bool)
   | toggle_answering(port: Two)
   | stall(Span)
   | give_one_turn
@@ -131,7 +150,7 @@ data Watch {
   asked: Asked,
   sent: Sample,
   sent_at: Int,
-  has_had_notice: Bool = false,
+  answerable_ids: List<u16> = [],
   tries: Int = 0,
   tried_at: Int = 0,
   answered_at: Int? = none,
@@ -153,13 +172,18 @@ fn Watch.is_due(self, values: [Sample], now: Int) -> Bool {
   @is_owed_notice(values[@asked.reading], now)
 }
 
+fn Watch.is_answered_by(self, port: Int, id: u16) -> Bool {
+  @who.port == port and @answerable_ids.has(id)
+}
+
 // Checks what an observer was sent when it was due.
 fn Watch.receive(edit self, notice: Message, is_repeat: Bool, value: Sample, now: Int) {
   expect is_repeat != @is_owed_notice(value, now)
   if not is_repeat {
     @sent = value
     @sent_at = now
-    @has_had_notice = true
+    if @tries == 0 { @answerable_ids.clear() }
+    @answerable_ids.push(notice.id)
     @notices_since_answer += 1
   }
 
@@ -182,6 +206,8 @@ fn Watch.check_contents(self, notice: Message) {
 // The Observe number that a gadget last saw for a token, and when.
 data Seen { number: Int, at: Int }
 
+data Exchange { call: Call, sent: Message, reply: Message, at: Int }
+
 // The real hub beside the model, with the id of the last notice that each observer has seen.
 type World {
   bench: Bench,
@@ -190,7 +216,9 @@ type World {
   now: Int = 0,
   is_answering: [Bool; 2] = [true, false],
   last_ids: Map<Who, u16> = Map(),
+  notice_ids: List<u16> = [],
   seen: Map<Who, Seen> = Map(),
+  exchanges: List<Exchange> = [],
 }
 
 // A gadget throws away a notice that fails this test, from section 3.4 of RFC 7641.
@@ -204,14 +232,14 @@ fn World.check_observe_number(edit self, who: Who, notice: Message, is_repeat: B
   }
 }
 
-fn World.answer(edit self, who: Who, kind: Kind) {
-  @bench.answer(peer(who.port), kind, @last_ids.get(who) else return)
+fn World.answer(edit self, port: Int, kind: Kind, id: u16) {
+  @bench.answer(peer(port), kind, id)
   if kind is :reset {
-    return @watches.retain(watch => watch.who != who or not watch.has_had_notice)
+    return @watches.retain(watch => not watch.is_answered_by(port, id))
   }
 
   for edit watch in @watches {
-    if watch.who != who or watch.tries == 0 { continue }
+    if not watch.is_answered_by(port, id) or watch.tries == 0 { continue }
     watch.tries = 0
     watch.answered_at = @now
     watch.notices_since_answer = 0
@@ -248,13 +276,16 @@ fn World.give_one_turn(edit self) {
   who = Who { port: if to == peer(0) { 0 } else { 1 }, token: Int(notice.token[0] - '0') }
   expect to == peer(who.port) and first_due.any(watch => watch.who == who)
   is_repeat = @last_ids.put(who, notice.id) == notice.id
+  @notice_ids.push(notice.id)
   @check_observe_number(who, notice, is_repeat)
   edit woken = @watches.first_where(watch => watch.who == who) else panic("it was due")
   woken.receive(notice, is_repeat, @values[woken.asked.reading], @now)
 
   // Nothing shows which observer a turn forgets, so keep their last attempts apart.
   if woken.tries == 5 { @stall(1) }
-  if notice.kind is :confirmable and @is_answering[who.port] { @answer(who, :acknowledgment) }
+  if notice.kind is :confirmable and @is_answering[who.port] {
+    @answer(who.port, :acknowledgment, notice.id)
+  }
 }
 
 // Gives every turn on time.
@@ -268,35 +299,91 @@ fn World.pass(edit self, ms: Int) {
   @stall(max(0, end - @now))
 }
 
-fn World.apply(edit self, step: Step) {
-  match step {
-    :write(number, value) => {
-      expect @bench.write("red/{number}", value.text) == "2.04"
-      @values[number] = value
-    }
+// Returns the port that a call comes from, and its message.
+fn Call.datagram(self, id: u16) -> (Int, Message) {
+  match self {
+    :write(number, value) => (99, put("red/{number}", red_key, value.text, id))
+    :forge(number, value, key) => (99, put("red/{number}", key.text, value.text, id))
     :register(who, asked) => {
       periods = "pmin={in_seconds(asked.pmin.ms)}&pmax={in_seconds(asked.pmax())}"
-      target = "red/{asked.reading}?st={asked.st.text}&{periods}"
-      response = @bench.ask(who.port, observe(target, "{who.token}", 0))
-      added = Watch { who, asked, sent: @values[asked.reading], sent_at: @now }
-      added.check_contents(response)
-
-      // Once an observation has ended, the next one's numbers start from the clock.
-      is_renewal = @watches.any(watch => watch.who == who)
-      if not is_renewal and @seen.get(who) is some(last) and @now < last.at + 50 {
-        @seen.swap_remove(who)
-      }
-
-      @check_observe_number(who, response, is_repeat: false)
-      @watches.retain(watch => watch.who != who)
-      @watches.push(added)
+      (who.port, observe("red/{asked.reading}?st={asked.st.text}&{periods}", "{who.token}", id))
     }
-    :deregister(who) => {
-      _ = @bench.ask(who.port, client.stop_observing("red/0", "{who.token}", 0))
+    :register_badly(who) => (who.port, observe("red/0?st=-1", "{who.token}", id))
+    :deregister(who) => (who.port, client.stop_observing("red/0", "{who.token}", id))
+    :read(who, number) => (who.port, client.request(1, "red/{number}", id, "{who.token}"))
+  }
+}
+
+fn World.register(edit self, who: Who, asked: Asked, response: Message) {
+  added = Watch { who, asked, sent: @values[asked.reading], sent_at: @now }
+  added.check_contents(response)
+
+  // Once an observation has ended, the next one's numbers start from the clock.
+  is_renewal = @watches.any(watch => watch.who == who)
+  if not is_renewal and @seen.get(who) is some(last) and @now < last.at + 50 {
+    @seen.swap_remove(who)
+  }
+
+  @check_observe_number(who, response, is_repeat: false)
+  @watches.retain(watch => watch.who != who)
+  @watches.push(added)
+}
+
+// Sends a call that has to take effect.
+fn World.exchange(edit self, call: Call, kind: Kind, id: u16) {
+  (port, asked) = call.datagram(id)
+  sent = Message { ..asked, kind }
+  reply = @bench.hub.receive(peer(port), sent.encode(), @bench.now) else panic("no reply")
+  @exchanges.push(Exchange { call, sent, reply, at: @now })
+  match call {
+    :write(number, value) => {
+      expect summary(reply) == "2.04"
+      @values[number] = value
+    }
+    :forge(..) => {
+      expect summary(reply) == "4.01 that isn't this machine's key"
+    }
+    :register(who, wanted) => @register(who, wanted, reply)
+    :register_badly(who) | :deregister(who) => {
+      expect number_option(reply, 6) is none
       @watches.retain(watch => watch.who != who)
     }
-    :acknowledge(who) => @answer(who, :acknowledgment)
-    :reset(who) => @answer(who, :reset)
+    :read(_, number) => {
+      expect summary(reply) == "2.05 {@values[number].text}"
+      expect number_option(reply, 6) is none and number_option(reply, 14) == 0
+    }
+  }
+}
+
+fn World.call(edit self, call: Call, is_confirmable: Bool = true) {
+  @bench.request_id +%= 1
+  @exchange(call, if is_confirmable { :confirmable } else { :non_confirmable }, @bench.request_id)
+}
+
+fn World.repeat_call(edit self, back: Back) {
+  place = @exchanges.size - 1 - back
+  Exchange { call, sent, reply, at } = copy @exchanges.get(place) else return
+  if @now < at + 247_000 {
+    again = @bench.hub.receive(peer(call.datagram(0).0), sent.encode(), @bench.now)
+    expect again == if sent.kind is :confirmable { reply } else { none }
+  } else {
+    @exchanges.remove(place)
+    @exchange(call, sent.kind, sent.id)
+  }
+}
+
+fn World.apply(edit self, step: Step) {
+  match step {
+    :write(number, value) => @call(:write(number, value))
+    :register(who, asked) => @call(:register(who, asked))
+    :call(call, is_confirmable) => @call(call, is_confirmable)
+    :repeat_call(back) => @repeat_call(back)
+    :acknowledge(who) => @answer(who.port, :acknowledgment, @last_ids.get(who) else return)
+    :reset(who) => @answer(who.port, :reset, @last_ids.get(who) else return)
+    :answer_any(port, back, is_reset) => {
+      id = @notice_ids.get(@notice_ids.size - 1 - back) else return
+      @answer(port, if is_reset { :reset } else { :acknowledgment }, id)
+    }
     :toggle_answering(port) => @is_answering[port] = not @is_answering[port]
     :stall(span) => @stall(span.ms)
     :give_one_turn => @give_one_turn()
