@@ -25,8 +25,8 @@
 
 ## Other rules
 - A value has 1 to 256 bytes of UTF-8, and whitespace around it is dropped.
-- Numbers are compared to six decimal places, so `20` and `20.0` are the same, but are sent as the
-  machine wrote them. One beyond about ±9.2e12 is refused with 4.00.
+- Numbers are compared to the nearest millionth, with ties to even, so `20` and `20.0` are the same,
+  but are sent as the machine wrote them. One beyond about ±9.2e12 is refused with 4.00.
 - An observer gets the value that's current at its turn. One that was replaced sooner is skipped.
 - Writes take effect in the order that they arrive.
 - The response to a registration counts as a notice: it starts a quiet period, and changes are

@@ -1,5 +1,6 @@
 // A machine's readings: what they're called, what they hold, and what counts as a change.
-import decimal
+import decimal { Written }
+import ./rounding
 
 pub const max_value_size = 256
 
@@ -11,22 +12,48 @@ pub type Step = Number where it >= 0
 
 // `text` is what the machine wrote. It's either a number, or words such as "cutting".
 pub type Value { pub readonly text: Text, pub readonly number: Number? }
+  // The number is the one that the text spells, exactly or else to the nearest millionth.
+  claim if decimal.split(@text) is some(written) {
+    @number is some(number)
+      and if Number.read(@text) is some(exact) {
+        number == exact
+      } else {
+        is_nearest(number, written)
+      }
+  } else {
+    @number is none
+  }
+
+spec fn is_nearest(number: Number, written: Written) -> Bool {
+  size = if written.is_negative { -number.units } else { number.units }
+  rounding.is_nearest(size, written.whole.bytes + written.fraction.bytes, written.scale() + 6)
+}
 
 pub type BadValue = too_long | not_text | empty | number_too_large
 
 pub fn Value.read(payload: [u8]) -> Value fails BadValue {
+  claim if succeeds { result.text == payload.utf8()?.trim() }
+  claim if payload.size <= 256 and payload.utf8() is some(given) and not given.trim().is_empty() {
+    succeeds or (decimal.split(given.trim()) is not none and Number.read(given.trim()) is none)
+  }
+
   if payload.size > max_value_size { fail :too_long }
   text = (payload.utf8() else fail :not_text).trim()
   if text.is_empty() { fail :empty }
-  if decimal.split(text) is none { return Value { text, number: none } }
+  written = decimal.split(text) else return Value { text, number: none }
 
   // A number that doesn't fit is refused. As words, it would slip past every observer's step.
-  number = Number.read(text) else rounded(text) else fail :number_too_large
+  number = Number.read(text) else rounded(written) else fail :number_too_large
   Value { text, number }
 }
 
 // Machines often print floats in full, as in 21.299999999999997.
-fn rounded(text: Str) -> Number? { Number.from_float(try text.to_float(), :half_even) }
+fn rounded(written: Written) -> Number? {
+  claim if result is some(number) { is_nearest(number, written) }
+
+  size = try rounding.nearest(written.digits(), written.scale() + 6)
+  Number.units(if written.is_negative { -size } else { size })
+}
 
 // Steps only apply between two numbers. With words on either side, any difference counts.
 pub spec fn is_change(from: Value, to: Value, step: Step) -> Bool {

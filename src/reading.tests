@@ -12,6 +12,28 @@ test number_in {
   "nan"                => none
 }
 
+test "a number is rounded from all of its digits, and not by way of a float" {
+  expect number_in("1799000000.123456501") == 1_799_000_000.123457
+  expect number_in("-9000000000000.0000011") == -9_000_000_000_000.000001
+  expect number_in("0.00000050000000000000000001") == 0.000001
+  expect number_in("9223372036854.7758074") == 9_223_372_036_854.775807
+  expect Value.read("9223372036854.7758075") fails :number_too_large
+  expect has_moved("9000000000000.0000001", "9000000000000.0005001", 0.0005)
+}
+
+test "a tie goes to the even millionth, and any exponent is read" {
+  expect number_in(each("0.0000015", "0.000002500", "25e-7", "2e-0006")) == 0.000002
+  expect number_in(each("5e-7", "-.0000005", "9e-8", "0e99999999999999999999")) == 0
+  expect number_in("6e-7") == 0.000001 and number_in("-1e0001") == -10
+  expect Value.read("1e99999999999999999999") fails :number_too_large
+}
+
+test "a number with nine places is within half a millionth" (millionths: Int, more: u16) {
+  billionths = i128(millionths / 2) * 1000 + more
+  number = number_in(decimal.text(billionths, 9)) else panic("not a number")
+  expect -500 <= i128(number.units) * 1000 - billionths <= 500
+}
+
 expect Value.read("007\n").text == "007"
 expect Value.read("x".repeat(256)) succeeds
 expect Value.read("x".repeat(257)) fails :too_long
