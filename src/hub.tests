@@ -447,6 +447,30 @@ test "a client that has used up its message ids gets the latest value once some 
   expect bench.due_notices().map(((_, notice)) => summary(notice)) == List.filled(256, "2.05 259")
 }
 
+test "a check is retried and runs out on time, even if its client has no ids left" {
+  var bench = Bench()
+  _ = bench.write("red/temp", "20")
+  _ = bench.ask(0, observe("red/temp", "t", 0))
+  _ = bench.write("red/temp", "21")
+  (_, check) = bench.due_notices()[0]
+  for _ in 1..65_536 { _ = bench.hub.ids.next_for(peer(0), bench.now) }
+  _ = bench.write("red/temp", each("21", "22"))
+
+  // After 247 s, the check's id may stand for another notice.
+  var retried_at = List<Int>()
+  for second in 1..=250 {
+    bench.now += 1s
+    for (_, notice) in bench.due_notices() {
+      expect notice == check
+      retried_at.push(second)
+    }
+
+    expect (bench.hub.next_deadline() is none) == (second >= 62)
+  }
+
+  expect retried_at == [2, 6, 14, 30]
+}
+
 test "a machine's quota of readings stops only its new ones" {
   var bench = Bench()
   for n in 0..1000 { expect bench.write("red/{n}", "1") == "2.01" }

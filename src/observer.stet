@@ -92,14 +92,16 @@ spec fn Observer.attempts(self) -> Int {
 // After `notify` or `repeat`, the caller has to send `last`, with the last of `message_ids`.
 pub type Action = wait | notify | repeat | forget
 
-// A new notice gets `message_id`, and a new check waits for `ack_timeout` at first.
+// A new notice gets `message_id`, and a new check waits for `ack_timeout` at first. With no id to
+// spare, a check that's under way can still be repeated.
 pub fn Observer.wake(
   edit self,
   current: Value,
   now: MonotonicTime,
-  message_id: u16,
+  message_id: u16?,
   ack_timeout: AckTimeout,
 ) -> Action {
+  proved require message_id is not none or @is_being_checked()
   claim (result is :wait) == (now < (old self).due_at(current))
   claim if result is :wait { self == old self }
   claim @conditions == old @conditions
@@ -152,7 +154,9 @@ pub fn Observer.wake(
     every earlier in old @message_ids { @message_ids.has(earlier) }
   }
 
-  claim if result is :repeat { (old self).is_being_checked() }
+  claim if result is :repeat {
+    (old self).is_being_checked() and (message_id is none or not @is_owed_notice(current, now))
+  }
 
   // An observer is forgotten when its fifth attempt runs out, and only then.
   claim (result is :forget) == ((old self).attempts() == 5 and now >= (old self).due_at(current))
@@ -166,15 +170,15 @@ pub fn Observer.wake(
 
       // A notice that's due takes the retry's place, and the attempts still add up.
       if now < @notice_due_at(current) { return :repeat }
-      @message_ids.push(message_id)
+      @message_ids.push(message_id else return :repeat)
     }
     :answered(at, unchecked) if unchecked + 1 < notices_per_check and now - at < check_interval => {
       @contact = :answered(at, unchecked + 1)
-      @message_ids = [message_id]
+      @message_ids = [message_id else never]
     }
     :registered | :answered(..) => {
       @contact = :checking(1, ack_timeout, now + ack_timeout)
-      @message_ids = [message_id]
+      @message_ids = [message_id else never]
     }
   }
 

@@ -139,9 +139,14 @@ pub fn Roster.wake_next(
   id = try @timers.first_due(now)
   edit entry = @entries.get(id) else panic("only observers have timers")
   current = entry.current(readings)
-  fresh_id = ids.next_for(id.client, now) catch exhausted {
-    @timers.set(id, exhausted.until)
-    return none
+  fresh_id = some(ids.next_for(id.client, now)) catch exhausted {
+    // A check can't wait, since by then its own id could have gone to another notice.
+    if not entry.observer.is_being_checked() {
+      @timers.set(id, exhausted.until)
+      return none
+    }
+
+    none
   }
 
   unindex_messages(edit @by_message, id, entry.observer.message_ids)
