@@ -9,10 +9,25 @@ pub type Timers<K: Key + Copy + Owned> {
   queue: SortedMap<Place, K> = SortedMap(),
   times_set: Int = 0,
 }
+  // The queue has each key at its place, and nothing else.
+  claim @queue.is_valid()
+  claim every key, place in @places { @queue.get(place) == key and place.1 <= @times_set }
+  claim every entry in @queue.entries() { @places.get(entry.value) == entry.key }
 
-pub fn Timers.new<K: Key + Copy + Owned>() -> Timers<K> { Timers {} }
+pub spec fn Timers.deadline_of(self, key: K) -> MonotonicTime? { (try @places.get(key)).0 }
+
+pub fn Timers.new<K: Key + Copy + Owned>() -> Timers<K> {
+  claim every key: K { result.deadline_of(key) is none }
+
+  Timers {}
+}
 
 pub fn Timers.set(edit self, key: K, deadline: MonotonicTime) {
+  claim @deadline_of(key) == deadline
+  claim every other: K {
+    other == key or @deadline_of(other) == (old self).deadline_of(other)
+  }
+
   if @places.get(key) is some(place) and place.0 == deadline { return }
   @times_set += 1
   place = (deadline, @times_set)
@@ -21,13 +36,27 @@ pub fn Timers.set(edit self, key: K, deadline: MonotonicTime) {
 }
 
 pub fn Timers.cancel(edit self, key: K) {
+  claim @deadline_of(key) is none
+  claim every other: K {
+    other == key or @deadline_of(other) == (old self).deadline_of(other)
+  }
+
   if @places.swap_remove(key) is some(place) { _ = @queue.remove(place) }
 }
 
-pub fn Timers.next_deadline(self) -> MonotonicTime? { (try @queue.first()).key.0 }
+pub fn Timers.next_deadline(self) -> MonotonicTime? {
+  claim every key: K {
+    if @deadline_of(key) is some(deadline) { result is some(next) and next <= deadline }
+  }
+
+  (try @queue.first()).key.0
+}
 
 // The key keeps its place until it's set again or canceled.
 pub fn Timers.first_due(self, now: MonotonicTime) -> K? {
+  claim (result is not none) == (@next_deadline() is some(next) and next <= now)
+  claim if result is some(key) { @deadline_of(key) == @next_deadline() }
+
   first = try @queue.first()
   if first.key.0 <= now { first.value } else { none }
 }
