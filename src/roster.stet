@@ -27,11 +27,21 @@ fn Entry.current(self, readings: Machines) -> read Value {
 type MessageIndex = Map<(Peer, u16), ObserverId>
 
 fn index_messages(edit index: MessageIndex, id: ObserverId, message_ids: [u16]) {
+  claim every key: (Peer, u16) {
+    is_named = key.0 == id.client and message_ids.has(key.1)
+    index.get(key) == if is_named { some(id) } else { (old index).get(key) }
+  }
+
   for message_id in message_ids { index[(id.client, message_id)] = id }
 }
 
 // An old message's id may since have gone to another of the client's observers.
 fn unindex_messages(edit index: MessageIndex, id: ObserverId, message_ids: [u16]) {
+  claim every key: (Peer, u16) {
+    is_named = key.0 == id.client and message_ids.has(key.1) and (old index).get(key) == id
+    index.get(key) == if is_named { none } else { (old index).get(key) }
+  }
+
   for message_id in message_ids {
     if index.get((id.client, message_id)) == id { index.swap_remove((id.client, message_id)) }
   }
@@ -45,6 +55,19 @@ pub type Roster {
   count_by_host: Map<Addr?, Int> = Map(),
   timers: Timers<ObserverId> = Timers(),
 }
+  claim every id, entry in @entries { @by_reading.get(entry.name) is some(ids) and ids.has(id) }
+  claim every name, ids in @by_reading {
+    every id in ids { @entries.get(id) is some(entry) and entry.name == name }
+  }
+  claim every key, id in @by_message {
+    key.0 == id.client and @entries.get(id) is some(entry) and entry.observer.message_ids.has(key.1)
+  }
+  claim every host: Addr? {
+    (@count_by_host.get(host) else 0)
+      == @entries.entry_list().count(pair => host_of(pair.key) == host)
+  }
+  claim every id: ObserverId { @entries.has(id) == (@timers.deadline_of(id) is not none) }
+  claim @entries.size <= 50_000 and every _, count in @count_by_host { 1 <= count <= 1000 }
 
 pub fn Roster.new() -> Roster { Roster {} }
 
@@ -89,18 +112,18 @@ pub fn Roster.remove(edit self, id: ObserverId) -> ignorable Observer? {
   @timers.cancel(id)
   unindex_messages(edit @by_message, id, entry.observer.message_ids)
 
-  edit same_reading = @by_reading.get(entry.name) else panic("every observer is indexed")
+  edit same_reading = @by_reading.get(entry.name) else never
   same_reading.swap_remove(id)
   if same_reading.is_empty() { @by_reading.swap_remove(entry.name) }
 
-  edit host_count = @count_by_host.get(host_of(id)) else panic("every observer is counted")
+  edit host_count = @count_by_host.get(host_of(id)) else never
   if host_count > 1 { host_count -= 1 } else { @count_by_host.swap_remove(host_of(id)) }
   entry.observer
 }
 
 pub fn Roster.reading_changed(edit self, name: Name, current: Value) {
   for id in @by_reading.get(name) else return {
-    entry = @entries.get(id) else panic("only observers are indexed")
+    entry = @entries.get(id) else never
     @timers.set(id, entry.observer.due_at(current))
   }
 }
@@ -113,7 +136,7 @@ pub fn Roster.acknowledge(
   now: MonotonicTime,
 ) {
   id = @by_message.get((client, message_id)) else return
-  edit entry = @entries.get(id) else panic("only observers are indexed")
+  edit entry = @entries.get(id) else never
   entry.observer.acknowledge(message_id, now)
   @timers.set(id, entry.observer.due_at(entry.current(readings)))
 }
@@ -137,7 +160,7 @@ pub fn Roster.wake_next(
   now: MonotonicTime,
 ) -> Delivery? {
   id = try @timers.first_due(now)
-  edit entry = @entries.get(id) else panic("only observers have timers")
+  edit entry = @entries.get(id) else never
   current = entry.current(readings)
   fresh_id = some(ids.next_for(id.client, now)) catch exhausted {
     // A check can't wait, since by then its own id could have gone to another notice.
@@ -156,7 +179,7 @@ pub fn Roster.wake_next(
   match action {
     :wait => none
     :notify | :repeat => {
-      message_id = entry.observer.message_ids.last() else panic("a notice has an id")
+      message_id = entry.observer.message_ids.last() else never
       Delivery { to: id, observer: entry.observer, message_id }
     }
     :forget => {
