@@ -89,6 +89,11 @@ spec fn Observer.attempts(self) -> Int {
   if @contact is :checking(attempts, _, _) { attempts } else { 0 }
 }
 
+// Whether the fifth attempt of a check has had its time, with no answer to any of them.
+pub spec fn Observer.has_run_out(self, now: MonotonicTime) -> Bool {
+  @contact is :checking(5, _, retry_at) and now >= retry_at
+}
+
 // After `notify` or `repeat`, the caller has to send `last`, with the last of `message_ids`.
 pub type Action = wait | notify | repeat | forget
 

@@ -15,7 +15,7 @@ pub const max_observers_per_host = 1000
 // A client tells its observations apart only by their tokens, so it has one for each token.
 pub data ObserverId { client: Peer, token: Token }
 
-data Entry { name: Name, observer: Observer }
+pub data Entry { name: Name, observer: Observer }
 
 fn Entry.current(self, readings: Machines) -> read Value {
   from readings
@@ -63,11 +63,31 @@ pub type Roster {
     key.0 == id.client and @entries.get(id) is some(entry) and entry.observer.message_ids.has(key.1)
   }
   claim every host: Addr? {
-    (@count_by_host.get(host) else 0)
-      == @entries.entry_list().count(pair => host_of(pair.key) == host)
+    (@count_by_host.get(host) else 0) == count_from(host, @entries)
   }
   claim every id: ObserverId { @entries.has(id) == (@timers.deadline_of(id) is not none) }
   claim @entries.size <= 50_000 and every _, count in @count_by_host { 1 <= count <= 1000 }
+  // A message's id leads to its observer for as long as it can be answered, unless another of the
+  // client's observers has the same id.
+  claim every method {
+    every key, id in old @by_message {
+      @by_message.get(key) == id or not @is_answered_by(id, key.0, key.1) or any other: ObserverId {
+        other != id
+          and (@is_answered_by(other, key.0, key.1)
+            or (old self).is_answered_by(other, key.0, key.1))
+      }
+    }
+  }
+
+pub spec fn Roster.entry(self, id: ObserverId) -> Entry? { @entries.get(id) }
+
+spec fn Roster.is_answered_by(self, id: ObserverId, client: Peer, message_id: u16) -> Bool {
+  id.client == client and @entry(id) is some(entry) and entry.observer.message_ids.has(message_id)
+}
+
+spec fn count_from(host: Addr?, entries: Map<ObserverId, Entry>) -> Int {
+  entries.entry_list().count(pair => host_of(pair.key) == host)
+}
 
 pub fn Roster.new() -> Roster { Roster {} }
 
@@ -92,8 +112,18 @@ pub fn Roster.register(
     other == id or @entries.get(other) == (old @entries).get(other)
   }
 
-  // Registering again never adds an observer.
-  claim if (old @entries).has(id) { @entries.size <= (old @entries).size }
+  // The observer starts afresh, with what it has just asked for.
+  claim if result is some(added) {
+    added.conditions == conditions and added.last.sent_at == now and not added.is_being_checked()
+  }
+
+  // Registering again neither adds an observer nor drops one. A new one is refused just at a quota.
+  claim if (old @entries).has(id) {
+    result is not none and @entries.size == (old @entries).size
+  } else {
+    (result is none)
+      == (old @entries.size == 50_000 or count_from(host_of(id), old @entries) == 1000)
+  }
 
   replaced = @remove(id)
   host_count = @count_by_host.get(host_of(id)) else 0
@@ -108,6 +138,11 @@ pub fn Roster.register(
 }
 
 pub fn Roster.remove(edit self, id: ObserverId) -> ignorable Observer? {
+  claim result == (old self).entry(id)?.observer
+  claim every other: ObserverId {
+    @entry(other) == if other == id { none } else { (old self).entry(other) }
+  }
+
   entry = try @entries.swap_remove(id)
   @timers.cancel(id)
   unindex_messages(edit @by_message, id, entry.observer.message_ids)
@@ -135,6 +170,15 @@ pub fn Roster.acknowledge(
   message_id: u16,
   now: MonotonicTime,
 ) {
+  claim if (old @by_message).get((client, message_id)) is some(id) {
+    @entry(id) is some(entry) and not entry.observer.is_being_checked()
+  }
+
+  // An answer keeps nobody else alive.
+  claim every id: ObserverId {
+    (old self).is_answered_by(id, client, message_id) or @entry(id) == (old self).entry(id)
+  }
+
   id = @by_message.get((client, message_id)) else return
   edit entry = @entries.get(id) else never
   entry.observer.acknowledge(message_id, now)
@@ -143,6 +187,11 @@ pub fn Roster.acknowledge(
 
 // A client resets a notice to say that it's no longer interested.
 pub fn Roster.reset(edit self, client: Peer, message_id: u16) {
+  claim if (old @by_message).get((client, message_id)) is some(id) { @entry(id) is none }
+  claim every id: ObserverId {
+    (old self).is_answered_by(id, client, message_id) or @entry(id) == (old self).entry(id)
+  }
+
   id = @by_message.get((client, message_id)) else return
   @remove(id)
 }
@@ -159,6 +208,16 @@ pub fn Roster.wake_next(
   edit ids: MessageIds,
   now: MonotonicTime,
 ) -> Delivery? {
+  claim if result is some(sent) {
+    @entry(sent.to)?.observer == sent.observer
+      and @by_message.get((sent.to.client, sent.message_id)) == sent.to
+  }
+
+  // Nothing counts as sent that isn't, and nobody is dropped before their fifth attempt runs out.
+  claim every id, was in old @entries {
+    result?.to == id or @entry(id) == was or (@entry(id) is none and was.observer.has_run_out(now))
+  }
+
   id = try @timers.first_due(now)
   edit entry = @entries.get(id) else never
   current = entry.current(readings)
