@@ -25,6 +25,7 @@ pub type Hub {
   ids: MessageIds = MessageIds(),
   replies: Replies = Replies(),
 }
+  claim @roster.is_on_schedule(@machines)
 
 // Observe numbers count from `epoch`.
 pub fn Hub.new(take keys: Tokens, epoch: MonotonicTime) -> Hub {
@@ -32,7 +33,24 @@ pub fn Hub.new(take keys: Tokens, epoch: MonotonicTime) -> Hub {
 }
 
 // When `wake_next` will next have something to do, unless a datagram arrives first.
-pub fn Hub.next_deadline(self) -> MonotonicTime? { @roster.next_deadline() }
+pub fn Hub.next_deadline(self) -> MonotonicTime? {
+  // The server never sleeps while a notice is owed and could be sent.
+  claim every id: ObserverId {
+    every now: MonotonicTime {
+      if @can_notify(id, now) { result is some(deadline) and deadline <= now }
+    }
+  }
+
+  @roster.next_deadline()
+}
+
+spec fn Hub.can_notify(self, id: ObserverId, now: MonotonicTime) -> Bool {
+  @roster.entry(id) is some(entry)
+    and @machines.value(entry.name) is some(current)
+    and entry.observer.is_owed_notice(current, now)
+    and not entry.observer.is_being_checked()
+    and not @roster.is_short_of_ids(id.client, now)
+}
 
 // Gives one observer its turn, if any is due, and returns what to send to it.
 pub fn Hub.wake_next(edit self, now: MonotonicTime) -> (Peer, Message)? {

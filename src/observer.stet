@@ -78,7 +78,7 @@ pub fn Observer.due_at(self, current: Value) -> MonotonicTime {
   if @contact is :checking(_, _, retry_at) { retry_at } else { @notice_due_at(current) }
 }
 
-spec fn Observer.is_owed_notice(self, current: Value, now: MonotonicTime) -> Bool {
+pub spec fn Observer.is_owed_notice(self, current: Value, now: MonotonicTime) -> Bool {
   is_quiet = now < @last.sent_at + @conditions.gap
   is_silence_up = now >= @last.sent_at + @conditions.silence
   not is_quiet and (is_change(@last.value, current, @conditions.step) or is_silence_up)

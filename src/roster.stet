@@ -19,8 +19,9 @@ pub data Entry { name: Name, observer: Observer }
 
 fn Entry.current(self, readings: Machines) -> read Value {
   from readings
+  proved require readings.value(@name) is not none
 
-  readings.value(@name) else panic("a reading is never removed")
+  readings.value(@name) else never
 }
 
 // An acknowledgment or a reset has no token, only the id of the message that it answers.
@@ -47,13 +48,17 @@ fn unindex_messages(edit index: MessageIndex, id: ObserverId, message_ids: [u16]
   }
 }
 
-// The other fields are indexes of `entries`.
+// A client had used up its message ids, and had to wait for more.
+data Shortage { client: Peer, until: MonotonicTime }
+
+// The maps and the timers are indexes of `entries`.
 pub type Roster {
   entries: Map<ObserverId, Entry> = Map(),
   by_reading: Map<Name, Set<ObserverId>> = Map(),
   by_message: MessageIndex = Map(),
   count_by_host: Map<Addr?, Int> = Map(),
   timers: Timers<ObserverId> = Timers(),
+  shortages: ProofOnly<List<Shortage>> = proof_only([]),
 }
   claim every id, entry in @entries { @by_reading.get(entry.name) is some(ids) and ids.has(id) }
   claim every name, ids in @by_reading {
@@ -78,6 +83,24 @@ pub type Roster {
       }
     }
   }
+  claim every method except [wake_next] { @shortages == old @shortages }
+
+// Every observer has a timer at its due time, or else at the end of its client's shortage of ids.
+pub spec fn Roster.is_on_schedule(self, readings: Machines) -> Bool {
+  every id, entry in @entries {
+    readings.value(entry.name) is some(current)
+      and @timers.deadline_of(id) is some(deadline)
+      and if deadline > entry.observer.due_at(current) and not entry.observer.is_being_checked() {
+        @shortages.has(Shortage { client: id.client, until: deadline })
+      } else {
+        deadline == entry.observer.due_at(current)
+      }
+  }
+}
+
+pub spec fn Roster.is_short_of_ids(self, client: Peer, now: MonotonicTime) -> Bool {
+  any shortage in @shortages { shortage.client == client and now < shortage.until }
+}
 
 pub spec fn Roster.entry(self, id: ObserverId) -> Entry? { @entries.get(id) }
 
@@ -125,6 +148,9 @@ pub fn Roster.register(
       == (old @entries.size == 50_000 or count_from(host_of(id), old @entries) == 1000)
   }
 
+  claim if result is some(added) { @timers.deadline_of(id) == added.due_at(current) }
+  claim @timers.differ_only_in(id, old @timers)
+
   replaced = @remove(id)
   host_count = @count_by_host.get(host_of(id)) else 0
   if @entries.size >= max_observers or host_count >= max_observers_per_host { return none }
@@ -143,6 +169,8 @@ pub fn Roster.remove(edit self, id: ObserverId) -> ignorable Observer? {
     @entry(other) == if other == id { none } else { (old self).entry(other) }
   }
 
+  claim @timers.differ_only_in(id, old @timers)
+
   entry = try @entries.swap_remove(id)
   @timers.cancel(id)
   unindex_messages(edit @by_message, id, entry.observer.message_ids)
@@ -157,7 +185,27 @@ pub fn Roster.remove(edit self, id: ObserverId) -> ignorable Observer? {
 }
 
 pub fn Roster.reading_changed(edit self, name: Name, current: Value) {
-  for id in @by_reading.get(name) else return {
+  claim identical(@entries, old @entries)
+  claim every id, entry in @entries {
+    @timers.deadline_of(id)
+      == if entry.name == name {
+        entry.observer.due_at(current)
+      } else {
+        (old @timers).deadline_of(id)
+      }
+  }
+
+  observers = @by_reading.get(name) else return
+  for id in observers {
+    invariant every other: ObserverId {
+      @timers.deadline_of(other)
+        == if observers.has(other) and not _rest.has(other) {
+          @entries.get(other)?.observer.due_at(current)
+        } else {
+          (old @timers).deadline_of(other)
+        }
+    }
+
     entry = @entries.get(id) else never
     @timers.set(id, entry.observer.due_at(current))
   }
@@ -170,6 +218,8 @@ pub fn Roster.acknowledge(
   message_id: u16,
   now: MonotonicTime,
 ) {
+  proved require @is_on_schedule(readings)
+  claim @is_on_schedule(readings)
   claim if (old @by_message).get((client, message_id)) is some(id) {
     @entry(id) is some(entry) and not entry.observer.is_being_checked()
   }
@@ -208,9 +258,21 @@ pub fn Roster.wake_next(
   edit ids: MessageIds,
   now: MonotonicTime,
 ) -> Delivery? {
+  proved require @is_on_schedule(readings)
+  claim @is_on_schedule(readings)
+  claim @shortages == old @shortages
+    or any MessageIds.next_for(client: asker) failed exhausted {
+      @shortages == old @shortages + [Shortage { client: asker, until: exhausted.until }]
+    }
+
   claim if result is some(sent) {
     @entry(sent.to)?.observer == sent.observer
       and @by_message.get((sent.to.client, sent.message_id)) == sent.to
+  }
+
+  // A turn that's due is never wasted.
+  claim if (old self).next_deadline() is some(deadline) and deadline <= now {
+    result is not none or @entries.size < old @entries.size or @shortages.size > old @shortages.size
   }
 
   // Nothing counts as sent that isn't, and nobody is dropped before their fifth attempt runs out.
@@ -225,6 +287,7 @@ pub fn Roster.wake_next(
     // A check can't wait, since by then its own id could have gone to another notice.
     if not entry.observer.is_being_checked() {
       @timers.set(id, exhausted.until)
+      @shortages = proof_only(@shortages + [Shortage { client: id.client, until: exhausted.until }])
       return none
     }
 

@@ -16,6 +16,12 @@ pub type Timers<K: Key + Copy + Owned> {
 
 pub spec fn Timers.deadline_of(self, key: K) -> MonotonicTime? { (try @places.get(key)).0 }
 
+pub spec fn Timers.differ_only_in(self, key: K, earlier: Timers<K>) -> Bool {
+  every other: K {
+    other == key or @deadline_of(other) == earlier.deadline_of(other)
+  }
+}
+
 pub fn Timers.new<K: Key + Copy + Owned>() -> Timers<K> {
   claim every key: K { result.deadline_of(key) is none }
 
@@ -24,9 +30,7 @@ pub fn Timers.new<K: Key + Copy + Owned>() -> Timers<K> {
 
 pub fn Timers.set(edit self, key: K, deadline: MonotonicTime) {
   claim @deadline_of(key) == deadline
-  claim every other: K {
-    other == key or @deadline_of(other) == (old self).deadline_of(other)
-  }
+  claim @differ_only_in(key, old self)
 
   if @places.get(key) is some(place) and place.0 == deadline { return }
   @times_set += 1
@@ -37,9 +41,7 @@ pub fn Timers.set(edit self, key: K, deadline: MonotonicTime) {
 
 pub fn Timers.cancel(edit self, key: K) {
   claim @deadline_of(key) is none
-  claim every other: K {
-    other == key or @deadline_of(other) == (old self).deadline_of(other)
-  }
+  claim @differ_only_in(key, old self)
 
   if @places.swap_remove(key) is some(place) { _ = @queue.remove(place) }
 }
