@@ -3,7 +3,7 @@ import net { Peer }
 import server/config { Tokens }
 import ./conditions { Conditions }
 import ./machines { Machines }
-import ./message { Kind, Message }
+import ./message { Kind, Message, Option }
 import ./message_ids { MessageIds }
 import ./observer { Observer }
 import ./reading { Value }
@@ -54,6 +54,16 @@ spec fn Hub.can_notify(self, id: ObserverId, now: MonotonicTime) -> Bool {
 
 // Gives one observer its turn, if any is due, and returns what to send to it.
 pub fn Hub.wake_next(edit self, now: MonotonicTime) -> (Peer, Message)? {
+  claim if result is some((client, sent)) {
+    id = ObserverId { client, token: sent.token }
+    @roster.has_had_turn(id, old @roster, @machines, now)
+      and @roster.entry(id) is some(entry)
+      and @is_notice_for(entry.observer, sent.code, sent.options, sent.payload)
+      and sent.kind
+        == if entry.observer.is_being_checked() { Kind.confirmable } else { Kind.non_confirmable }
+      and @roster.addressee(client, sent.id) == id
+  }
+
   delivery = try @roster.wake_next(@machines, edit @ids, now)
   notice = @notice_for(delivery.observer)
   kind: Kind = if delivery.observer.is_being_checked() { :confirmable } else { :non_confirmable }
@@ -136,6 +146,18 @@ fn Hub.read(self, asked: Request) -> Value fails Refusal {
 
 fn Hub.observe(edit self, asker: ObserverId, asked: Request, now: MonotonicTime) -> Response
     fails Refusal {
+  // The response is the observer's first notice, and follows the last of the one that it replaces.
+  claim if succeeds and @roster.entry(asker) is some(entry) {
+    entry.name == asked.name()
+      and entry.observer.conditions == Conditions.read(asked.query)
+      and entry.observer.last.value == @machines.value(entry.name)
+      and @is_notice_for(entry.observer, result.code, result.options, result.payload)
+  }
+
+  claim if succeeds and (old @roster).entry(asker) is some(was) {
+    @roster.entry(asker) is some(entry) and entry.observer.last.follows(was.observer.last)
+  }
+
   current = @read(asked)
   added = @roster.register(asker, asked.name(), Conditions.read(asked.query), current, now)
 
@@ -143,7 +165,22 @@ fn Hub.observe(edit self, asker: ObserverId, asked: Request, now: MonotonicTime)
   @notice_for(added else return content(current, 0s))
 }
 
+// The numbers are the RFCs': 2.05 is Content, option 6 is Observe and option 14 is Max-Age.
+spec fn Hub.is_notice_for(self, to: Observer, code: u8, options: [Option], payload: [u8]) -> Bool {
+  code == 0x45
+    and payload == to.last.value.text.bytes
+    and has_option(options, 6, to.last.observe_number(@epoch))
+    and has_option(options, 14, to.conditions.silence.seconds() + 5)
+}
+
+spec fn has_option(options: [Option], number: Int, value: Int) -> Bool {
+  (any option in options { option.number == number })
+    and every option in options { option.number != number or big_endian(option.value) == value }
+}
+
 fn Hub.notice_for(self, to: Observer) -> Response {
+  claim @is_notice_for(to, result.code, result.options, result.payload)
+
   var notice = content(to.last.value, to.conditions.silence + freshness_margin)
   notice.options.push(OptionName.observe.holding(to.last.observe_number(@epoch)))
   notice

@@ -8,7 +8,12 @@ const stamp_tick = 50us
 
 // `stamp` puts an observer's notices in order. It follows the clock, so that it still rises after
 // the observer has been forgotten and has registered again.
-pub data Notice { value: Value, sent_at: MonotonicTime, stamp: MonotonicTime }
+pub type Notice {
+  pub readonly value: Value,
+  pub readonly sent_at: MonotonicTime,
+  pub readonly stamp: MonotonicTime,
+}
+  claim @stamp >= @sent_at
 
 fn notice_of(value: Value, now: MonotonicTime, last_stamp: MonotonicTime?) -> Notice {
   stamp = if last_stamp is some(last) { max(now, last + stamp_tick) } else { now }
@@ -16,7 +21,29 @@ fn notice_of(value: Value, now: MonotonicTime, last_stamp: MonotonicTime?) -> No
 }
 
 pub fn Notice.observe_number(self, epoch: MonotonicTime) -> u32 {
-  u32(((@stamp - epoch) / stamp_tick).floor_mod(1 << 24))
+  claim result < 1 << 24
+
+  ticks = (@stamp - epoch).micros().floor_div(stamp_tick.micros())
+  u32(ticks.floor_mod(1 << 24))
+}
+
+// The stamp has moved by a tick or more, but by no more than the clock has.
+pub spec fn Notice.follows(self, earlier: Notice) -> Bool {
+  @stamp >= earlier.stamp + stamp_tick
+    and @stamp - earlier.stamp <= max(stamp_tick, @sent_at - earlier.sent_at)
+}
+
+// A gadget throws away a notice that fails this test, from section 3.4 of RFC 7641. It ignores the
+// numbers after 128 s, so 400 s leaves room for delays.
+pub spec fn Notice.looks_newer_than(self, earlier: Notice, epoch: MonotonicTime) -> Bool {
+  rise = Int(@observe_number(epoch)) - Int(earlier.observe_number(epoch))
+  0 < rise < 1 << 23 or rise < -(1 << 23) or @sent_at - earlier.sent_at > 400s
+}
+
+// Stamps stop at the end of the clock, which is 18,000 years away.
+pub proof fn observe_numbers_rise(earlier: Notice, later: Notice, epoch: MonotonicTime) {
+  require later.follows(earlier), later.stamp < MonotonicTime.distant_future()
+  claim later.looks_newer_than(earlier, epoch)
 }
 
 // A check is a notice that has to be acknowledged. The first notice after a registration is one, so
@@ -119,7 +146,7 @@ pub fn Observer.wake(
 
   // Changes are measured from what was last sent, and from nothing else.
   claim if result is :notify {
-    @last.value == current and @last.sent_at == now
+    @last.value == current and @last.sent_at == now and @last.follows(old @last)
   } else {
     @last == old @last
   }

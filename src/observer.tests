@@ -93,3 +93,11 @@ test "a late answer to an earlier attempt counts, but one to an earlier check do
   observer.acknowledge(2, start + 2m)
   expect observer.is_being_checked()
 }
+
+test "Observe numbers rise across the epoch" {
+  now = Clock.monotonic()
+  var observer = Observer(Conditions.read([]), value("1"), now)
+  expect observer.last.observe_number(now + 1us) == 0xff_ffff
+  expect observer.wake(value("2"), now, 1, 2s) is :notify
+  expect observer.last.observe_number(now + 1us) == 0
+}

@@ -22,6 +22,9 @@ pub table OptionName | number: u16 | min_size: Int | max_size: Int | repeats: Bo
 
 // A number is sent big-endian, with no leading zeros.
 pub fn OptionName.holding(self, number: u32) -> Option {
+  claim result.number == @number and big_endian(result.value) == number
+  claim if number < 1 << 24 { result.value.size <= 3 }
+
   bytes = number.be_bytes()
   Option { number: @number, value: copy bytes[number.leading_zeros() / 8..] }
 }

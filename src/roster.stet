@@ -104,6 +104,11 @@ pub spec fn Roster.is_short_of_ids(self, client: Peer, now: MonotonicTime) -> Bo
 
 pub spec fn Roster.entry(self, id: ObserverId) -> Entry? { @entries.get(id) }
 
+// Whom an acknowledgment or a reset would be taken to come from.
+pub spec fn Roster.addressee(self, client: Peer, message_id: u16) -> ObserverId? {
+  @by_message.get((client, message_id))
+}
+
 spec fn Roster.is_answered_by(self, id: ObserverId, client: Peer, message_id: u16) -> Bool {
   id.client == client and @entry(id) is some(entry) and entry.observer.message_ids.has(message_id)
 }
@@ -140,6 +145,10 @@ pub fn Roster.register(
     added.conditions == conditions and added.last.sent_at == now and not added.is_being_checked()
   }
 
+  claim if result is some(added) and (old self).entry(id) is some(was) {
+    added.last.follows(was.observer.last)
+  }
+
   // Registering again neither adds an observer nor drops one. A new one is refused just at a quota.
   claim if (old @entries).has(id) {
     result is not none and @entries.size == (old @entries).size
@@ -165,6 +174,12 @@ pub fn Roster.register(
 
 pub fn Roster.remove(edit self, id: ObserverId) -> ignorable Observer? {
   claim result == (old self).entry(id)?.observer
+  claim if result is none {
+    identical(@entries, old @entries)
+  } else {
+    @entries.size == old @entries.size - 1
+  }
+
   claim every other: ObserverId {
     @entry(other) == if other == id { none } else { (old self).entry(other) }
   }
@@ -220,7 +235,7 @@ pub fn Roster.acknowledge(
 ) {
   proved require @is_on_schedule(readings)
   claim @is_on_schedule(readings)
-  claim if (old @by_message).get((client, message_id)) is some(id) {
+  claim if (old self).addressee(client, message_id) is some(id) {
     @entry(id) is some(entry) and not entry.observer.is_being_checked()
   }
 
@@ -237,7 +252,7 @@ pub fn Roster.acknowledge(
 
 // A client resets a notice to say that it's no longer interested.
 pub fn Roster.reset(edit self, client: Peer, message_id: u16) {
-  claim if (old @by_message).get((client, message_id)) is some(id) { @entry(id) is none }
+  claim if (old self).addressee(client, message_id) is some(id) { @entry(id) is none }
   claim every id: ObserverId {
     (old self).is_answered_by(id, client, message_id) or @entry(id) == (old self).entry(id)
   }
@@ -250,6 +265,28 @@ pub fn Roster.next_deadline(self) -> MonotonicTime? { @timers.next_deadline() }
 
 // The observer's last notice, which has to be sent.
 pub data Delivery { to: ObserverId, observer: Observer, message_id: u16 }
+
+// The observer was owed the current value and now has it, or else its check is being repeated.
+pub spec fn Roster.has_had_turn(
+  self,
+  id: ObserverId,
+  earlier: Roster,
+  readings: Machines,
+  now: MonotonicTime,
+) -> Bool {
+  was = earlier.entry(id) else return false
+  entry = @entry(id) else return false
+  current = readings.value(was.name) else return false
+  last = entry.observer.last
+  is_new = was.observer.is_owed_notice(current, now)
+    and last.value == current
+    and last.sent_at == now
+    and last.follows(was.observer.last)
+  is_repeat = was.observer.is_being_checked() and last == was.observer.last
+  entry.name == was.name
+    and entry.observer.conditions == was.observer.conditions
+    and (is_new or is_repeat)
+}
 
 // Gives a turn to the observer that has been due for longest, if any is due.
 pub fn Roster.wake_next(
@@ -267,8 +304,10 @@ pub fn Roster.wake_next(
 
   claim if result is some(sent) {
     @entry(sent.to)?.observer == sent.observer
-      and @by_message.get((sent.to.client, sent.message_id)) == sent.to
+      and @addressee(sent.to.client, sent.message_id) == sent.to
   }
+
+  claim if result is some(sent) { @has_had_turn(sent.to, old self, readings, now) }
 
   // A turn that's due is never wasted.
   claim if (old self).next_deadline() is some(deadline) and deadline <= now {
