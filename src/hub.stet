@@ -1,12 +1,13 @@
 // The whole server, apart from its socket: it's given each datagram, and says what to send.
 import net { Peer }
+import server/auth
 import server/config { Tokens }
 import ./conditions { Conditions }
 import ./machines { Machines }
 import ./message { Kind, Message, Option }
 import ./message_ids { MessageIds }
 import ./observer { Observer }
-import ./reading { Value }
+import ./reading { Name, Value }
 import ./replies { Fingerprint, Replies }
 import ./request { OptionName, Refusal, Request, Response, Success }
 import ./roster { ObserverId, Roster }
@@ -26,6 +27,7 @@ pub type Hub {
   replies: Replies = Replies(),
 }
   claim @roster.is_on_schedule(@machines)
+  claim every pub method except [receive] { identical(@machines, old @machines) }
 
 // Observe numbers count from `epoch`.
 pub fn Hub.new(take keys: Tokens, epoch: MonotonicTime) -> Hub {
@@ -70,8 +72,28 @@ pub fn Hub.wake_next(edit self, now: MonotonicTime) -> (Peer, Message)? {
   (delivery.to.client, notice.in_message(kind, delivery.message_id, delivery.to.token))
 }
 
+// Only a PUT to a reading, with its own machine's key, has changed it, and to just what it says.
+spec fn is_fair_change(asked: Request, was: Machines, now: Machines) -> Bool {
+  every name: Name {
+    if now.value(name) != was.value(name) {
+      asked.method == 3
+        and asked.name() returns named
+        and named == name
+        and asked.key() is some(key)
+        and was.has_verified(key, name.machine)
+        and Value.read(asked.payload) returns written
+        and now.value(name) == written
+    }
+  }
+}
+
 // Returns the reply, if there is one.
 pub fn Hub.receive(edit self, sender: Peer, bytes: [u8], now: MonotonicTime) -> Message? {
+  claim identical(@machines, old @machines)
+    or (message.decode(bytes) returns decoded
+      and Request.read(decoded) returns asked
+      and is_fair_change(asked, old @machines, @machines))
+
   received = message.decode(bytes) catch e {
     return if e is :malformed(kind, id) { rejection(kind, id) } else { none }
   }
@@ -200,6 +222,23 @@ fn content(value: Value, fresh_for: Duration) -> Response {
 }
 
 fn Hub.write(edit self, asked: Request) -> Response fails Refusal {
+  proved require asked.method == request.put
+  claim is_fair_change(asked, old @machines, @machines)
+  claim if asked.name() succeeds and asked.key() is some(given) {
+    auth.verify_token_text(text: given) called
+  }
+
+  // Without the key, the refusal is always the same. With it, a valid write is taken.
+  claim if asked.name() returns named {
+    if asked.key() is some(given) and (old @machines).has_verified(given, named.machine) {
+      if asked.content_format == 0 and Value.read(asked.payload) returns written {
+        fails :too_many_readings or (succeeds and @machines.value(named) == written)
+      }
+    } else {
+      fails :wrong_key
+    }
+  }
+
   name = asked.name()
   key = asked.key() else fail :wrong_key
   allowed = @machines.check_key(name, key) else fail :wrong_key

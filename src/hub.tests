@@ -422,6 +422,29 @@ test "the hub sends just what a plain model does" (first: [Asked; 4], steps: Ste
   world.pass(190_000)
 }
 
+// All that the hub sends, if the red machine's key is `key` and only its writes have that.
+fn replies_and_notices(key: Str, calls: [Call]) -> List<Message> {
+  Env.vars["MACHINE_KEYS"] = "red:{key},blue:{client.blue_key}"
+  var bench = Bench(), sent = List<Message>()
+  for call in calls {
+    (port, asked) = if call is :write(number, value) {
+      (99, put("red/{number}", key, value.text, 0))
+    } else {
+      call.datagram(0)
+    }
+
+    sent.push(bench.ask(port, asked))
+    for (_, notice) in bench.due_notices() { sent.push(notice) }
+  }
+
+  sent
+}
+
+test "nothing that's sent depends on what a machine's key is" (calls: List<Call>) {
+  expect replies_and_notices(red_key, calls)
+    == replies_and_notices("a-longer-key-that-is-like-no-guess", calls)
+}
+
 test "a client that has used up its message ids gets the latest value once some are free" {
   set_time_limit(120s)
   var bench = Bench(), seen = Set<u16>()

@@ -7,6 +7,7 @@ import ./request { Refusal, Success }
 pub const max_readings_per_machine = 1000
 
 pub type Machines { keys: Tokens, readings: Map<Text, Map<Text, Value>> = Map() }
+  claim every method { identical(@keys, old @keys) }
 
 // `keys` has each machine's name and key.
 pub fn Machines.new(take keys: Tokens) -> Machines { Machines { keys } }
@@ -20,7 +21,18 @@ pub fn Machines.value(self, name: Name) -> read Value? {
 // Shows that the writer has the key of the machine that this reading belongs to.
 pub check MayWrite { name: Name }
 
+// Whether the key has been looked up, and turned out to be this machine's.
+pub spec fn Machines.has_verified(self, key: Str, machine: Str) -> Bool {
+  any auth.verify_token_text(given, keys) returned some(owner) {
+    given == key and identical(keys, @keys) and owner.id == machine
+  }
+}
+
 pub fn Machines.check_key(self, name: Name, key: Str) -> MayWrite? {
+  claim auth.verify_token_text(text: key) called
+  claim (result is not none) == @has_verified(key, name.machine)
+  claim if result is some(allowed) { allowed.name == name }
+
   owner = try auth.verify_token_text(key, @keys)
   if owner.id == name.machine { MayWrite { name } } else { none }
 }
@@ -28,6 +40,7 @@ pub fn Machines.check_key(self, name: Name, key: Str) -> MayWrite? {
 // The first write creates a reading, and nothing removes one.
 pub fn Machines.write(edit self, allowed: MayWrite, take value: Value) -> Success fails Refusal {
   claim if succeeds { @value(allowed.name) == old value }
+  claim if fails { fails :too_many_readings and @value(allowed.name) is none }
   claim every other: Name {
     (succeeds and other == allowed.name) or @value(other) == (old self).value(other)
   }

@@ -117,6 +117,8 @@ fn number_in(bytes: [u8]) -> u32 {
 
 // Every reading is at /machines/MACHINE/READING.
 pub fn Request.name(self) -> Name fails Refusal {
+  claim if succeeds { @path == ["machines", result.machine, result.reading] }
+
   ["machines", machine, reading] = @path[..] else fail :not_found
   if reading.is_empty() { fail :not_found }
   Name { machine, reading }
