@@ -8,7 +8,7 @@ import ./message { Kind, Message, Option }
 import ./message_ids { MessageIds }
 import ./observer { Observer }
 import ./reading { Name, Value }
-import ./replies { Fingerprint, Replies }
+import ./replies { Arrival, Fingerprint, Replies }
 import ./request { OptionName, Refusal, Request, Response, Success }
 import ./roster { ObserverId, Roster }
 
@@ -27,7 +27,9 @@ pub type Hub {
   replies: Replies = Replies(),
 }
   claim @roster.is_on_schedule(@machines)
-  claim every pub method except [receive] { identical(@machines, old @machines) }
+  claim every pub method except [receive] {
+    identical(@machines, old @machines) and identical(@replies, old @replies)
+  }
 
 // Observe numbers count from `epoch`.
 pub fn Hub.new(take keys: Tokens, epoch: MonotonicTime) -> Hub {
@@ -94,6 +96,16 @@ pub fn Hub.receive(edit self, sender: Peer, bytes: [u8], now: MonotonicTime) -> 
       and Request.read(decoded) returns asked
       and is_fair_change(asked, old @machines, @machines))
 
+  // Whatever changes a reading goes on record, and a copy of it changes none.
+  spec arrival = Arrival { asked: Fingerprint(sender, bytes), at: now }
+  claim if (old @replies).is_recent_write(arrival.asked, now) {
+    identical(@machines, old @machines)
+  }
+
+  claim @replies.accepted_writes() == (old @replies).accepted_writes() + [arrival]
+    or (@replies.accepted_writes() == (old @replies).accepted_writes()
+      and @machines.reads_like(old @machines))
+
   received = message.decode(bytes) catch e {
     return if e is :malformed(kind, id) { rejection(kind, id) } else { none }
   }
@@ -127,6 +139,15 @@ fn Hub.reply_to_request(
   received: Message,
   now: MonotonicTime,
 ) -> Message? {
+  claim if Request.read(received) returns asked {
+    is_fair_change(asked, old @machines, @machines)
+  } else {
+    identical(@machines, old @machines)
+  }
+
+  claim result?.code is some(0x41 | 0x44) or @machines.reads_like(old @machines)
+  claim identical(@replies, old @replies)
+
   // A request that we have no id to answer with is dropped before it takes effect.
   (kind, id) = if received.kind is :confirmable {
     (Kind.acknowledgment, received.id)
@@ -149,6 +170,9 @@ fn Hub.reply_to_request(
 
 fn Hub.respond(edit self, asker: ObserverId, asked: Request, now: MonotonicTime) -> Response
     fails Refusal {
+  claim is_fair_change(asked, old @machines, @machines)
+  claim (succeeds and result.code is 0x41 | 0x44) or @machines.reads_like(old @machines)
+
   if asked.method == request.put { return @write(asked) }
   if asked.method != request.get { fail :bad_method }
   if asked.observe == deregister { @roster.remove(asker) }
@@ -224,6 +248,7 @@ fn content(value: Value, fresh_for: Duration) -> Response {
 fn Hub.write(edit self, asked: Request) -> Response fails Refusal {
   proved require asked.method == request.put
   claim is_fair_change(asked, old @machines, @machines)
+  claim (succeeds and result.code is 0x41 | 0x44) or @machines.reads_like(old @machines)
   claim if asked.name() succeeds and asked.key() is some(given) {
     auth.verify_token_text(text: given) called
   }

@@ -18,6 +18,11 @@ pub fn Machines.value(self, name: Name) -> read Value? {
   (try @readings.get(name.machine)).get(name.reading)
 }
 
+pub spec fn Machines.reads_like(self, other: Machines) -> Bool {
+  opaque
+  every name: Name { @value(name) == other.value(name) }
+}
+
 // Shows that the writer has the key of the machine that this reading belongs to.
 pub check MayWrite { name: Name }
 

@@ -24,3 +24,25 @@ test "a flood of reads doesn't push out a write" {
   expect replies.find(asked(2, "0"), now) is none
   expect replies.find(asked(1, "write"), now) == reply(:changed)
 }
+
+test "a copy of an old write doesn't push out a newer one" {
+  set_time_limit(120s)
+  var replies = Replies()
+  now = Clock.monotonic()
+  for n in 0..250_000 { replies.keep(asked(1, "{n}"), reply(:changed), now) }
+  expect replies.find(asked(1, "0"), now) is not none
+  replies.keep(asked(1, "last"), reply(:changed), now)
+  expect replies.find(asked(1, "1"), now) is not none
+  expect replies.find(asked(1, "0"), now) is none
+}
+
+test "a request that expired and came again is kept from its second arrival" {
+  var latest = Latest { capacity: 2 }
+  later = Clock.monotonic() + 247s
+  latest.keep(asked(1, "a"), reply(:created), later - 247s)
+  latest.keep(asked(1, "a"), reply(:changed), later)
+  latest.keep(asked(1, "b"), reply(:changed), later)
+  expect latest.find(asked(1, "a"), later) == reply(:changed)
+  latest.keep(asked(1, "c"), reply(:changed), later)
+  expect latest.find(asked(1, "a"), later) is none and latest.kept.size == 2
+}
