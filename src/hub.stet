@@ -106,6 +106,9 @@ pub fn Hub.receive(edit self, sender: Peer, bytes: [u8], now: MonotonicTime) -> 
     or (@replies.accepted_writes() == (old @replies).accepted_writes()
       and @machines.reads_like(old @machines))
 
+  // No datagram can end, renew or answer for another client's observation.
+  claim @roster.differs_only_for(sender, old @roster)
+
   received = message.decode(bytes) catch e {
     return if e is :malformed(kind, id) { rejection(kind, id) } else { none }
   }
@@ -146,7 +149,7 @@ fn Hub.reply_to_request(
   }
 
   claim result?.code is some(0x41 | 0x44) or @machines.reads_like(old @machines)
-  claim identical(@replies, old @replies)
+  claim identical(@replies, old @replies) and @roster.differs_only_for(sender, old @roster)
 
   // A request that we have no id to answer with is dropped before it takes effect.
   (kind, id) = if received.kind is :confirmable {
@@ -172,6 +175,7 @@ fn Hub.respond(edit self, asker: ObserverId, asked: Request, now: MonotonicTime)
     fails Refusal {
   claim is_fair_change(asked, old @machines, @machines)
   claim (succeeds and result.code is 0x41 | 0x44) or @machines.reads_like(old @machines)
+  claim @roster.differs_only_for(asker.client, old @roster)
 
   if asked.method == request.put { return @write(asked) }
   if asked.method != request.get { fail :bad_method }

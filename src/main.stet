@@ -49,6 +49,18 @@ fn receive(socket: net.Socket, edit bytes: List<u8>, wait: Duration) -> Arrival 
 // Sends one notice and takes one datagram in turn, so that a burst of either can't hold up the
 // other. Returns once it's canceled, or if the socket fails.
 fn serve(socket: net.Socket, keys: config.Tokens) {
+  // Whatever the hub counts as sent is handed to the socket.
+  claim after Hub.wake_next returned some((client, notice)) {
+    transmit(to: client, sent: notice) called
+  }
+
+  // No wait for a datagram runs past the hub's next deadline.
+  claim before receive(_, _, wait) {
+    last Hub.next_deadline returned deadline
+      and last Clock.monotonic returned now
+      and if deadline is some(due) { wait <= due - now } else { true }
+  }
+
   // With 1970 as their epoch, Observe numbers go on rising across a restart.
   var server = Hub(keys, Clock.monotonic() - (Clock.now() - Moment.epoch()))
   while tasks.yield_now() {

@@ -104,6 +104,10 @@ pub spec fn Roster.is_short_of_ids(self, client: Peer, now: MonotonicTime) -> Bo
 
 pub spec fn Roster.entry(self, id: ObserverId) -> Entry? { @entries.get(id) }
 
+pub spec fn Roster.differs_only_for(self, client: Peer, earlier: Roster) -> Bool {
+  every id: ObserverId { id.client == client or @entry(id) == earlier.entry(id) }
+}
+
 // Whom an acknowledgment or a reset would be taken to come from.
 pub spec fn Roster.addressee(self, client: Peer, message_id: u16) -> ObserverId? {
   @by_message.get((client, message_id))
