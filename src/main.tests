@@ -2,7 +2,7 @@
 import tasks
 import server/scenarios { checkpoint, send_sigterm, start, udp_connect_to, write_bytes }
 import ./client { blue_key, get, number_option, observe, put, red_key, summary, with_option }
-import ./message { Message }
+import ./message { Kind, Message }
 
 with scenarios
 
@@ -107,7 +107,7 @@ fn next_notice(name: Str, limit: Duration = 100ms) -> Message? {
 }
 
 // This doesn't read, so whatever the answer prompts is left for the next call.
-fn answer(name: Str, kind: message.Kind, id: u16) {
+fn answer(name: Str, kind: Kind, id: u16) {
   expect send(name, Message { kind, id }.encode(), 0s).is_empty()
 }
 
@@ -201,6 +201,10 @@ test "an observer that never answers gets five copies of one check, and is forgo
     // Someone else's answer doesn't count, and nor does one with another id.
     answer("watch", each(:acknowledgment, :reset), check.id)
     answer("door", :acknowledgment, check.id +% 100)
+
+    // Nor does a message with the right id that isn't an empty answer.
+    (kind, code) = each((Kind.acknowledgment, 0x45), (Kind.reset, 0x45), (Kind.non_confirmable, 0))
+    expect send("door", Message { kind, id: check.id, code: u8(code) }.encode(), 0s).is_empty()
     for _ in 0..4 { expect next_notice("door", 25s) == check }
 
     expect next_notice("door", 50s) is none
@@ -297,6 +301,15 @@ test "nothing else that's unusable gets a reply, so two servers can't keep each 
     expect send("door", [0x60, 0, 0, 7]).is_empty()
     expect send("door", [0x50, 1, 0, 8, 0xff]).is_empty()
     expect send("door", [0]).is_empty()
+  })
+}
+
+test "a datagram may have 2,048 bytes, and no more" {
+  with_server(() => {
+    request = put("red/temp", red_key, "x", 1).encode()
+    largest = request + List.filled(2048 - request.size, u8('x'))
+    expect summary(message.decode(send("cutter", largest))) == "4.13 the value is too long"
+    expect send("cutter", largest + ['x']).is_empty()
   })
 }
 

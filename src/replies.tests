@@ -16,6 +16,13 @@ test "a reply is kept for the exchange lifetime, for the same sender and datagra
   expect replies.find(asked(1, "a"), start + 247s) is none
 }
 
+test "datagrams that differ in any one byte are different requests" {
+  same = asked(1, "a".repeat(2048))
+  for at in 0..2048 {
+    expect asked(1, "a".repeat(at) + "b" + "a".repeat(2047 - at)) != same
+  }
+}
+
 test "a flood of reads doesn't push out a write" {
   var replies = Replies()
   now = Clock.monotonic()

@@ -29,3 +29,8 @@ test "a full roster keeps those that it has, and an emptied one keeps nothing" {
   expect roster.by_reading.is_empty() and roster.count_by_host.is_empty()
   expect roster.next_deadline() is none
 }
+
+test "the first timeouts of checks are spread from 2 to 3 seconds" {
+  timeouts = List.filled_by(1000, _ => random_ack_timeout())
+  expect timeouts.any(timeout => timeout < 2.1s) and timeouts.any(timeout => timeout > 2.9s)
+}

@@ -79,6 +79,31 @@ def check_quiet_period(cutter, door):
     door.socket.send(encode(RST, 0, notice.id))
 
 
+def check_write_during_burst(server, cutter, door):
+    """A request waits for one notice and not for all, and nobody misses what it writes."""
+    assert cutter.write("jobs", b"0") == CREATED
+    for token in range(20):
+        assert door.ask(GET, "jobs", [], bytes([token])).has_observe
+    assert cutter.write("jobs", b"1") == CHANGED
+    for _ in range(20):
+        door.acknowledge(door.receive(20))
+    assert door.ask(GET, "jobs", []).payload == b"1"  # The answers have all been read by now.
+
+    # The server is paused, so that both writes are waiting when it reads the first.
+    server.send_signal(signal.SIGSTOP)
+    os.waitpid(server.pid, os.WUNTRACED)
+    options = [(11, b"machines"), (11, b"red"), (11, b"jobs"), (15, f"key={KEY}".encode())]
+    for message_id, value in [(60_000, b"2"), (60_001, b"3")]:
+        cutter.socket.send(encode(NON, PUT, message_id, b"", options, value))
+    server.send_signal(signal.SIGCONT)
+
+    notices = [door.receive(20) for _ in range(21)]
+    assert [notice.payload for notice in notices] == [b"2"] + [b"3"] * 20
+    assert len({notice.token for notice in notices[1:]}) == 20
+    for notice in notices[1:]:
+        door.socket.send(encode(RST, 0, notice.id))
+
+
 def send_junk(stranger):
     rng = random.Random(1)
     for n in range(20_000):
@@ -121,6 +146,7 @@ try:
     assert server.stdout.readline().startswith(b"listening on")
     cutter = Client(2)
     check_quiet_period(cutter, Client(3))
+    check_write_during_burst(server, cutter, Client(3))
     send_junk(Client(4))
     check_full_roster(cutter, Client(5))
     server.send_signal(signal.SIGTERM)
