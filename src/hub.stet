@@ -68,6 +68,12 @@ pub fn Hub.wake_next(edit self, now: MonotonicTime) -> (Peer, Message)? {
       and @roster.addressee(client, sent.id) == id
   }
 
+  claim if result is some((client, sent)) {
+    @roster.spares_all_but(ObserverId { client, token: sent.token }, old @roster, now)
+  } else {
+    @roster.spares_all_but(none, old @roster, now)
+  }
+
   delivery = try @roster.wake_next(@machines, edit @ids, now)
   notice = @notice_for(delivery.observer)
   kind: Kind = if delivery.observer.is_being_checked() { :confirmable } else { :non_confirmable }

@@ -292,6 +292,18 @@ pub spec fn Roster.has_had_turn(
     and (is_new or is_repeat)
 }
 
+// Nobody else counts as notified, and nobody is dropped before their fifth attempt runs out.
+pub spec fn Roster.spares_all_but(
+  self,
+  notified: ObserverId?,
+  earlier: Roster,
+  now: MonotonicTime,
+) -> Bool {
+  every id, was in earlier.entries {
+    notified == id or @entry(id) == was or (@entry(id) is none and was.observer.has_run_out(now))
+  }
+}
+
 // Gives a turn to the observer that has been due for longest, if any is due.
 pub fn Roster.wake_next(
   edit self,
@@ -318,10 +330,7 @@ pub fn Roster.wake_next(
     result is not none or @entries.size < old @entries.size or @shortages.size > old @shortages.size
   }
 
-  // Nothing counts as sent that isn't, and nobody is dropped before their fifth attempt runs out.
-  claim every id, was in old @entries {
-    result?.to == id or @entry(id) == was or (@entry(id) is none and was.observer.has_run_out(now))
-  }
+  claim @spares_all_but(result?.to, old self, now)
 
   id = try @timers.first_due(now)
   edit entry = @entries.get(id) else never
