@@ -24,6 +24,8 @@ data Options is cli.Cli {
 
 // A datagram that can't be sent promptly is as good as lost, which the protocol allows for.
 fn transmit(socket: net.Socket, to: net.Peer, sent: Message) {
+  claim any Udp.reply(_, peer, bytes) returned _ { peer == to and bytes == sent.encode() }
+
   _ = tasks.limit_waits(send_timeout, () => Udp.reply(socket, to, sent.encode()))
 }
 

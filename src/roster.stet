@@ -60,9 +60,11 @@ pub type Roster {
   timers: Timers<ObserverId> = Timers(),
   shortages: ProofOnly<List<Shortage>> = proof_only([]),
 }
-  claim every id, entry in @entries { @by_reading.get(entry.name) is some(ids) and ids.has(id) }
-  claim every name, ids in @by_reading {
-    every id in ids { @entries.get(id) is some(entry) and entry.name == name }
+  // The indexes agree with `entries`.
+  claim every name: Name {
+    every id: ObserverId {
+      (@by_reading.get(name) is some(ids) and ids.has(id)) == (@entries.get(id)?.name == name)
+    }
   }
   claim every key, id in @by_message {
     key.0 == id.client and @entries.get(id) is some(entry) and entry.observer.message_ids.has(key.1)
