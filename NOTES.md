@@ -11,6 +11,11 @@
 - **What is sent while an acknowledgment is overdue?** Here only the retries are, as RFC 7641 asks.
   So an observer that doesn't answer can go longer without a notice than the longest silence that
   it asked for.
+- **How late can a copy of a write come?** Rule 7 says never, but a copy is only recognized for CoAP's
+  247 s, from the same address and port, and among the latest 250,000 writes. That count is for all
+  machines together, so over about 1,000 writes a second shorten the time. Any other copy looks like
+  a new write, and does undo later ones. To rule that out, machines would have to number their
+  writes. Is that wanted?
 
 ## Rules that must always hold
 1. I never miss a slow drift. A change is measured from the last value that was sent to me, and one
