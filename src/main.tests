@@ -174,6 +174,23 @@ test "registering again with the same token replaces the observation" {
   })
 }
 
+test "a display that restarts and uses its ids again isn't told of an old state" {
+  with_server(() => {
+    (registration, read_once) = (observe("red/temp", "d", 1), get("red/temp", 2))
+    write_temp("20", 1)
+    expect ask("door", registration) == "2.05 20" and ask("door", read_once) == "2.05 20"
+    write_temp("90", 2)
+    expect next_value("door") == "90"
+    expect ask("door", registration) == "2.05 90" and ask("door", read_once) == "2.05 90"
+
+    // This time a notice arrives while it boots, and it resets that.
+    write_temp("95", 3)
+    answer("door", :reset, next_notice("door")?.id else panic("no notice"))
+    response = exchange("door", registration)
+    expect summary(response) == "2.05 95" and number_option(response, 6) is none
+  })
+}
+
 test "an observation ends when it's canceled or its renewal is refused" {
   with_server(() => {
     write_temp("20", 1)
