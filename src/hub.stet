@@ -115,6 +115,12 @@ pub fn Hub.receive(edit self, sender: Peer, bytes: [u8], now: MonotonicTime) -> 
   // No datagram can end, renew or answer for another client's observation.
   claim @roster.differs_only_for(sender, old @roster)
 
+  // Only an observer gets an Observe option, with the value that its changes are measured from.
+  claim if result is some(reply) and has_observe(reply.options) {
+    @roster.entry(ObserverId { client: sender, token: reply.token }) is some(entry)
+      and @is_notice_for(entry.observer, reply.code, reply.options, reply.payload)
+  }
+
   received = message.decode(bytes) catch e {
     return if e is :malformed(kind, id) { rejection(kind, id) } else { none }
   }
@@ -227,6 +233,10 @@ spec fn Hub.is_notice_for(self, to: Observer, code: u8, options: [Option], paylo
     and payload == to.last.value.text.bytes
     and has_option(options, 6, to.last.observe_number(@epoch))
     and has_option(options, 14, to.conditions.silence.seconds() + 5)
+}
+
+spec fn has_observe(options: [Option]) -> Bool {
+  any option in options { option.number == 6 }
 }
 
 spec fn has_option(options: [Option], number: Int, value: Int) -> Bool {

@@ -348,11 +348,13 @@ fn World.exchange(edit self, call: Call, kind: Kind, id: u16) {
       expect number_option(reply, 6) is none
       @watches.retain(watch => watch.who != who)
     }
-    :read(_, number) => {
-      expect summary(reply) == "2.05 {@values[number].text}"
-      expect number_option(reply, 6) is none and number_option(reply, 14) == 0
-    }
+    :read(_, number) => @check_plain_read(number, reply)
   }
+}
+
+fn World.check_plain_read(self, number: Two, reply: Message) {
+  expect summary(reply) == "2.05 {@values[number].text}"
+  expect number_option(reply, 6) is none and number_option(reply, 14) == 0
 }
 
 fn World.call(edit self, call: Call, is_confirmable: Bool = true) {
@@ -360,12 +362,31 @@ fn World.call(edit self, call: Call, is_confirmable: Bool = true) {
   @exchange(call, if is_confirmable { :confirmable } else { :non_confirmable }, @bench.request_id)
 }
 
+// The copy may be from a gadget that has restarted, so what it's told has to be true now.
+fn World.check_reply_to_copy(edit self, call: Call, first: Message, again: Message) {
+  expect (again.kind, again.id, again.token) == (first.kind, first.id, first.token)
+  if call is :register(who, asked) {
+    observing = @watches.filter(watch => watch.who == who and watch.asked.reading == asked.reading)
+    if observing.first() is some(watch) {
+      watch.check_contents(again)
+      return @check_observe_number(who, again, is_repeat: true)
+    }
+  }
+
+  if call is :read(_, number) | :register(_, Asked { reading: number, .. }) {
+    @check_plain_read(number, again)
+  } else {
+    expect again == first
+  }
+}
+
 fn World.repeat_call(edit self, back: Back) {
   place = @exchanges.size - 1 - back
   Exchange { call, sent, reply, at } = copy @exchanges.get(place) else return
   if @now < at + 247_000 {
     again = @bench.hub.receive(peer(call.datagram(0).0), sent.encode(), @bench.now)
-    expect again == if sent.kind is :confirmable { reply } else { none }
+    expect (again is not none) == (sent.kind is :confirmable)
+    @check_reply_to_copy(call, reply, again else return)
   } else {
     @exchanges.remove(place)
     @exchange(call, sent.kind, sent.id)
