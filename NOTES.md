@@ -46,8 +46,10 @@
   conditions or format also ends the observation that had its token.
 - A wrong or missing key gets 4.01. A short key only gets a warning at startup, and nothing slows
   down guesses.
-- A datagram that's the same as a request from the last 247 s, id included, has no new effect, and
-  gets the same reply if it's confirmable. So a gadget should start its ids at random when it boots.
+- A datagram that's the same as a request from the last 247 s, id included, has no new effect. So
+  machines and gadgets should start their ids at random when they boot. A confirmable copy gets the
+  same status, but never an old value: a read gets the current one, and a registration gets its
+  observer's last notice, or a plain read if that observation has ended.
   The latest 250,000 writes and 50,000 other requests are remembered.
 - A machine may have 1,000 readings, and gets 4.03 for more.
 - There may be 50,000 observers, and 1,000 from one address. Any more get the value with no Observe

@@ -8,7 +8,7 @@ import ./message { Kind, Message, Option }
 import ./message_ids { MessageIds }
 import ./observer { Observer }
 import ./reading { Name, Value }
-import ./replies { Arrival, Fingerprint, Replies }
+import ./replies { Arrival, Fingerprint, Outcome, Replies }
 import ./request { OptionName, Refusal, Request, Response, Success }
 import ./roster { ObserverId, Roster }
 
@@ -115,11 +115,7 @@ pub fn Hub.receive(edit self, sender: Peer, bytes: [u8], now: MonotonicTime) -> 
   // No datagram can end, renew or answer for another client's observation.
   claim @roster.differs_only_for(sender, old @roster)
 
-  // Only an observer gets an Observe option, with the value that its changes are measured from.
-  claim if result is some(reply) and has_observe(reply.options) {
-    @roster.entry(ObserverId { client: sender, token: reply.token }) is some(entry)
-      and @is_notice_for(entry.observer, reply.code, reply.options, reply.payload)
-  }
+  claim if result is some(reply) { @is_truthful_reply(sender, reply) }
 
   received = message.decode(bytes) catch e {
     return if e is :malformed(kind, id) { rejection(kind, id) } else { none }
@@ -135,12 +131,35 @@ pub fn Hub.receive(edit self, sender: Peer, bytes: [u8], now: MonotonicTime) -> 
 
   fingerprint = Fingerprint(sender, bytes)
   if @replies.find(fingerprint, now) is some(earlier) {
-    return if received.kind is :confirmable { earlier } else { none }
+    return @reply_to_copy(sender, received, earlier)
   }
 
-  reply = try @reply_to_request(sender, received, now)
-  @replies.keep(fingerprint, reply, now)
+  (outcome, reply) = try @reply_to_request(sender, received, now)
+  @replies.keep(fingerprint, outcome, now)
   reply
+}
+
+// A copy has no effect. But it may be from a gadget that has restarted, and will believe the reply.
+fn Hub.reply_to_copy(self, sender: Peer, received: Message, earlier: Outcome) -> Message? {
+  claim if result is some(reply) { @is_truthful_reply(sender, reply) }
+
+  if received.kind is not :confirmable { return none }
+  asker = ObserverId { client: sender, token: received.token }
+  response = match earlier {
+    :fetched => @read_again(asker, Request.read(received)) catch refusal { refusal.response() }
+    :written(code) => Response { code }
+    :refused(refusal) => refusal.response()
+  }
+
+  response.in_message(:acknowledgment, received.id, received.token)
+}
+
+fn Hub.read_again(self, asker: ObserverId, asked: Request) -> Response fails Refusal {
+  if asked.observe == register and @roster.observer_of(asker, asked.name()) is some(observing) {
+    return @notice_for(observing)
+  }
+
+  content(@read(asked), 0s)
 }
 
 // A confirmable message that can't be used gets a reset, which is also the answer to a ping.
@@ -153,14 +172,16 @@ fn Hub.reply_to_request(
   sender: Peer,
   received: Message,
   now: MonotonicTime,
-) -> Message? {
+) -> (Outcome, Message)? {
   claim if Request.read(received) returns asked {
     is_fair_change(asked, old @machines, @machines)
   } else {
     identical(@machines, old @machines)
   }
 
-  claim result?.code is some(0x41 | 0x44) or @machines.reads_like(old @machines)
+  claim if result is some((_, reply)) { @is_truthful_reply(sender, reply) }
+
+  claim result is some((:written(_), _)) or @machines.reads_like(old @machines)
   claim identical(@replies, old @replies) and @roster.differs_only_for(sender, old @roster)
 
   // A request that we have no id to answer with is dropped before it takes effect.
@@ -174,19 +195,24 @@ fn Hub.reply_to_request(
   response = @respond(asker, Request.read(received), now) catch refusal {
     // RFC 7252, section 5.4.1, has such a request rejected, and not answered.
     if refusal is :bad_option and received.kind is :non_confirmable {
-      return Message { kind: :reset, id: received.id }
+      return (Outcome.refused(refusal), Message { kind: :reset, id: received.id })
     }
 
-    refusal.response()
+    return (Outcome.refused(refusal), refusal.response().in_message(kind, id, received.token))
   }
 
-  response.in_message(kind, id, received.token)
+  outcome: Outcome = if received.code == request.put { :written(response.code) } else { :fetched }
+  (outcome, response.in_message(kind, id, received.token))
 }
 
 fn Hub.respond(edit self, asker: ObserverId, asked: Request, now: MonotonicTime) -> Response
     fails Refusal {
   claim is_fair_change(asked, old @machines, @machines)
-  claim (succeeds and result.code is 0x41 | 0x44) or @machines.reads_like(old @machines)
+  claim (succeeds and asked.method == 3) or @machines.reads_like(old @machines)
+  claim if succeeds {
+    @is_truthful(asker, result.code, result.options, result.payload)
+  }
+
   claim @roster.differs_only_for(asker.client, old @roster)
 
   if asked.method == request.put { return @write(asked) }
@@ -216,6 +242,10 @@ fn Hub.observe(edit self, asker: ObserverId, asked: Request, now: MonotonicTime)
       and @is_notice_for(entry.observer, result.code, result.options, result.payload)
   }
 
+  claim if succeeds {
+    has_observe(result.options) == (@roster.entry(asker) is not none)
+  }
+
   claim if succeeds and (old @roster).entry(asker) is some(was) {
     @roster.entry(asker) is some(entry) and entry.observer.last.follows(was.observer.last)
   }
@@ -233,6 +263,16 @@ spec fn Hub.is_notice_for(self, to: Observer, code: u8, options: [Option], paylo
     and payload == to.last.value.text.bytes
     and has_option(options, 6, to.last.observe_number(@epoch))
     and has_option(options, 14, to.conditions.silence.seconds() + 5)
+}
+
+// Only an observer gets an Observe option, with the value that its changes are measured from.
+spec fn Hub.is_truthful(self, to: ObserverId, code: u8, options: [Option], payload: [u8]) -> Bool {
+  not has_observe(options)
+    or (@roster.entry(to) is some(entry) and @is_notice_for(entry.observer, code, options, payload))
+}
+
+spec fn Hub.is_truthful_reply(self, client: Peer, reply: Message) -> Bool {
+  @is_truthful(ObserverId { client, token: reply.token }, reply.code, reply.options, reply.payload)
 }
 
 spec fn has_observe(options: [Option]) -> Bool {
@@ -269,6 +309,7 @@ fn Hub.write(edit self, asked: Request) -> Response fails Refusal {
   proved require asked.method == request.put
   claim is_fair_change(asked, old @machines, @machines)
   claim (succeeds and result.code is 0x41 | 0x44) or @machines.reads_like(old @machines)
+  claim if succeeds { result.options.is_empty() }
   claim if asked.name() succeeds and asked.key() is some(given) {
     auth.verify_token_text(text: given) called
   }

@@ -373,10 +373,11 @@ fn World.check_reply_to_copy(edit self, call: Call, first: Message, again: Messa
     }
   }
 
-  if call is :read(_, number) | :register(_, Asked { reading: number, .. }) {
-    @check_plain_read(number, again)
-  } else {
-    expect again == first
+  match call {
+    :read(_, number) => @check_plain_read(number, again)
+    :register(_, asked) => @check_plain_read(asked.reading, again)
+    :deregister(_) => @check_plain_read(0, again)
+    :write(..) | :forge(..) | :register_badly(_) => { expect again == first }
   }
 }
 

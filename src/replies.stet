@@ -1,9 +1,8 @@
-// The replies to recent requests, so that a datagram that arrives twice takes effect once.
+// What came of recent requests, so that a datagram that arrives twice takes effect once.
 import net { Peer }
 import sha256
-import ./message { Message }
 import ./message_ids { exchange_lifetime }
-import ./request { Success }
+import ./request { Refusal }
 
 const max_writes = 250_000
 const max_others = 50_000
@@ -18,10 +17,13 @@ pub fn Fingerprint.new(sender: Peer, datagram: [u8]) -> Fingerprint {
 
 pub data Arrival { asked: Fingerprint, at: MonotonicTime }
 
-// `number` counts the requests that came before this one.
-data Kept { reply: Message, until: MonotonicTime, number: Int }
+// This holds no reading's value, which could be out of date by the time that a copy arrives.
+pub type Outcome = fetched | written(code: u8) | refused(Refusal)
 
-// The replies to the latest `capacity` requests. `order` has those requests, oldest first.
+// `number` counts the requests that came before this one.
+data Kept { outcome: Outcome, until: MonotonicTime, number: Int }
+
+// The outcomes of the latest `capacity` requests. `order` has those requests, oldest first.
 type Latest {
   capacity: Size,
   kept: Map<Fingerprint, Kept> = Map(),
@@ -40,16 +42,16 @@ type Latest {
     @order.items().get(kept.number - (@count - @order.size)) == asked
   }
 
-fn Latest.find(self, asked: Fingerprint, now: MonotonicTime) -> Message? {
+fn Latest.find(self, asked: Fingerprint, now: MonotonicTime) -> Outcome? {
   kept = try @kept.get(asked)
-  if now < kept.until { kept.reply } else { none }
+  if now < kept.until { kept.outcome } else { none }
 }
 
-fn Latest.keep(edit self, asked: Fingerprint, take reply: Message, now: MonotonicTime) {
+fn Latest.keep(edit self, asked: Fingerprint, outcome: Outcome, now: MonotonicTime) {
   proved require @find(asked, now) is none
   claim @history == old @history + [Arrival { asked, at: now }] and @capacity == old @capacity
 
-  @kept[asked] = Kept { reply, until: now + exchange_lifetime, number: @count }
+  @kept[asked] = Kept { outcome, until: now + exchange_lifetime, number: @count }
   @order.push_back(asked)
   @count += 1
   @history = proof_only(@history + [Arrival { asked, at: now }])
@@ -80,22 +82,21 @@ pub fn Replies.new() -> Replies {
   Replies { writes: Latest { capacity: max_writes }, others: Latest { capacity: max_others } }
 }
 
-pub fn Replies.find(self, asked: Fingerprint, now: MonotonicTime) -> Message? {
+pub fn Replies.find(self, asked: Fingerprint, now: MonotonicTime) -> Outcome? {
   claim if @is_recent_write(asked, now) { result is not none }
 
   @writes.find(asked, now) else @others.find(asked, now)
 }
 
-pub fn Replies.keep(edit self, asked: Fingerprint, take reply: Message, now: MonotonicTime) {
+pub fn Replies.keep(edit self, asked: Fingerprint, outcome: Outcome, now: MonotonicTime) {
   proved require @find(asked, now) is none
   claim @accepted_writes()
-    == if old reply.code is 0x41 | 0x44 {
+    == if outcome is :written(_) {
       (old self).accepted_writes() + [Arrival { asked, at: now }]
     } else {
       (old self).accepted_writes()
     }
 
-  is_write = reply.code == Success.created.code or reply.code == Success.changed.code
-  edit latest = if is_write { @writes } else { @others }
-  latest.keep(asked, reply, now)
+  edit latest = if outcome is :written(_) { @writes } else { @others }
+  latest.keep(asked, outcome, now)
 }

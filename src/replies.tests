@@ -4,12 +4,13 @@ fn asked(port: u16, datagram: Str) -> Fingerprint {
   Fingerprint(fake_sender([10, 0, 0, 1], port), datagram)
 }
 
-fn reply(status: Success) -> Message { Message { kind: :acknowledgment, id: 1, code: status.code } }
+const created = Outcome.written(0x41)
+const changed = Outcome.written(0x44)
 
-test "a reply is kept for the exchange lifetime, for the same sender and datagram" {
+test "an outcome is kept for the exchange lifetime, for the same sender and datagram" {
   var replies = Replies()
   start = Clock.monotonic()
-  kept = reply(each(Success.all))
+  kept = each(created, changed, Outcome.fetched, Outcome.refused(:not_found))
   replies.keep(asked(1, "a"), kept, start)
   expect replies.find(asked(2, "a"), start) is none and replies.find(asked(1, "b"), start) is none
   expect replies.find(asked(1, "a"), start + 246s) == kept
@@ -26,19 +27,19 @@ test "datagrams that differ in any one byte are different requests" {
 test "a flood of reads doesn't push out a write" {
   var replies = Replies()
   now = Clock.monotonic()
-  replies.keep(asked(1, "write"), reply(:changed), now)
-  for n in 0..=max_others { replies.keep(asked(2, "{n}"), reply(:content), now) }
+  replies.keep(asked(1, "write"), changed, now)
+  for n in 0..=max_others { replies.keep(asked(2, "{n}"), :fetched, now) }
   expect replies.find(asked(2, "0"), now) is none
-  expect replies.find(asked(1, "write"), now) == reply(:changed)
+  expect replies.find(asked(1, "write"), now) == changed
 }
 
 test "a copy of an old write doesn't push out a newer one" {
   set_time_limit(120s)
   var replies = Replies()
   now = Clock.monotonic()
-  for n in 0..250_000 { replies.keep(asked(1, "{n}"), reply(:changed), now) }
+  for n in 0..250_000 { replies.keep(asked(1, "{n}"), changed, now) }
   expect replies.find(asked(1, "0"), now) is not none
-  replies.keep(asked(1, "last"), reply(:changed), now)
+  replies.keep(asked(1, "last"), changed, now)
   expect replies.find(asked(1, "1"), now) is not none
   expect replies.find(asked(1, "0"), now) is none
 }
@@ -46,10 +47,10 @@ test "a copy of an old write doesn't push out a newer one" {
 test "a request that expired and came again is kept from its second arrival" {
   var latest = Latest { capacity: 2 }
   later = Clock.monotonic() + 247s
-  latest.keep(asked(1, "a"), reply(:created), later - 247s)
-  latest.keep(asked(1, "a"), reply(:changed), later)
-  latest.keep(asked(1, "b"), reply(:changed), later)
-  expect latest.find(asked(1, "a"), later) == reply(:changed)
-  latest.keep(asked(1, "c"), reply(:changed), later)
+  latest.keep(asked(1, "a"), created, later - 247s)
+  latest.keep(asked(1, "a"), changed, later)
+  latest.keep(asked(1, "b"), changed, later)
+  expect latest.find(asked(1, "a"), later) == changed
+  latest.keep(asked(1, "c"), changed, later)
   expect latest.find(asked(1, "a"), later) is none and latest.kept.size == 2
 }

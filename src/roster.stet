@@ -127,6 +127,12 @@ pub fn Roster.new() -> Roster { Roster {} }
 
 fn host_of(id: ObserverId) -> Addr? { id.client.endpoint()?.address }
 
+// Returns none if it's observing some other reading.
+pub fn Roster.observer_of(self, id: ObserverId, name: Name) -> Observer? {
+  entry = try @entries.get(id)
+  if entry.name == name { entry.observer } else { none }
+}
+
 // Replaces any observer with the same id, and returns the new one, or none if there's no room.
 pub fn Roster.register(
   edit self,
