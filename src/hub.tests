@@ -546,3 +546,23 @@ test "whatever a request holds, it's answered with its id and token" (junk: Mess
   expect response.kind == :acknowledgment and response.id == bench.request_id
   expect response.token == ['t'] and response.code >> 5 is 2 | 4 | 5
 }
+
+test "whatever a renewal or a cancellation holds, notices go on just if its response says so" (
+  junk: List<Option>,
+  cancels: Bool,
+) {
+  var bench = Bench()
+  _ = bench.write("red/temp", "20")
+  _ = bench.ask(0, observe("red/temp", "t", 0))
+  valid = if cancels {
+    client.stop_observing("red/temp", "t", 0)
+  } else {
+    observe("red/temp", "t", 0)
+  }
+
+  options = valid.options + junk.map(option => client.option(option.number % 41, option.value))
+  response = bench.ask(0, Message { ..valid, options })
+
+  bench.now += 24h
+  expect bench.due_notices().is_empty() == (number_option(response, 6) is none)
+}
