@@ -42,8 +42,8 @@
   attempt of the same check.
 - The same token from another port is another observer.
 - A reading that has never been written can't be observed, and gets 4.04.
-- An unknown, repeated or impossible condition gets 4.00. A registration that's refused for its path,
-  conditions or format also ends the observation that had its token.
+- An unknown, repeated or impossible condition gets 4.00. A registration or a cancellation that gets
+  any error also ends the observation that had its token.
 - A wrong or missing key gets 4.01. A short key only gets a warning at startup, and nothing slows
   down guesses.
 - A datagram that's the same as a request from the last 247 s, id included, has no new effect. So

@@ -198,6 +198,8 @@ fn Hub.reply_to_request(
       return (Outcome.refused(refusal), Message { kind: :reset, id: received.id })
     }
 
+    // A client takes an error for the end of that token's observation.
+    if request.observe_in(received) is some(hub.register | hub.deregister) { @roster.remove(asker) }
     return (Outcome.refused(refusal), refusal.response().in_message(kind, id, received.token))
   }
 
@@ -219,11 +221,7 @@ fn Hub.respond(edit self, asker: ObserverId, asked: Request, now: MonotonicTime)
   if asked.method != request.get { fail :bad_method }
   if asked.observe == deregister { @roster.remove(asker) }
   if asked.observe != register { return content(@read(asked), 0s) }
-
-  @observe(asker, asked, now) catch refusal {
-    @roster.remove(asker)  // A client takes an error for the end of that token's observation.
-    fail refusal
-  }
+  @observe(asker, asked, now)
 }
 
 fn Hub.read(self, asked: Request) -> Value fails Refusal {

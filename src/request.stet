@@ -77,8 +77,22 @@ pub fn is_request(received: Message) -> Bool {
   received.kind is :confirmable | :non_confirmable and 1 <= received.code <= 31
 }
 
+// A GET's Observe option, which counts even if its other options can't be read.
+pub fn observe_in(received: Message) -> u32? {
+  if received.code != get { return none }
+  option = try received.options.first_where(given => given.number == OptionName.observe.number)
+  if recognize(option, is_repeat: false) is none { none } else { number_in(option.value) }
+}
+
 pub fn Request.read(received: Message) -> Request fails Refusal {
-  var request = Request { method: received.code, payload: received.payload }
+  claim if succeeds { result.method == received.code and result.payload == received.payload }
+
+  var request = Request {
+    method: received.code,
+    observe: observe_in(received),
+    payload: received.payload,
+  }
+
   for at, option in received.options {
     is_repeat = at > 0 and received.options[at - 1].number == option.number
     name = recognize(option, is_repeat) else {
@@ -90,11 +104,10 @@ pub fn Request.read(received: Message) -> Request fails Refusal {
     match name {
       :uri_path => request.path.push(option.value.utf8() else fail :not_text)
       :uri_query => request.query.push(option.value.utf8() else fail :not_text)
-      :observe => request.observe = number_in(option.value)
       :content_format => request.content_format = number_in(option.value)
       :accept => request.accept = number_in(option.value)
       :proxy_uri | :proxy_scheme => fail :not_a_proxy
-      :uri_host | :uri_port | :max_age => {}
+      :observe | :uri_host | :uri_port | :max_age => {}
     }
   }
 
