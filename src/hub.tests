@@ -516,6 +516,18 @@ test "a check is retried and runs out on time, even if its client has no ids lef
   expect retried_at == [2, 6, 14, 30]
 }
 
+test "a fast machine's last write isn't lost for want of an id to answer it with" {
+  set_time_limit(120s)
+  var bench = Bench()
+  for n in 0..=66_000 {
+    write = Message { ..put("red/x", red_key, "{n}", u16.wrap(n)), kind: :non_confirmable }
+    _ = bench.hub.receive(peer(99), write.encode(), bench.now)
+    bench.now += 3ms
+  }
+
+  expect summary(bench.ask(0, client.get("red/x", 0))) == "2.05 66000"
+}
+
 test "a machine's quota of readings stops only its new ones" {
   var bench = Bench()
   for n in 0..1000 { expect bench.write("red/{n}", "1") == "2.01" }

@@ -85,7 +85,9 @@ pub fn observe_in(received: Message) -> u32? {
 }
 
 pub fn Request.read(received: Message) -> Request fails Refusal {
-  claim if succeeds { result.method == received.code and result.payload == received.payload }
+  claim if succeeds {
+    result.method == received.code and result.payload == received.payload
+  }
 
   var request = Request {
     method: received.code,
