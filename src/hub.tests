@@ -528,6 +528,29 @@ test "a fast machine's last write isn't lost for want of an id to answer it with
   expect summary(bench.ask(0, client.get("red/x", 0))) == "2.05 66000"
 }
 
+fn Bench.use_up_ids(edit self, port: Int) {
+  loop {
+    _ = @hub.ids.next_for(peer(port), @now) catch _ { return }
+  }
+}
+
+// A reading, and when its observer is due, after a non-confirmable call.
+fn effect_of(call: Call, has_ids: Bool) -> (Text, MonotonicTime?) {
+  var bench = Bench()
+  _ = bench.write("red/0", "start")
+  _ = bench.ask(0, observe("red/0", "0", 0))
+  (port, asked) = call.datagram(100)
+  if not has_ids { bench.use_up_ids(port) }
+  sent = Message { ..asked, kind: :non_confirmable }
+  expect (bench.hub.receive(peer(port), sent.encode(), bench.now) is not none) == has_ids
+  (summary(bench.ask(1, client.get("red/0", 0))), bench.hub.next_deadline())
+}
+
+test "a shortage of ids stops no request from taking effect, but a registration" (call: Call) {
+  same = if call is :register(who, _) | :register_badly(who) { Call.read(who, 0) } else { call }
+  expect effect_of(call, has_ids: false) == effect_of(same, has_ids: true)
+}
+
 test "a machine's quota of readings stops only its new ones" {
   var bench = Bench()
   for n in 0..1000 { expect bench.write("red/{n}", "1") == "2.01" }
