@@ -55,6 +55,6 @@
 - There may be 50,000 observers, and 1,000 from one address. Any more get the value with no Observe
   option.
 - A client that has been sent over 60,000 messages in 247 s has used up CoAP's ids. Its new notices
-  wait until some are free, and its non-confirmable requests are dropped. A check that's under way is
-  still repeated, and runs out, on time.
+  wait until some are free. Its non-confirmable requests get no response, but take effect unless
+  they're registrations. A check that's under way is still repeated, and runs out, on time.
 - A datagram of over 2,048 bytes is dropped. There's no block-wise transfer, discovery or proxying.

@@ -62,7 +62,7 @@ pub fn Hub.wake_next(edit self, now: MonotonicTime) -> (Peer, Message)? {
     id = ObserverId { client, token: sent.token }
     @roster.has_had_turn(id, old @roster, @machines, now)
       and @roster.entry(id) is some(entry)
-      and @is_notice_for(entry.observer, sent.code, sent.options, sent.payload)
+      and @is_notice_for(entry.observer, response_in(sent))
       and sent.kind
         == if entry.observer.is_being_checked() { Kind.confirmable } else { Kind.non_confirmable }
       and @roster.addressee(client, sent.id) == id
@@ -134,9 +134,27 @@ pub fn Hub.receive(edit self, sender: Peer, bytes: [u8], now: MonotonicTime) -> 
     return @reply_to_copy(sender, received, earlier)
   }
 
-  (outcome, reply) = try @reply_to_request(sender, received, now)
+  reply_id = if received.kind is :confirmable {
+    some(received.id)
+  } else {
+    some(@ids.next_for(sender, now)) catch _ { none }
+  }
+
+  // A registration's response counts as a notice, so it can't take effect unanswered.
+  if reply_id is none and request.observe_in(received) == register { return none }
+  (outcome, response) = @carry_out(sender, received, now)
   @replies.keep(fingerprint, outcome, now)
-  reply
+  reply_to(received, response, try reply_id)
+}
+
+fn reply_to(received: Message, take response: Response, id: u16) -> Message {
+  if received.kind is :confirmable {
+    return response.in_message(:acknowledgment, id, received.token)
+  }
+
+  // RFC 7252, section 5.4.1, has such a request rejected, and not answered.
+  if response.code == Refusal.bad_option.code { return Message { kind: :reset, id: received.id } }
+  response.in_message(:non_confirmable, id, received.token)
 }
 
 // A copy has no effect. But it may be from a gadget that has restarted, and will believe the reply.
@@ -151,7 +169,7 @@ fn Hub.reply_to_copy(self, sender: Peer, received: Message, earlier: Outcome) ->
     :refused(refusal) => refusal.response()
   }
 
-  response.in_message(:acknowledgment, received.id, received.token)
+  reply_to(received, response, received.id)
 }
 
 fn Hub.read_again(self, asker: ObserverId, asked: Request) -> Response fails Refusal {
@@ -167,54 +185,37 @@ fn rejection(kind: Kind, id: u16) -> Message? {
   if kind is :confirmable { Message { kind: :reset, id } } else { none }
 }
 
-fn Hub.reply_to_request(
+fn Hub.carry_out(
   edit self,
   sender: Peer,
   received: Message,
   now: MonotonicTime,
-) -> (Outcome, Message)? {
+) -> (Outcome, Response) {
   claim if Request.read(received) returns asked {
     is_fair_change(asked, old @machines, @machines)
   } else {
     identical(@machines, old @machines)
   }
 
-  claim if result is some((_, reply)) { @is_truthful_reply(sender, reply) }
-
-  claim result is some((:written(_), _)) or @machines.reads_like(old @machines)
+  claim @is_truthful(ObserverId { client: sender, token: received.token }, result.1)
+  claim result.0 is :written(_) or @machines.reads_like(old @machines)
   claim identical(@replies, old @replies) and @roster.differs_only_for(sender, old @roster)
-
-  // A request that we have no id to answer with is dropped before it takes effect.
-  (kind, id) = if received.kind is :confirmable {
-    (Kind.acknowledgment, received.id)
-  } else {
-    (Kind.non_confirmable, @ids.next_for(sender, now) catch _ { return none })
-  }
 
   asker = ObserverId { client: sender, token: received.token }
   response = @respond(asker, Request.read(received), now) catch refusal {
-    // RFC 7252, section 5.4.1, has such a request rejected, and not answered.
-    if refusal is :bad_option and received.kind is :non_confirmable {
-      return (Outcome.refused(refusal), Message { kind: :reset, id: received.id })
-    }
-
     // A client takes an error for the end of that token's observation.
     if request.observe_in(received) is some(hub.register | hub.deregister) { @roster.remove(asker) }
-    return (Outcome.refused(refusal), refusal.response().in_message(kind, id, received.token))
+    return (:refused(refusal), refusal.response())
   }
 
-  outcome: Outcome = if received.code == request.put { :written(response.code) } else { :fetched }
-  (outcome, response.in_message(kind, id, received.token))
+  (if received.code == request.put { :written(response.code) } else { :fetched }, response)
 }
 
 fn Hub.respond(edit self, asker: ObserverId, asked: Request, now: MonotonicTime) -> Response
     fails Refusal {
   claim is_fair_change(asked, old @machines, @machines)
   claim (succeeds and asked.method == 3) or @machines.reads_like(old @machines)
-  claim if succeeds {
-    @is_truthful(asker, result.code, result.options, result.payload)
-  }
-
+  claim if succeeds { @is_truthful(asker, result) }
   claim @roster.differs_only_for(asker.client, old @roster)
 
   if asked.method == request.put { return @write(asked) }
@@ -237,7 +238,7 @@ fn Hub.observe(edit self, asker: ObserverId, asked: Request, now: MonotonicTime)
     entry.name == asked.name()
       and entry.observer.conditions == Conditions.read(asked.query)
       and entry.observer.last.value == @machines.value(entry.name)
-      and @is_notice_for(entry.observer, result.code, result.options, result.payload)
+      and @is_notice_for(entry.observer, result)
   }
 
   claim if succeeds {
@@ -256,21 +257,25 @@ fn Hub.observe(edit self, asker: ObserverId, asked: Request, now: MonotonicTime)
 }
 
 // The numbers are the RFCs': 2.05 is Content, option 6 is Observe and option 14 is Max-Age.
-spec fn Hub.is_notice_for(self, to: Observer, code: u8, options: [Option], payload: [u8]) -> Bool {
-  code == 0x45
-    and payload == to.last.value.text.bytes
-    and has_option(options, 6, to.last.observe_number(@epoch))
-    and has_option(options, 14, to.conditions.silence.seconds() + 5)
+spec fn Hub.is_notice_for(self, to: Observer, told: Response) -> Bool {
+  told.code == 0x45
+    and told.payload == to.last.value.text.bytes
+    and has_option(told.options, 6, to.last.observe_number(@epoch))
+    and has_option(told.options, 14, to.conditions.silence.seconds() + 5)
 }
 
 // Only an observer gets an Observe option, with the value that its changes are measured from.
-spec fn Hub.is_truthful(self, to: ObserverId, code: u8, options: [Option], payload: [u8]) -> Bool {
-  not has_observe(options)
-    or (@roster.entry(to) is some(entry) and @is_notice_for(entry.observer, code, options, payload))
+spec fn Hub.is_truthful(self, to: ObserverId, told: Response) -> Bool {
+  not has_observe(told.options)
+    or (@roster.entry(to) is some(entry) and @is_notice_for(entry.observer, told))
 }
 
 spec fn Hub.is_truthful_reply(self, client: Peer, reply: Message) -> Bool {
-  @is_truthful(ObserverId { client, token: reply.token }, reply.code, reply.options, reply.payload)
+  @is_truthful(ObserverId { client, token: reply.token }, response_in(reply))
+}
+
+spec fn response_in(sent: Message) -> Response {
+  Response { code: sent.code, options: sent.options, payload: sent.payload }
 }
 
 spec fn has_observe(options: [Option]) -> Bool {
@@ -283,7 +288,7 @@ spec fn has_option(options: [Option], number: Int, value: Int) -> Bool {
 }
 
 fn Hub.notice_for(self, to: Observer) -> Response {
-  claim @is_notice_for(to, result.code, result.options, result.payload)
+  claim @is_notice_for(to, result)
 
   var notice = content(to.last.value, to.conditions.silence + freshness_margin)
   notice.options.push(OptionName.observe.holding(to.last.observe_number(@epoch)))

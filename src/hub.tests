@@ -482,9 +482,9 @@ test "a client that has used up its message ids gets the latest value once some 
 
   expect seen.size == 65_536
 
-  // A request that would need an id for its response is dropped, and has no effect.
-  write = Message { ..put("red/temp", red_key, "dropped", 0), kind: :non_confirmable }
-  expect bench.hub.receive(peer(0), write.encode(), bench.now) is none
+  // A registration that would need an id for its response is dropped, and has no effect.
+  late = Message { ..observe("red/temp", "late", 0), kind: :non_confirmable }
+  expect bench.hub.receive(peer(0), late.encode(), bench.now) is none
 
   bench.now += 246s
   expect bench.due_notices().is_empty()
