@@ -492,6 +492,27 @@ test "a client that has used up its message ids gets the latest value once some 
   expect bench.due_notices().map(((_, notice)) => summary(notice)) == List.filled(256, "2.05 259")
 }
 
+test "a display that follows fast readings still hears of a slow one" {
+  set_time_limit(120s)
+  var bench = Bench()
+  _ = bench.write("red/x", "start")
+  _ = bench.write("red/state", "idle")
+  for token in 0..10 { _ = bench.ask(0, observe("red/x", "{token}", 0)) }
+  _ = bench.ask(0, observe("red/state?pmax=2", "s", 0))
+
+  var heard_at = bench.now
+  for n in 0..10_000 {
+    bench.now += 10ms
+    _ = bench.write("red/x", "{n}")
+    for (to, notice) in bench.due_notices() {
+      if notice.token == ['s'] { heard_at = bench.now }
+      if notice.kind is :confirmable { bench.answer(to, :acknowledgment, notice.id) }
+    }
+
+    expect bench.now - heard_at < 3s
+  }
+}
+
 test "a check is retried and runs out on time, even if its client has no ids left" {
   var bench = Bench()
   _ = bench.write("red/temp", "20")
