@@ -33,6 +33,9 @@ pub type MessageIds { sequences: Lru<Peer, Sequence> }
 pub fn MessageIds.new() -> MessageIds { MessageIds { sequences: Lru(max_clients, max_clients) } }
 
 pub fn MessageIds.next_for(edit self, client: Peer, now: MonotonicTime) -> u16 fails Exhausted {
+  // Nobody is told to wait for more than a second.
+  claim if fails Exhausted { until } { now < until <= now + 1s }
+
   if edit @sequences.lookup(client) is some(sequence) { return sequence.next_id(now) }
 
   // A random start makes it hard to acknowledge a message that went to someone else.
