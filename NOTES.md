@@ -54,7 +54,8 @@
 - A machine may have 1,000 readings, and gets 4.03 for more.
 - There may be 50,000 observers, and 1,000 from one address. Any more get the value with no Observe
   option.
-- A client that has been sent over 60,000 messages in 247 s has used up CoAP's ids. Its new notices
-  wait until some are free. Its non-confirmable requests get no response, but take effect unless
-  they're registrations. A check that's under way is still repeated, and runs out, on time.
+- CoAP's ids only allow an address and port 250 messages a second, of which it may save up 3,000.
+  Beyond that, its new notices wait for the next second's ids, or longer if over 250 are waiting. Its
+  non-confirmable requests get no response, but take effect unless they're registrations. A check
+  that's under way is still repeated, and runs out, on time.
 - A datagram of over 2,048 bytes is dropped. There's no block-wise transfer, discovery or proxying.

@@ -480,16 +480,18 @@ test "a client that has used up its message ids gets the latest value once some 
     }
   }
 
-  expect seen.size == 65_536
+  expect seen.size == 3000
 
   // A registration that would need an id for its response is dropped, and has no effect.
   late = Message { ..observe("red/temp", "late", 0), kind: :non_confirmable }
   expect bench.hub.receive(peer(0), late.encode(), bench.now) is none
 
-  bench.now += 246s
+  bench.now += 999ms
   expect bench.due_notices().is_empty()
+  bench.now += 1ms
+  expect bench.due_notices().map(((_, notice)) => summary(notice)) == List.filled(250, "2.05 259")
   bench.now += 1s
-  expect bench.due_notices().map(((_, notice)) => summary(notice)) == List.filled(256, "2.05 259")
+  expect bench.due_notices().map(((_, notice)) => summary(notice)) == List.filled(6, "2.05 259")
 }
 
 test "a display that follows fast readings still hears of a slow one" {
@@ -519,13 +521,13 @@ test "a check is retried and runs out on time, even if its client has no ids lef
   _ = bench.ask(0, observe("red/temp", "t", 0))
   _ = bench.write("red/temp", "21")
   (_, check) = bench.due_notices()[0]
-  for _ in 1..65_536 { _ = bench.hub.ids.next_for(peer(0), bench.now) }
   _ = bench.write("red/temp", each("21", "22"))
 
   // After 247 s, the check's id may stand for another notice.
   var retried_at = List<Int>()
   for second in 1..=250 {
     bench.now += 1s
+    bench.use_up_ids(0)
     for (_, notice) in bench.due_notices() {
       expect notice == check
       retried_at.push(second)

@@ -7,25 +7,58 @@ import net { Peer }
 pub const exchange_lifetime = 247s
 
 const max_clients = 100_000
-const block_count = 16
-const block_size = 65_536 / block_count
 
-// Ids are reused a block at a time, so that there's no need to keep a time for each.
+// A client earns ids each second, and may save some up. If it could spend them all at once, it
+// would then hear nothing for minutes.
+const ids_per_second = 250
+const max_spare = 3000
+
+type Spare = Int where 0 <= it <= max_spare
+
 type Sequence {
   next: u16,
-  block_free_at: [MonotonicTime; block_count] = [MonotonicTime.distant_past(); block_count],
+  topped_up_at: MonotonicTime,
+  spare: Spare = max_spare,
+  given_at: ProofOnly<List<MonotonicTime>> = proof_only([]),
 }
+  // Since any id was given, no more have been given or saved than had been saved or were earned.
+  claim every at in 0..@given_at.size {
+    (@given_at.size - at + @spare - max_spare - ids_per_second) * (1_000_000 / ids_per_second)
+      <= (@topped_up_at - @given_at[at]).micros()
+  }
 
-// The client has had some 60,000 messages within the exchange lifetime.
+// The client has no more ids in this second.
 pub data Exhausted { until: MonotonicTime }
 
+// The clock stops at its end, which is 18,000 years away.
+spec fn is_within_a_second(until: MonotonicTime, now: MonotonicTime) -> Bool {
+  now < until <= now + 1s or now == MonotonicTime.distant_future()
+}
+
 fn Sequence.next_id(edit self, now: MonotonicTime) -> u16 fails Exhausted {
-  id = @next
-  edit free_at = @block_free_at[id / block_size]
-  if id % block_size == 0 and now < free_at { fail Exhausted { until: free_at } }
-  free_at = now + exchange_lifetime
-  @next +%= 1
-  id
+  claim if fails Exhausted { until } { is_within_a_second(until, now) }
+  claim if now - old @topped_up_at >= 1s { succeeds }
+  claim if succeeds {
+    result == old @next and @next == result +% 1 and @given_at == old @given_at + [now]
+  } else {
+    @next == old @next and @given_at == old @given_at
+  }
+
+  // An id comes round again after 65,536 others, and by then it can't be taken for a duplicate.
+  claim if succeeds and now >= old @topped_up_at and @given_at.size > 65_536 {
+    now - @given_at[@given_at.size - 1 - 65_536] >= 247s
+  }
+
+  seconds = (now - @topped_up_at).seconds()
+  if seconds > 0 {
+    @spare = min(max_spare, @spare + seconds * ids_per_second)
+    @topped_up_at += 1s * seconds
+  }
+
+  if @spare == 0 { fail Exhausted { until: min(@topped_up_at, now) + 1s } }
+  @spare -= 1
+  @given_at = proof_only(@given_at + [now])
+  replace(edit @next, @next +% 1)
 }
 
 pub type MessageIds { sequences: Lru<Peer, Sequence> }
@@ -34,12 +67,12 @@ pub fn MessageIds.new() -> MessageIds { MessageIds { sequences: Lru(max_clients,
 
 pub fn MessageIds.next_for(edit self, client: Peer, now: MonotonicTime) -> u16 fails Exhausted {
   // Nobody is told to wait for more than a second.
-  claim if fails Exhausted { until } { now < until <= now + 1s }
+  claim if fails Exhausted { until } { is_within_a_second(until, now) }
 
   if edit @sequences.lookup(client) is some(sequence) { return sequence.next_id(now) }
 
   // A random start makes it hard to acknowledge a message that went to someone else.
-  var fresh = Sequence { next: u16(Random.below(65_536)) }
+  var fresh = Sequence { next: u16(Random.below(65_536)), topped_up_at: now }
   id = fresh.next_id(now)
   _ = @sequences.put(client, fresh, 1)
   id

@@ -1,26 +1,26 @@
 import net { fake_sender }
 
-test "a client never gets an id twice within the exchange lifetime" {
-  var sequence = Sequence { next: each(0, 4095, 5000, 65_535) }, seen = Set<u16>()
-  start = Clock.monotonic()
-  loop {
-    id = sequence.next_id(start) catch e {
-      expect e.until == start + 247s
-      break
+test "a client that takes every id it can never gets one twice within the exchange lifetime" {
+  var now = Clock.monotonic()
+  var sequence = Sequence { next: each(0, 4095, 5000, 65_535), topped_up_at: now }
+  var given_at = Map<u16, MonotonicTime>()
+  start = now
+  while now < start + 300s {
+    id = sequence.next_id(now) catch e {
+      expect e.until == now + 1s and sequence.next_id(e.until - 1us) fails Exhausted { .. }
+      now = e.until
+      if now == start + 247s { expect given_at.size > 60_000 }
+      continue
     }
 
-    expect seen.add(id)
+    if given_at.put(id, now) is some(earlier) { expect now >= earlier + 247s }
   }
-
-  expect seen.size > 60_000
-  expect sequence.next_id(start + 246s) fails Exhausted { .. }
-  expect sequence.next_id(start + 247s) succeeds
 }
 
-test "200 messages a second can go on and on" {
-  var sequence = Sequence { next: 77 }
+test "250 messages a second can go on and on" {
   start = Clock.monotonic()
-  for n in 0..140_000 { expect sequence.next_id(start + 5ms * n) succeeds }
+  var sequence = Sequence { next: 77, topped_up_at: start }
+  for n in 0..140_000 { expect sequence.next_id(start + 4ms * n) succeeds }
 }
 
 test "each client has its own sequence" {
