@@ -515,6 +515,22 @@ test "a display that follows fast readings still hears of a slow one" {
   }
 }
 
+test "a write doesn't move observers that are waiting for ids ahead of others" {
+  var bench = Bench()
+  for path in ["red/x", "red/state"] { _ = bench.write(path, "0") }
+  for token in 0..250 { _ = bench.ask(0, observe("red/x", "{token}", 0)) }
+  _ = bench.ask(0, observe("red/state", "s", 0))
+  bench.use_up_ids(0)
+  for path in ["red/state", "red/x"] {
+    _ = bench.write(path, "1")
+    expect bench.due_notices().is_empty()
+  }
+
+  bench.now += 1s
+  _ = bench.write("red/x", "2")
+  expect bench.due_notices()[0].1.token == ['s']
+}
+
 test "a check is retried and runs out on time, even if its client has no ids left" {
   var bench = Bench()
   _ = bench.write("red/temp", "20")
