@@ -531,6 +531,30 @@ test "a write doesn't move observers that are waiting for ids ahead of others" {
   expect bench.due_notices()[0].1.token == ['s']
 }
 
+// A host's 1,000 observers need four seconds' ids between them.
+test "however a client's other readings change, an observer waits at most 4 s for an id" (
+  cycle: [Sample; 8],
+) {
+  set_time_limit(120s)
+  var bench = Bench()
+  for path in ["red/x", "red/state"] { _ = bench.write(path, "0") }
+  for token in 0..each(10, 250, 999) { _ = bench.ask(0, observe("red/x", "{token}", 0)) }
+  _ = bench.ask(0, observe("red/state?pmax=1", "s", 0))
+  bench.use_up_ids(0)
+
+  var due_at = bench.now + 1s
+  for n in 0..40 {
+    bench.now += 250ms
+    _ = bench.write("red/x", cycle[n % 8].text)
+    for (to, notice) in bench.due_notices() {
+      if notice.token == ['s'] { due_at = bench.now + 1s }
+      if notice.kind is :confirmable { bench.answer(to, :acknowledgment, notice.id) }
+    }
+
+    expect bench.now < due_at + 4s
+  }
+}
+
 test "a check is retried and runs out on time, even if its client has no ids left" {
   var bench = Bench()
   _ = bench.write("red/temp", "20")
