@@ -55,7 +55,7 @@
 - There may be 50,000 observers, and 1,000 from one address. Any more get the value with no Observe
   option.
 - CoAP's ids only allow an address and port 250 messages a second, of which it may save up 3,000.
-  Beyond that, its new notices wait for the next second's ids, or longer if over 250 are waiting. Its
+  Beyond that, its new notices wait in line: up to a second, or 4 s if it has 1,000 observations. Its
   non-confirmable requests get no response, but take effect unless they're registrations. A check
   that's under way is still repeated, and runs out, on time.
 - A datagram of over 2,048 bytes is dropped. There's no block-wise transfer, discovery or proxying.

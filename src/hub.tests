@@ -542,11 +542,14 @@ test "however a client's other readings change, an observer waits at most 4 s fo
   _ = bench.ask(0, observe("red/state?pmax=1", "s", 0))
   bench.use_up_ids(0)
 
+  // After 251 turns, a second's ids have just run out.
+  turns_before_write = each(0, 251)
   var due_at = bench.now + 1s
   for n in 0..40 {
     bench.now += 250ms
+    early = List.filled_by(turns_before_write, _ => bench.hub.wake_next(bench.now))
     _ = bench.write("red/x", cycle[n % 8].text)
-    for (to, notice) in bench.due_notices() {
+    for (to, notice) in early.filter_map(sent => sent) + bench.due_notices() {
       if notice.token == ['s'] { due_at = bench.now + 1s }
       if notice.kind is :confirmable { bench.answer(to, :acknowledgment, notice.id) }
     }

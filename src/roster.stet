@@ -51,13 +51,29 @@ fn unindex_messages(edit index: MessageIndex, id: ObserverId, message_ids: [u16]
 // A client had used up its message ids, and had to wait for more.
 data Shortage { client: Peer, until: MonotonicTime }
 
-// The maps and the timers are indexes of `entries`.
+// A shortage is kept for a second after it ends, while those who waited have their turns.
+fn note_shortage(
+  edit short_until: Map<Peer, MonotonicTime>,
+  client: Peer,
+  until: MonotonicTime,
+  now: MonotonicTime,
+) {
+  claim every other, end in short_until {
+    if other == client { end == until } else { (old short_until).get(other) == end }
+  }
+
+  if not short_until.has(client) { short_until.retain((_, end) => now < end + 1s) }
+  short_until[client] = until
+}
+
+// `short_until` has the end of each recent shortage. The other maps and the timers index `entries`.
 pub type Roster {
   entries: Map<ObserverId, Entry> = Map(),
   by_reading: Map<Name, Set<ObserverId>> = Map(),
   by_message: MessageIndex = Map(),
   count_by_host: Map<Addr?, Int> = Map(),
   timers: Timers<ObserverId> = Timers(),
+  short_until: Map<Peer, MonotonicTime> = Map(),
   shortages: ProofOnly<List<Shortage>> = proof_only([]),
 }
   // The indexes agree with `entries`.
@@ -85,6 +101,7 @@ pub type Roster {
       }
     }
   }
+  claim every client, until in @short_until { @shortages.has(Shortage { client, until }) }
   claim every method except [wake_next] { @shortages == old @shortages }
 
 // Every observer has a timer at its due time, or else at the end of its client's shortage of ids.
@@ -211,12 +228,17 @@ pub fn Roster.remove(edit self, id: ObserverId) -> ignorable Observer? {
   entry.observer
 }
 
+// A change doesn't put an observer ahead of those that are already waiting for its client's ids.
+fn turn_at(waiting: Observer, due: MonotonicTime, short_until: MonotonicTime?) -> MonotonicTime {
+  if short_until is some(until) and not waiting.is_being_checked() { max(due, until) } else { due }
+}
+
 pub fn Roster.reading_changed(edit self, name: Name, current: Value) {
   claim identical(@entries, old @entries)
   claim every id, entry in @entries {
     @timers.deadline_of(id)
       == if entry.name == name {
-        entry.observer.due_at(current)
+        turn_at(entry.observer, entry.observer.due_at(current), @short_until.get(id.client))
       } else {
         (old @timers).deadline_of(id)
       }
@@ -226,15 +248,16 @@ pub fn Roster.reading_changed(edit self, name: Name, current: Value) {
   for id in observers {
     invariant every other: ObserverId {
       @timers.deadline_of(other)
-        == if observers.has(other) and not _rest.has(other) {
-          @entries.get(other)?.observer.due_at(current)
+        == if observers.has(other) and not _rest.has(other) and @entries.get(other) is some(done) {
+          turn_at(done.observer, done.observer.due_at(current), @short_until.get(other.client))
         } else {
           (old @timers).deadline_of(other)
         }
     }
 
     entry = @entries.get(id) else never
-    @timers.set(id, entry.observer.due_at(current))
+    due = entry.observer.due_at(current)
+    @timers.set(id, turn_at(entry.observer, due, @short_until.get(id.client)), put_off_from: due)
   }
 }
 
@@ -346,7 +369,8 @@ pub fn Roster.wake_next(
   fresh_id = some(ids.next_for(id.client, now)) catch exhausted {
     // A check can't wait, since by then its own id could have gone to another notice.
     if not entry.observer.is_being_checked() {
-      @timers.set(id, exhausted.until)
+      @timers.set(id, exhausted.until, put_off_from: entry.observer.due_at(current))
+      note_shortage(edit @short_until, id.client, exhausted.until, now)
       @shortages = proof_only(@shortages + [Shortage { client: id.client, until: exhausted.until }])
       return none
     }
