@@ -617,6 +617,28 @@ test "a shortage of ids stops no request from taking effect, but a registration"
   expect effect_of(call, has_ids: false) == effect_of(same, has_ids: true)
 }
 
+// A non-confirmable request, whose response takes an id.
+fn Bench.hear_from_stranger(edit self, number: Int) {
+  @request_id +%= 1
+  stranger = fake_sender([10, 0, 1, u8(number / 50_000)], u16(number % 50_000 + 1))
+  asked = Message { ..client.get("red/temp", @request_id), kind: :non_confirmable }
+  expect @hub.receive(stranger, asked.encode(), @now) is not none
+}
+
+test "a flood from strangers doesn't start an observer's ids again" {
+  set_time_limit(120s)
+  var bench = Bench()
+  _ = bench.write("red/temp", "20")
+  _ = bench.ask(0, observe("red/temp", "t", 0))
+  _ = bench.write("red/temp", "21")
+  (to, first) = bench.due_notices()[0]
+  bench.answer(to, :acknowledgment, first.id)
+
+  for number in 0..100_000 { bench.hear_from_stranger(number) }
+  _ = bench.write("red/temp", "22")
+  expect bench.due_notices()[0].1.id != first.id
+}
+
 test "a machine's quota of readings stops only its new ones" {
   var bench = Bench()
   for n in 0..1000 { expect bench.write("red/{n}", "1") == "2.01" }
