@@ -639,6 +639,36 @@ test "a flood from strangers doesn't start an observer's ids again" {
   expect bench.due_notices()[0].1.id != first.id
 }
 
+type Traffic = stranger(u8) | register(Who) | deregister(Who) | write
+
+test "whoever else comes and goes, a client's ids don't repeat while it's observing" (
+  traffic: [Traffic; 40],
+) {
+  var bench = Bench(), observing = Set<Who>(), seen = Set<(Peer, u16)>()
+  bench.hub.ids = MessageIds(max_clients: 3)
+  _ = bench.write("red/temp", "start")
+  for n, next in traffic {
+    match next {
+      :stranger(number) => bench.hear_from_stranger(number)
+      :register(who) => {
+        _ = bench.ask(who.port, observe("red/temp", "{who.token}", 0))
+        observing.add(who)
+      }
+      :deregister(who) => {
+        _ = bench.ask(who.port, client.stop_observing("red/temp", "{who.token}", 0))
+        observing.swap_remove(who)
+        seen.retain(sent => observing.any(left => peer(left.port) == sent.0))
+      }
+      :write => _ = bench.write("red/temp", "{n}")
+    }
+
+    for (to, notice) in bench.due_notices() {
+      expect seen.add((to, notice.id))
+      if notice.kind is :confirmable { bench.answer(to, :acknowledgment, notice.id) }
+    }
+  }
+}
+
 test "a machine's quota of readings stops only its new ones" {
   var bench = Bench()
   for n in 0..1000 { expect bench.write("red/{n}", "1") == "2.01" }

@@ -6,8 +6,6 @@ import net { Peer }
 // How long a message may still be taken for a duplicate (RFC 7252, section 4.8.2).
 pub const exchange_lifetime = 247s
 
-const max_clients = 100_000
-
 // A client earns ids each second, and may save some up. If it could spend them all at once, it
 // would then hear nothing for minutes.
 const ids_per_second = 250
@@ -63,7 +61,9 @@ fn Sequence.next_id(edit self, now: MonotonicTime) -> u16 fails Exhausted {
 
 pub type MessageIds { sequences: Lru<Peer, Sequence> }
 
-pub fn MessageIds.new() -> MessageIds { MessageIds { sequences: Lru(max_clients, max_clients) } }
+pub fn MessageIds.new(max_clients: Size = 100_000) -> MessageIds {
+  MessageIds { sequences: Lru(max_clients, max_clients) }
+}
 
 pub fn MessageIds.next_for(edit self, client: Peer, now: MonotonicTime) -> u16 fails Exhausted {
   // Nobody is told to wait for more than a second.
