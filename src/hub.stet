@@ -137,7 +137,7 @@ pub fn Hub.receive(edit self, sender: Peer, bytes: [u8], now: MonotonicTime) -> 
   reply_id = if received.kind is :confirmable {
     some(received.id)
   } else {
-    some(@ids.next_for(sender, now)) catch _ { none }
+    some(@ids.next_for(sender, now, @roster.count_by_client)) catch _ { none }
   }
 
   // A registration's response counts as a notice, so it can't take effect unanswered.

@@ -596,7 +596,7 @@ test "a fast machine's last write isn't lost for want of an id to answer it with
 
 fn Bench.use_up_ids(edit self, port: Int) {
   loop {
-    _ = @hub.ids.next_for(peer(port), @now) catch _ { return }
+    _ = @hub.ids.next_for(peer(port), @now, Map()) catch _ { return }
   }
 }
 

@@ -65,7 +65,13 @@ pub fn MessageIds.new(max_clients: Size = 100_000) -> MessageIds {
   MessageIds { sequences: Lru(max_clients, max_clients) }
 }
 
-pub fn MessageIds.next_for(edit self, client: Peer, now: MonotonicTime) -> u16 fails Exhausted {
+// The clients in `observing` keep their sequences, so there have to be fewer than `max_clients`.
+pub fn MessageIds.next_for(
+  edit self,
+  client: Peer,
+  now: MonotonicTime,
+  observing: Map<Peer, Int>,
+) -> u16 fails Exhausted {
   // Nobody is told to wait for more than a second.
   claim if fails Exhausted { until } { is_within_a_second(until, now) }
 
@@ -74,6 +80,16 @@ pub fn MessageIds.next_for(edit self, client: Peer, now: MonotonicTime) -> u16 f
   // A random start makes it hard to acknowledge a message that went to someone else.
   var fresh = Sequence { next: u16(Random.below(65_536)), topped_up_at: now }
   id = fresh.next_id(now)
+  @make_room(observing)
   _ = @sequences.put(client, fresh, 1)
   id
+}
+
+fn MessageIds.make_room(edit self, observing: Map<Peer, Int>) {
+  if @sequences.size() < @sequences.max_entries { return }
+  for _ in 0..=observing.size {
+    (oldest, sequence) = @sequences.pop_oldest() else return
+    if not observing.has(oldest) { return }
+    _ = @sequences.put(oldest, sequence, 1)
+  }
 }

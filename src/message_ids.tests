@@ -26,15 +26,15 @@ test "250 messages a second can go on and on" {
 test "each client has its own sequence" {
   var ids = MessageIds()
   door = fake_sender([10, 0, 0, 1], 5683)
-  first = ids.next_for(door, Clock.monotonic())
-  _ = ids.next_for(fake_sender([10, 0, 0, 1], 5684), Clock.monotonic())
-  expect ids.next_for(door, Clock.monotonic()) == first +% 1
+  first = ids.next_for(door, Clock.monotonic(), Map())
+  _ = ids.next_for(fake_sender([10, 0, 0, 1], 5684), Clock.monotonic(), Map())
+  expect ids.next_for(door, Clock.monotonic(), Map()) == first +% 1
 }
 
 test "every client of a full roster keeps its sequence" {
   var ids = MessageIds()
   now = Clock.monotonic()
   clients = List.filled_by(50_000, n => fake_sender([10, 0, 0, 1], u16(n + 1)))
-  first_ids = clients.map(client => ids.next_for(client, now))
-  for n, client in clients { expect ids.next_for(client, now) == first_ids[n] +% 1 }
+  first_ids = clients.map(client => ids.next_for(client, now, Map()))
+  for n, client in clients { expect ids.next_for(client, now, Map()) == first_ids[n] +% 1 }
 }

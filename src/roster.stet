@@ -72,6 +72,7 @@ pub type Roster {
   by_reading: Map<Name, Set<ObserverId>> = Map(),
   by_message: MessageIndex = Map(),
   count_by_host: Map<Addr?, Int> = Map(),
+  pub readonly count_by_client: Map<Peer, Int> = Map(),
   timers: Timers<ObserverId> = Timers(),
   short_until: Map<Peer, MonotonicTime> = Map(),
   shortages: ProofOnly<List<Shortage>> = proof_only([]),
@@ -88,6 +89,11 @@ pub type Roster {
   claim every host: Addr? {
     (@count_by_host.get(host) else 0) == count_from(host, @entries)
   }
+  claim every client: Peer {
+    (@count_by_client.get(client) else 0)
+      == @entries.entry_list().count(pair => pair.key.client == client)
+  }
+  claim every _, count in @count_by_client { 1 <= count }
   claim every id: ObserverId { @entries.has(id) == (@timers.deadline_of(id) is not none) }
   claim @entries.size <= 50_000 and every _, count in @count_by_host { 1 <= count <= 1000 }
   // A message's id leads to its observer for as long as it can be answered, unless another of the
@@ -197,6 +203,7 @@ pub fn Roster.register(
   @entries[id] = Entry { name, observer: added }
   @by_reading.get_or_insert(name, Set()).add(id)
   @count_by_host[host_of(id)] = host_count + 1
+  @count_by_client.increment(id.client)
   @timers.set(id, added.due_at(current))
   added
 }
@@ -225,6 +232,8 @@ pub fn Roster.remove(edit self, id: ObserverId) -> ignorable Observer? {
 
   edit host_count = @count_by_host.get(host_of(id)) else never
   if host_count > 1 { host_count -= 1 } else { @count_by_host.swap_remove(host_of(id)) }
+  edit client_count = @count_by_client.get(id.client) else never
+  if client_count > 1 { client_count -= 1 } else { @count_by_client.swap_remove(id.client) }
   entry.observer
 }
 
@@ -366,7 +375,7 @@ pub fn Roster.wake_next(
   id = try @timers.first_due(now)
   edit entry = @entries.get(id) else never
   current = entry.current(readings)
-  fresh_id = some(ids.next_for(id.client, now)) catch exhausted {
+  fresh_id = some(ids.next_for(id.client, now, @count_by_client)) catch exhausted {
     // A check can't wait, since by then its own id could have gone to another notice.
     if not entry.observer.is_being_checked() {
       @timers.set(id, exhausted.until, put_off_from: entry.observer.due_at(current))
