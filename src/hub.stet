@@ -45,6 +45,15 @@ pub fn Hub.next_deadline(self) -> MonotonicTime? {
     }
   }
 
+  // Nor past the time to repeat a check, or to give up on it.
+  claim every id: ObserverId {
+    if @roster.entry(id) is some(entry) and entry.observer.is_being_checked() {
+      result is some(deadline)
+        and @machines.value(entry.name) is some(current)
+        and deadline <= entry.observer.due_at(current)
+    }
+  }
+
   @roster.next_deadline()
 }
 
@@ -72,6 +81,11 @@ pub fn Hub.wake_next(edit self, now: MonotonicTime) -> (Peer, Message)? {
     @roster.spares_all_but(ObserverId { client, token: sent.token }, old @roster, now)
   } else {
     @roster.spares_all_but(none, old @roster, now)
+  }
+
+  // A turn that's due is never wasted.
+  claim if (old @roster).next_deadline() is some(deadline) and deadline <= now {
+    result is not none or @roster.has_forgotten_or_put_off(old @roster)
   }
 
   delivery = try @roster.wake_next(@machines, edit @ids, now)

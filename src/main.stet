@@ -6,6 +6,7 @@
 must only panic explicitly
 
 import cli
+import cost
 import io
 import net
 import serving
@@ -32,6 +33,8 @@ fn transmit(socket: net.Socket, to: net.Peer, sent: Message) {
 type Arrival = from(net.Peer) | nothing | ended
 
 fn receive(socket: net.Socket, edit bytes: List<u8>, wait: Duration) -> Arrival {
+  claim cost.wait_time() <= max(wait, 0s)
+
   if wait <= 0s {
     return match Udp.receive_now(socket, edit bytes, max_datagram_size) {
       :ok(_, sender) => :from(sender)
@@ -54,6 +57,10 @@ fn serve(socket: net.Socket, keys: config.Tokens) {
   // Whatever the hub counts as sent is handed to the socket.
   claim after Hub.wake_next returned some((client, notice)) {
     transmit(to: client, sent: notice) called
+  }
+
+  claim after Hub.receive(sender: asker) returned some(answer) {
+    transmit(to: asker, sent: answer) called
   }
 
   // No wait for a datagram runs past the hub's next deadline.

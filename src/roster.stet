@@ -344,6 +344,10 @@ pub spec fn Roster.spares_all_but(
   }
 }
 
+pub spec fn Roster.has_forgotten_or_put_off(self, earlier: Roster) -> Bool {
+  @entries.size < earlier.entries.size or @shortages.size > earlier.shortages.size
+}
+
 // Gives a turn to the observer that has been due for longest, if any is due.
 pub fn Roster.wake_next(
   edit self,
@@ -367,7 +371,7 @@ pub fn Roster.wake_next(
 
   // A turn that's due is never wasted.
   claim if (old self).next_deadline() is some(deadline) and deadline <= now {
-    result is not none or @entries.size < old @entries.size or @shortages.size > old @shortages.size
+    result is not none or @has_forgotten_or_put_off(old self)
   }
 
   claim @spares_all_but(result?.to, old self, now)
