@@ -131,6 +131,17 @@ pub fn Hub.receive(edit self, sender: Peer, bytes: [u8], now: MonotonicTime) -> 
 
   claim if result is some(reply) { @is_truthful_reply(sender, reply) }
 
+  // What an observer's changes are measured from never moves unless the reply tells it so.
+  claim every id: ObserverId {
+    @roster.keeps_terms_of(id, old @roster)
+      or (result is some(reply) and reply.token == id.token and has_observe(reply.options))
+  }
+
+  // A request leaves the observations with other tokens alone.
+  claim if message.decode(bytes) returns decoded and decoded.code != 0 {
+    @roster.differs_only_in(ObserverId { client: sender, token: decoded.token }, old @roster)
+  }
+
   received = message.decode(bytes) catch e {
     return if e is :malformed(kind, id) { rejection(kind, id) } else { none }
   }
@@ -156,7 +167,8 @@ pub fn Hub.receive(edit self, sender: Peer, bytes: [u8], now: MonotonicTime) -> 
 
   // A registration's response counts as a notice, so it can't take effect unanswered.
   if reply_id is none and request.observe_in(received) == register { return none }
-  (outcome, response) = @carry_out(sender, received, now)
+  asker = ObserverId { client: sender, token: received.token }
+  (outcome, response) = @carry_out(asker, received, now)
   @replies.keep(fingerprint, outcome, now)
   reply_to(received, response, try reply_id)
 }
@@ -201,7 +213,7 @@ fn rejection(kind: Kind, id: u16) -> Message? {
 
 fn Hub.carry_out(
   edit self,
-  sender: Peer,
+  asker: ObserverId,
   received: Message,
   now: MonotonicTime,
 ) -> (Outcome, Response) {
@@ -211,11 +223,12 @@ fn Hub.carry_out(
     identical(@machines, old @machines)
   }
 
-  claim @is_truthful(ObserverId { client: sender, token: received.token }, result.1)
+  claim @is_truthful(asker, result.1)
+  claim @roster.keeps_terms_of(asker, old @roster)
+    or (request.observe_in(received) == 0 and has_observe(result.1.options))
   claim result.0 is :written(_) or @machines.reads_like(old @machines)
-  claim identical(@replies, old @replies) and @roster.differs_only_for(sender, old @roster)
+  claim identical(@replies, old @replies) and @roster.differs_only_in(asker, old @roster)
 
-  asker = ObserverId { client: sender, token: received.token }
   response = @respond(asker, Request.read(received), now) catch refusal {
     // A client takes an error for the end of that token's observation.
     if request.observe_in(received) is some(hub.register | hub.deregister) { @roster.remove(asker) }
@@ -230,7 +243,9 @@ fn Hub.respond(edit self, asker: ObserverId, asked: Request, now: MonotonicTime)
   claim is_fair_change(asked, old @machines, @machines)
   claim (succeeds and asked.method == 3) or @machines.reads_like(old @machines)
   claim if succeeds { @is_truthful(asker, result) }
-  claim @roster.differs_only_for(asker.client, old @roster)
+  claim @roster.keeps_terms_of(asker, old @roster)
+    or (asked.observe == 0 and succeeds and has_observe(result.options))
+  claim @roster.differs_only_in(asker, old @roster)
 
   if asked.method == request.put { return @write(asked) }
   if asked.method != request.get { fail :bad_method }
@@ -261,6 +276,14 @@ fn Hub.observe(edit self, asker: ObserverId, asked: Request, now: MonotonicTime)
 
   claim if succeeds and (old @roster).entry(asker) is some(was) {
     @roster.entry(asker) is some(entry) and entry.observer.last.follows(was.observer.last)
+  }
+
+  claim @roster.differs_only_in(asker, old @roster)
+  claim if fails { identical(@roster, old @roster) }
+
+  // A valid registration is never refused.
+  claim if asked.name() returns named and @machines.value(named) is not none {
+    if asked.accept == 0 and Conditions.read(asked.query) succeeds { succeeds }
   }
 
   current = @read(asked)

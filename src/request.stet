@@ -86,7 +86,9 @@ pub fn observe_in(received: Message) -> u32? {
 
 pub fn Request.read(received: Message) -> Request fails Refusal {
   claim if succeeds {
-    result.method == received.code and result.payload == received.payload
+    result.method == received.code
+      and result.observe == observe_in(received)
+      and result.payload == received.payload
   }
 
   var request = Request {

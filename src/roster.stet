@@ -133,6 +133,19 @@ pub spec fn Roster.differs_only_for(self, client: Peer, earlier: Roster) -> Bool
   every id: ObserverId { id.client == client or @entry(id) == earlier.entry(id) }
 }
 
+pub spec fn Roster.differs_only_in(self, id: ObserverId, earlier: Roster) -> Bool {
+  every other: ObserverId { other == id or @entry(other) == earlier.entry(other) }
+}
+
+// It hasn't begun, been given other conditions, or been counted as notified. It may have ended.
+pub spec fn Roster.keeps_terms_of(self, id: ObserverId, earlier: Roster) -> Bool {
+  entry = @entry(id) else return true
+  earlier.entry(id) is some(was)
+    and entry.name == was.name
+    and entry.observer.conditions == was.observer.conditions
+    and entry.observer.last == was.observer.last
+}
+
 // Whom an acknowledgment or a reset would be taken to come from.
 pub spec fn Roster.addressee(self, client: Peer, message_id: u16) -> ObserverId? {
   @by_message.get((client, message_id))
@@ -282,6 +295,9 @@ pub fn Roster.acknowledge(
   claim if (old self).addressee(client, message_id) is some(id) {
     @entry(id) is some(entry) and not entry.observer.is_being_checked()
   }
+
+  claim every id: ObserverId { @keeps_terms_of(id, old self) }
+  claim @entries.size == old @entries.size
 
   // An answer keeps nobody else alive.
   claim every id: ObserverId {
