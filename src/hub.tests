@@ -617,6 +617,30 @@ test "a shortage of ids stops no request from taking effect, but a registration"
   expect effect_of(call, has_ids: false) == effect_of(same, has_ids: true)
 }
 
+test "when an id comes round again, an answer is for the observer that had it last" {
+  var bench = Bench()
+  for token in ["a", "b"] {
+    _ = bench.write("red/{token}", "0")
+    _ = bench.ask(0, observe("red/{token}?pmax=3600", token, 0))
+  }
+
+  _ = bench.write("red/a", "1")
+  (to, first) = bench.due_notices()[0]
+  bench.answer(to, :acknowledgment, first.id)
+  for _ in 1..65_536 {
+    bench.now += 4ms
+    _ = bench.hub.ids.next_for(to, bench.now, Map())
+  }
+
+  _ = bench.write("red/b", "1")
+  expect bench.due_notices()[0].1.id == first.id
+  _ = bench.write("red/a", each("1", "2"))
+  _ = bench.due_notices()
+  bench.answer(to, :reset, first.id)
+  bench.now += 1h
+  expect bench.due_notices().map(((_, notice)) => notice.token.utf8_lossy()) == ["a"]
+}
+
 // A non-confirmable request, whose response takes an id.
 fn Bench.hear_from_stranger(edit self, number: Int) {
   @request_id +%= 1
