@@ -617,6 +617,29 @@ test "a shortage of ids stops no request from taking effect, but a registration"
   expect effect_of(call, has_ids: false) == effect_of(same, has_ids: true)
 }
 
+fn Bench.go_round_ids(edit self, to: Peer) {
+  for _ in 1..65_536 {
+    @now += 4ms
+    _ = @hub.ids.next_for(to, @now, Map())
+  }
+}
+
+test "a reset of some other response doesn't end an observation whose notice once had its id" {
+  var bench = Bench()
+  _ = bench.write("red/temp", "20")
+  _ = bench.ask(0, observe("red/temp?pmax=3600", "t", 0))
+  _ = bench.write("red/temp", "21")
+  (to, notice) = bench.due_notices()[0]
+  bench.answer(to, :acknowledgment, notice.id)
+  bench.go_round_ids(to)
+
+  unwanted = bench.ask(0, Message { ..client.get("red/temp", 0), kind: :non_confirmable })
+  expect unwanted.id == notice.id
+  bench.answer(to, :reset, unwanted.id)
+  _ = bench.write("red/temp", "22")
+  expect bench.due_notices().size == 1
+}
+
 test "when an id comes round again, an answer is for the observer that had it last" {
   var bench = Bench()
   for token in ["a", "b"] {
@@ -627,10 +650,7 @@ test "when an id comes round again, an answer is for the observer that had it la
   _ = bench.write("red/a", "1")
   (to, first) = bench.due_notices()[0]
   bench.answer(to, :acknowledgment, first.id)
-  for _ in 1..65_536 {
-    bench.now += 4ms
-    _ = bench.hub.ids.next_for(to, bench.now, Map())
-  }
+  bench.go_round_ids(to)
 
   _ = bench.write("red/b", "1")
   expect bench.due_notices()[0].1.id == first.id
