@@ -151,7 +151,7 @@ pub fn Hub.receive(edit self, sender: Peer, bytes: [u8], now: MonotonicTime) -> 
     @roster.acknowledge(@machines, sender, received.id, now)
   }
 
-  if is_empty and received.kind is :reset { @roster.reset(sender, received.id) }
+  if is_empty and received.kind is :reset { @roster.reset(sender, received.id, now) }
   if not request.is_request(received) { return rejection(received.kind, received.id) }
 
   fingerprint = Fingerprint(sender, bytes)

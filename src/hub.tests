@@ -235,7 +235,9 @@ fn World.check_observe_number(edit self, who: Who, notice: Message, is_repeat: B
 fn World.answer(edit self, port: Int, kind: Kind, id: u16) {
   @bench.answer(peer(port), kind, id)
   if kind is :reset {
-    return @watches.retain(watch => not watch.is_answered_by(port, id))
+    return @watches.retain(
+      watch => not watch.is_answered_by(port, id) or @now >= watch.sent_at + 180_000
+    )
   }
 
   for edit watch in @watches {

@@ -311,10 +311,15 @@ pub fn Roster.acknowledge(
 }
 
 // A client resets a notice to say that it's no longer interested.
-pub fn Roster.reset(edit self, client: Peer, message_id: u16) {
+pub fn Roster.reset(edit self, client: Peer, message_id: u16, now: MonotonicTime) {
   claim if (old self).addressee(client, message_id) is some(id) { @entry(id) is none }
   claim every id: ObserverId {
     (old self).is_answered_by(id, client, message_id) or @entry(id) == (old self).entry(id)
+  }
+
+  // An id may be reused after 247 s, and a check's first can be 45 s older than its last notice.
+  claim every id, was in old @entries {
+    if now - was.observer.last.sent_at >= 247s - 45s { @entry(id) == was }
   }
 
   id = @by_message.get((client, message_id)) else return
