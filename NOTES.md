@@ -39,7 +39,7 @@
 - Observe numbers follow the clock, at one for each 50 µs, and run ahead of it if an observer's
   notices come faster. Once an observation has ended, the next with its token starts from the clock.
 - An acknowledgment or a reset counts only if it's for the observer's last notice, or for an earlier
-  attempt of the same check.
+  attempt of the same check. A reset has to come within three minutes of the last notice.
 - The same token from another port is another observer.
 - A reading that has never been written can't be observed, and gets 4.04.
 - An unknown, repeated or impossible condition gets 4.00. A registration or a cancellation that gets

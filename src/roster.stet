@@ -12,6 +12,9 @@ import ./timers { Timers }
 pub const max_observers = 50_000
 pub const max_observers_per_host = 1000
 
+// Any later, a reset may be for another message that has since been given the notice's id.
+const reset_window = 3m
+
 // A client tells its observations apart only by their tokens, so it has one for each token.
 pub data ObserverId { client: Peer, token: Token }
 
@@ -312,7 +315,11 @@ pub fn Roster.acknowledge(
 
 // A client resets a notice to say that it's no longer interested.
 pub fn Roster.reset(edit self, client: Peer, message_id: u16, now: MonotonicTime) {
-  claim if (old self).addressee(client, message_id) is some(id) { @entry(id) is none }
+  claim if (old self).addressee(client, message_id) is some(id)
+      and (old self).entry(id) is some(was) {
+    @entry(id) is none or now - was.observer.last.sent_at >= 3m
+  }
+
   claim every id: ObserverId {
     (old self).is_answered_by(id, client, message_id) or @entry(id) == (old self).entry(id)
   }
@@ -323,7 +330,8 @@ pub fn Roster.reset(edit self, client: Peer, message_id: u16, now: MonotonicTime
   }
 
   id = @by_message.get((client, message_id)) else return
-  @remove(id)
+  entry = @entries.get(id) else never
+  if now - entry.observer.last.sent_at < reset_window { @remove(id) }
 }
 
 pub fn Roster.next_deadline(self) -> MonotonicTime? { @timers.next_deadline() }
