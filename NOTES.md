@@ -16,6 +16,19 @@
   machines together, so over about 1,000 writes a second shorten the time. Any other copy looks like
   a new write, and does undo later ones. To rule that out, machines would have to number their
   writes. Is that wanted?
+- **Do machines start their message ids at random?** One that restarts, and within 247 s sends the
+  very datagram that it sent before, is told that its write was taken when it wasn't. So `idle`,
+  `cutting`, a restart and `idle` leave `cutting`. Numbered writes would settle this too.
+- **Is anyone on the network hostile?** Reading needs no key. Registrations from 50 addresses, or
+  1,000 forged from a display's, keep others out, and with `pmin=86400` aren't checked for a day.
+  50,000 reads, which take seconds, let a late copy of a registration or a cancellation take effect.
+  Keys for members, or a check soon after each registration, would help.
+- **May a display be wrong until its longest silence is up?** Up to nine notices in ten aren't
+  repeated if they're lost, and the default silence is 300 s. Making every notice a check would end
+  that, for twice the datagrams.
+- **How fast do machines write?** A write visits each of its reading's observers. With 1,000 of them,
+  1,000 writes a second delayed nobody. With 49,000, 300 didn't, but 1,000 held up another reading's
+  notices for over 10 s. Nothing limits a machine's pace. Is a limit wanted?
 
 ## Rules that must always hold
 1. I never miss a slow drift. A change is measured from the last value that was sent to me, and one
@@ -23,7 +36,8 @@
 2. I get no new notice during my quiet period, and none for less than my step unless my longest
    silence is up.
 3. A change that was held in my quiet period reaches me when that ends, if it still qualifies.
-4. While I answer checks promptly, I never go longer without a notice than my longest silence.
+4. While I answer checks promptly, and am due no more than 250 messages a second, I never go longer
+   without a notice than my longest silence.
 5. Registering again with the same token never doubles my notices.
 6. If I answer checks I'm never forgotten, and if I never answer I am.
 7. Only a machine can change its own readings, and a repeated datagram never undoes a later write.
@@ -49,8 +63,8 @@
 - A datagram that's the same as a request from the last 247 s, id included, has no new effect. So
   machines and gadgets should start their ids at random when they boot. A confirmable copy gets the
   same status, but never an old value: a read gets the current one, and a registration gets its
-  observer's last notice, or a plain read if that observation has ended.
-  The latest 250,000 writes and 50,000 other requests are remembered.
+  observer's last notice, or a plain read if that observation has ended. The latest 250,000 writes
+  and 50,000 other requests are remembered.
 - A machine may have 1,000 readings, and gets 4.03 for more.
 - There may be 50,000 observers, and 1,000 from one address. Any more get the value with no Observe
   option.

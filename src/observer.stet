@@ -47,7 +47,7 @@ pub proof fn observe_numbers_rise(earlier: Notice, later: Notice, epoch: Monoton
 }
 
 // A check is a notice that has to be acknowledged. The first notice after a registration is one, so
-// that a forged registration can't start a stream to someone else.
+// that a forged registration can't start a stream to someone else without forged answers too.
 const notices_per_check = 10
 const check_interval = 1m
 
