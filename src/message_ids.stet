@@ -36,6 +36,7 @@ spec fn is_within_a_second(until: MonotonicTime, now: MonotonicTime) -> Bool {
 fn Sequence.next_id(edit self, now: MonotonicTime) -> u16 fails Exhausted {
   claim if fails Exhausted { until } { is_within_a_second(until, now) }
   claim if now - old @topped_up_at >= 1s { succeeds }
+  claim @topped_up_at <= max(now, old @topped_up_at)
   claim if succeeds {
     result == old @next and @next == result +% 1 and @given_at == old @given_at + [now]
   } else {
