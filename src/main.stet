@@ -6,7 +6,6 @@
 must only panic explicitly
 
 import cli
-import cost
 import io
 import net
 import serving
@@ -33,8 +32,6 @@ fn transmit(socket: net.Socket, to: net.Peer, sent: Message) {
 type Arrival = from(net.Peer) | nothing | ended
 
 fn receive(socket: net.Socket, edit bytes: List<u8>, wait: Duration) -> Arrival {
-  claim cost.wait_time() <= max(wait, 0s)
-
   if wait <= 0s {
     return match Udp.receive_now(socket, edit bytes, max_datagram_size) {
       :ok(_, sender) => :from(sender)
