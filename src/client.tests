@@ -22,6 +22,11 @@ pub fn with_option(base: Message, number: u16, value: [u8]) -> Message {
   Message { ..base, options: base.options + [option(number, value)] }
 }
 
+// Adds Uri-Host and Uri-Port.
+pub fn addressed(base: Message, host: Str, port: u16) -> Message {
+  with_option(with_option(base, 3, host), 7, port.be_bytes()[port.leading_zeros() / 8..])
+}
+
 pub fn get(target: Str, id: u16) -> Message { request(1, target, id) }
 
 pub fn observe(target: Str, token: Str, id: u16) -> Message {

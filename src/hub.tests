@@ -469,6 +469,18 @@ test "nothing that's sent depends on what a machine's key is" (calls: List<Call>
     == replies_and_notices("a-longer-key-that-is-like-no-guess", calls)
 }
 
+test "naming the server's host and port changes no reply or notice" (
+  calls: List<Call>,
+  named: u16,
+) {
+  var plain = Bench(), naming = Bench()
+  for call in calls {
+    (port, asked) = call.datagram(0)
+    expect naming.ask(port, client.addressed(asked, "workshop", named)) == plain.ask(port, asked)
+    expect naming.due_notices() == plain.due_notices()
+  }
+}
+
 test "a client that has used up its message ids gets the latest value once some are free" {
   set_time_limit(120s)
   var bench = Bench(), seen = Set<u16>()

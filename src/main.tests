@@ -66,6 +66,19 @@ test "a request that's refused says why, and changes nothing" {
   })
 }
 
+test "a request may name the server's host and port" {
+  with_server(() => {
+    expect ask("cutter", put("red/state", red_key, "idle", 1)) == "2.01"
+    write = put("red/state", red_key, "cutting", 2)
+    expect ask("cutter", client.addressed(write, "workshop", 5683)) == "2.04"
+
+    plain = exchange("door", client.addressed(get("red/state", 1), "workshop", 5683))
+    expect summary(plain) == "2.05 cutting" and number_option(plain, 6) is none
+    first = exchange("door", client.addressed(observe("red/state", "d", 2), "workshop", 5683))
+    expect summary(first) == "2.05 cutting" and number_option(first, 6) is not none
+  })
+}
+
 test "a non-confirmable request gets a non-confirmable response" {
   with_server(() => {
     write = Message { ..put("red/temp", red_key, "20", 1), kind: :non_confirmable, token: [9] }
