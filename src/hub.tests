@@ -179,6 +179,8 @@ fn Watch.is_answered_by(self, port: Int, id: u16) -> Bool {
 // Checks what an observer was sent when it was due.
 fn Watch.receive(edit self, notice: Message, is_repeat: Bool, value: Sample, now: Int) {
   expect is_repeat != @is_owed_notice(value, now)
+  changes_state =
+    not is_repeat and value != @sent and (value.number is none or @sent.number is none)
   if not is_repeat {
     @sent = value
     @sent_at = now
@@ -188,7 +190,7 @@ fn Watch.receive(edit self, notice: Message, is_repeat: Bool, value: Sample, now
   }
 
   is_trusted = @answered_at is some(at) and now < at + 60_000 and @notices_since_answer < 10
-  if @tries > 0 or not is_trusted {
+  if @tries > 0 or changes_state or not is_trusted {
     @tries += 1
     @tried_at = now
   }
@@ -444,6 +446,88 @@ test "the hub sends just what a plain model does" (first: [Asked; 4], steps: Ste
   }
 
   world.pass(190_000)
+}
+
+// One observer, which registers at 0 s. `log` has the second and the value of each notice that it
+// has been sent since, with a question mark for a check, as in "1 cutting?".
+type Display {
+  bench: Bench,
+  start: MonotonicTime,
+  path: Text,
+  log: List<Text> = [],
+  notices: List<Message> = [],
+}
+
+fn Display.new(target: Str) -> Display {
+  var bench = Bench()
+  _ = bench.write("red/state", "idle")
+  _ = bench.write("red/temp", "20")
+  _ = bench.ask(0, observe("red/{target}", "d", 0))
+  Display { start: bench.now, bench, path: "red/{target.cut('?').0}" }
+}
+
+// Gives every turn on time, up to and including `second`.
+fn Display.wait_until(edit self, second: Int, answers: Bool = true) {
+  end = @start + 1s * second
+  while @bench.hub.next_deadline() is some(due) and due <= end {
+    @bench.now = max(@bench.now, due)
+    (to, notice) = @bench.hub.wake_next(@bench.now) else continue
+    mark = if notice.kind is :confirmable { "?" } else { "" }
+    @log.push("{(@bench.now - @start).float_seconds()} {notice.payload.utf8_lossy()}{mark}")
+    @notices.push(notice)
+    if answers and notice.kind is :confirmable { @bench.answer(to, :acknowledgment, notice.id) }
+  }
+
+  @bench.now = end
+}
+
+fn Display.write_at(edit self, second: Int, value: Str, answers: Bool = true) {
+  @wait_until(second, answers)
+  expect @bench.write(@path, value) == "2.04"
+  @wait_until(second, answers)
+}
+
+test "every change of state is a check" {
+  var door = Display("state")
+  for n, state in ["cutting", "paused", "cutting", "idle"] { door.write_at(n + 1, state) }
+  door.wait_until(300)
+  expect door.log == ["1 cutting?", "2 paused?", "3 cutting?", "4 idle?"]
+}
+
+test "a change of state that's lost is sent again, which doesn't put off the longest silence" {
+  var door = Display("state")
+  door.write_at(1, "cutting")
+  door.write_at(2, "paused", answers: false)
+  door.wait_until(302)
+  expect door.log == ["1 cutting?", "2 paused?", "4 paused?", "302 paused?"]
+  expect door.notices[2] == door.notices[1]
+}
+
+test "a change to words or from them is a check, and later checks are counted from it" {
+  var door = Display("temp?st=1")
+  for second in 1..=12 { door.write_at(second, "{20 + second}") }
+  door.write_at(13, "fault")
+  for second in 14..=24 { door.write_at(second, "{19 + second}") }
+  expect door.log.size == 24
+  expect door.log.filter(line => line.ends_with("?"))
+    == ["1 21?", "11 31?", "13 fault?", "14 33?", "24 43?"]
+}
+
+test "the same words again aren't a change of state" {
+  var door = Display("state?pmax=2")
+  door.wait_until(6)
+  expect door.log == ["2 idle?", "4 idle", "6 idle"]
+}
+
+test "sending a change of state again neither waits for a quiet period nor starts one" {
+  var door = Display("state?pmin=5")
+  door.write_at(1, "cutting")
+  door.write_at(6, "paused")
+  door.write_at(7, "cutting")
+  door.write_at(11, "paused", answers: false)
+  door.write_at(15, "idle")
+  door.wait_until(300)
+  expect door.log == ["5 cutting?", "11 paused?", "13 paused?", "16 idle?"]
 }
 
 // All that the hub sends, if the red machine's key is `key` and only its writes have that.

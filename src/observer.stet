@@ -48,6 +48,7 @@ pub proof fn observe_numbers_rise(earlier: Notice, later: Notice, epoch: Monoton
 
 // A check is a notice that has to be acknowledged. The first notice after a registration is one, so
 // that a forged registration can't start a stream to someone else without forged answers too.
+// So is every change of state, which a display mustn't miss.
 const notices_per_check = 10
 const check_interval = 1m
 
@@ -195,6 +196,7 @@ pub fn Observer.wake(
 
   if now < @due_at(current) { return :wait }
 
+  changes_state = current.is_new_state_after(@last.value)
   match @contact {
     :checking(attempts, timeout, _) => {
       if attempts == max_attempts { return :forget }
@@ -204,7 +206,10 @@ pub fn Observer.wake(
       if now < @notice_due_at(current) { return :repeat }
       @message_ids.push(message_id else return :repeat)
     }
-    :answered(at, unchecked) if unchecked + 1 < notices_per_check and now - at < check_interval => {
+    :answered(at, unchecked)
+        if not changes_state
+          and unchecked + 1 < notices_per_check
+          and now - at < check_interval => {
       @contact = :answered(at, unchecked + 1)
       @message_ids = [message_id else never]
     }

@@ -53,7 +53,7 @@ test "Observe numbers rise even within one tick, and wrap at 24 bits" {
   expect renewed.last.observe_number(epoch) == 0
 }
 
-test "the first notice is a check, and so is every tenth, and any after a minute" {
+test "of numbers, the first notice is a check, and so is every tenth, and any after a minute" {
   now = Clock.monotonic()
   var observer = Observer(Conditions.read([]), value("0"), now), checks = List<Int>()
   for n in 1..=25 {
@@ -63,8 +63,8 @@ test "the first notice is a check, and so is every tenth, and any after a minute
   }
 
   expect checks == [1, 11, 21]
-  expect observer.wake(value("a"), now + 59s, 26, 2s) is :notify and not observer.is_being_checked()
-  expect observer.wake(value("b"), now + 60s, 27, 2s) is :notify and observer.is_being_checked()
+  expect observer.wake(value("0"), now + 59s, 26, 2s) is :notify and not observer.is_being_checked()
+  expect observer.wake(value("1"), now + 60s, 27, 2s) is :notify and observer.is_being_checked()
 }
 
 test "a silent observer is tried five times and forgotten, whether or not the reading changes" {

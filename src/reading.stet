@@ -74,3 +74,7 @@ pub fn Value.has_moved_from(self, earlier: Value, step: Step) -> Bool {
     @text != earlier.text
   }
 }
+
+pub fn Value.is_new_state_after(self, earlier: Value) -> Bool {
+  (@number is none or earlier.number is none) and @text != earlier.text
+}
