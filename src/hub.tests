@@ -151,8 +151,9 @@ data Watch {
   sent: Sample,
   sent_at: Int,
   answerable_ids: List<u16> = [],
+  ids_with_state: List<u16> = [],
   tries: Int = 0,
-  tried_at: Int = 0,
+  retry_at: Int? = none,
   answered_at: Int? = none,
   notices_since_answer: Int = 0,
 }
@@ -168,7 +169,7 @@ fn Watch.is_owed_notice(self, value: Sample, now: Int) -> Bool {
 }
 
 fn Watch.is_due(self, values: [Sample], now: Int) -> Bool {
-  if @tries > 0 { return now >= @tried_at + 1000 * 2.pow(@tries) }
+  if @retry_at is some(at) { return now >= at }
   @is_owed_notice(values[@asked.reading], now)
 }
 
@@ -184,15 +185,17 @@ fn Watch.receive(edit self, notice: Message, is_repeat: Bool, value: Sample, now
   if not is_repeat {
     @sent = value
     @sent_at = now
-    if @tries == 0 { @answerable_ids.clear() }
+    if @retry_at is none { @answerable_ids.clear() }
     @answerable_ids.push(notice.id)
+    if changes_state { @ids_with_state.clear() }
+    @ids_with_state.push(notice.id)
     @notices_since_answer += 1
   }
 
   is_trusted = @answered_at is some(at) and now < at + 60_000 and @notices_since_answer < 10
-  if @tries > 0 or changes_state or not is_trusted {
+  if @retry_at is not none or changes_state or not is_trusted {
     @tries += 1
-    @tried_at = now
+    @retry_at = now + 1000 * 2.pow(@tries)
   }
 
   expect @tries <= 5
@@ -243,8 +246,15 @@ fn World.answer(edit self, port: Int, kind: Kind, id: u16) {
   }
 
   for edit watch in @watches {
-    if not watch.is_answered_by(port, id) or watch.tries == 0 { continue }
+    if not watch.is_answered_by(port, id) { continue }
+    retry_at = watch.retry_at else continue
     watch.tries = 0
+    if not watch.ids_with_state.has(id) {
+      watch.retry_at = min(retry_at, @now + 2000)
+      continue
+    }
+
+    watch.retry_at = none
     watch.answered_at = @now
     watch.notices_since_answer = 0
   }
@@ -528,6 +538,101 @@ test "sending a change of state again neither waits for a quiet period nor start
   door.write_at(15, "idle")
   door.wait_until(300)
   expect door.log == ["5 cutting?", "11 paused?", "13 paused?", "16 idle?"]
+}
+
+// Acknowledges the notice at `place` in the log, and none of those that come meanwhile.
+fn Display.answer_at(edit self, second: Int, place: Int) {
+  @wait_until(second, answers: false)
+  @bench.answer(peer(0), :acknowledgment, @notices[place].id)
+}
+
+// It has yet to answer "1 cutting?", and the retry will be "3 paused?".
+fn slow_display() -> Display {
+  var door = Display("state")
+  door.write_at(1, "cutting", answers: false)
+  door.write_at(2, "paused", answers: false)
+  door
+}
+
+test "a late answer doesn't stand for the change of state that a retry carried" {
+  var door = slow_display()
+  door.answer_at(5, 0)
+  door.wait_until(303)
+  expect door.log == ["1 cutting?", "3 paused?", "7 paused?", "303 paused?"]
+  expect door.notices[2] == door.notices[1]
+}
+
+test "after a late answer, the new state gets five attempts, and then the observer is forgotten" {
+  var door = slow_display()
+  answered_at = each(5, 20, 60)
+  door.answer_at(answered_at, 0)
+  door.log.clear()
+  door.wait_until(answered_at + 63, answers: false)
+  expect door.log == [2, 4, 8, 16, 32].map(wait => "{answered_at + wait} paused?")
+  expect door.bench.hub.next_deadline() is not none
+  door.wait_until(answered_at + 64, answers: false)
+  expect door.bench.hub.next_deadline() is none
+}
+
+test "the new state isn't sent again if it's answered too, in either order" {
+  var door = slow_display()
+  for place in each([0, 1], [1, 0]) { door.answer_at(5, place) }
+  door.wait_until(300)
+  expect door.log == ["1 cutting?", "3 paused?"]
+}
+
+test "after a late answer, a newer notice that's due takes the repeat's place" {
+  var door = slow_display()
+  door.answer_at(5, 0)
+  door.write_at(6, "idle")
+  door.wait_until(300)
+  expect door.log == ["1 cutting?", "3 paused?", "7 idle?"]
+}
+
+test "an answer is late even if the state has since changed back" {
+  var door = slow_display()
+  door.write_at(4, "cutting", answers: false)
+  door.answer_at(8, 0)
+  door.wait_until(300)
+  expect door.log == ["1 cutting?", "3 paused?", "7 cutting?", "10 cutting?"]
+}
+
+test "an answer to a change of state or to a later number ends the check, but no earlier one does" {
+  var door = Display("temp")
+  for (second, value) in [(1, "fault"), (2, "21"), (4, "22")] {
+    door.write_at(second, value, answers: false)
+  }
+
+  place = each(0..3)
+  door.answer_at(8, place)
+  door.wait_until(300)
+  expect door.log[..3] == ["1 fault?", "3 21?", "7 22?"]
+  expect door.log[3..].join(" ") == if place == 0 { "10 22?" } else { "" }
+}
+
+test "the repeat after a late answer neither waits for a quiet period nor starts one" {
+  var door = Display("state?pmin=10")
+  door.write_at(10, "cutting", answers: false)
+  door.write_at(11, "paused", answers: false)
+  door.answer_at(25, 0)
+  door.write_at(26, "idle")
+  door.wait_until(300)
+  expect door.log[3..] == ["24 paused?", "27 paused?", "34 idle?"]
+}
+
+test "the repeat after a late answer doesn't wait for an id" {
+  var door = slow_display()
+  door.answer_at(5, 0)
+  door.write_at(6, each("paused", "idle"))
+  door.bench.now += 1s
+  door.bench.use_up_ids(0)
+  expect door.bench.due_notices() == [(peer(0), door.notices[1])]
+}
+
+test "a run of late answers doesn't hold back the new state" {
+  var door = slow_display()
+  for second in 4..=10 { door.answer_at(second, 0) }
+  expect door.log == ["1 cutting?", "3 paused?", "6 paused?", "8 paused?", "10 paused?"]
 }
 
 // All that the hub sends, if the red machine's key is `key` and only its writes have that.

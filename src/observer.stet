@@ -56,13 +56,25 @@ const check_interval = 1m
 const max_attempts = 5
 pub type AckTimeout = Duration where 2s <= it <= 3s
 
+// How long a late answer leaves for one to the latest notice, which may be close behind it.
+const resend_delay = 2s
+
 type Attempts = Int where 1 <= it <= max_attempts
 type Unchecked = Int where 0 <= it < notices_per_check
 
+// An observer is `behind` if it has answered, but only an attempt from before a change of state.
 type Contact =
   | registered
   | checking(attempts: Attempts, timeout: Duration, retry_at: MonotonicTime)
+  | behind(retry_at: MonotonicTime)
   | answered(at: MonotonicTime, unchecked: Unchecked)
+
+// The message that carried a notice. It's outdated once a later one has carried a change of state.
+pub data Sent { id: u16, is_outdated: Bool = false }
+
+pub spec fn has_id(messages: [Sent], id: u16) -> Bool {
+  any sent in messages { sent.id == id }
+}
 
 // A held change isn't stored. Whenever a notice could go out, the reading's current value is
 // compared with the last one sent.
@@ -70,13 +82,13 @@ pub type Observer {
   pub readonly conditions: Conditions,
   pub readonly last: Notice,
   contact: Contact = :registered,
-  // The ids that an answer may have, oldest first: those of the latest check, or of the last
-  // notice.
-  pub readonly message_ids: List<u16> = [],
+  // What an answer may be for, oldest first: the latest check's messages, or the last notice's.
+  pub readonly messages: List<Sent> = [],
 }
   claim if @contact is :checking(attempts, timeout, _) {
-    1s * (1 << attempts) <= timeout <= 1500ms * (1 << attempts) and not @message_ids.is_empty()
+    1s * (1 << attempts) <= timeout <= 1500ms * (1 << attempts)
   }
+  claim if @contact is :checking(..) | :behind(_) { not @messages.is_empty() }
 
 // The response to a registration is the observer's first notice. `last_stamp` is from the
 // observer that this one replaces.
@@ -94,7 +106,7 @@ pub fn Observer.new(
   Observer { conditions, last: notice_of(current, now, last_stamp) }
 }
 
-pub fn Observer.is_being_checked(self) -> Bool { @contact is :checking(..) }
+pub fn Observer.is_being_checked(self) -> Bool { @contact is :checking(..) | :behind(_) }
 
 fn Observer.notice_due_at(self, current: Value) -> MonotonicTime {
   qualifies = current.has_moved_from(@last.value, @conditions.step)
@@ -103,7 +115,10 @@ fn Observer.notice_due_at(self, current: Value) -> MonotonicTime {
 
 // When `wake` has something to do, unless the reading changes or the observer answers first.
 pub fn Observer.due_at(self, current: Value) -> MonotonicTime {
-  if @contact is :checking(_, _, retry_at) { retry_at } else { @notice_due_at(current) }
+  match @contact {
+    :checking(_, _, retry_at) | :behind(retry_at) => retry_at
+    :registered | :answered(..) => @notice_due_at(current)
+  }
 }
 
 pub spec fn Observer.is_owed_notice(self, current: Value, now: MonotonicTime) -> Bool {
@@ -122,7 +137,7 @@ pub spec fn Observer.has_run_out(self, now: MonotonicTime) -> Bool {
   @contact is :checking(5, _, retry_at) and now >= retry_at
 }
 
-// After `notify` or `repeat`, the caller has to send `last`, with the last of `message_ids`.
+// After `notify` or `repeat`, the caller has to send `last`, with the id of the last of `messages`.
 pub type Action = wait | notify | repeat | forget
 
 // A new notice gets `message_id`, and a new check waits for `ack_timeout` at first. With no id to
@@ -178,13 +193,13 @@ pub fn Observer.wake(
   }
 
   claim if result is :notify {
-    @message_ids.last() == message_id
+    @messages.last()?.id == message_id
   } else {
-    @message_ids == old @message_ids
+    @messages == old @messages
   }
 
   claim if (old self).is_being_checked() {
-    every earlier in old @message_ids { @message_ids.has(earlier) }
+    every earlier in old @messages { has_id(@messages, earlier.id) }
   }
 
   claim if result is :repeat {
@@ -197,40 +212,52 @@ pub fn Observer.wake(
   if now < @due_at(current) { return :wait }
 
   changes_state = current.is_new_state_after(@last.value)
-  match @contact {
+  if not @is_being_checked() { @messages.clear() }
+  @contact = match @contact {
     :checking(attempts, timeout, _) => {
       if attempts == max_attempts { return :forget }
-      @contact = :checking(attempts + 1, timeout * 2, now + timeout * 2)
-
-      // A notice that's due takes the retry's place, and the attempts still add up.
-      if now < @notice_due_at(current) { return :repeat }
-      @message_ids.push(message_id else return :repeat)
+      :checking(attempts + 1, timeout * 2, now + timeout * 2)
     }
-    :answered(at, unchecked)
-        if not changes_state
-          and unchecked + 1 < notices_per_check
-          and now - at < check_interval => {
-      @contact = :answered(at, unchecked + 1)
-      @message_ids = [message_id else never]
-    }
-    :registered | :answered(..) => {
-      @contact = :checking(1, ack_timeout, now + ack_timeout)
-      @message_ids = [message_id else never]
-    }
+    :answered(at, unchecked) if not changes_state and not is_check_due(now - at, unchecked) =>
+      :answered(at, unchecked + 1)
+    :registered | :behind(_) | :answered(..) => :checking(1, ack_timeout, now + ack_timeout)
   }
 
+  // A notice that's due takes a retry's place, and the attempts still add up.
+  if now < @notice_due_at(current) { return :repeat }
+  id = message_id else return :repeat
+  if changes_state {
+    for edit sent in @messages { sent.is_outdated = true }
+  }
+
+  @messages.push(Sent { id })
   @last = notice_of(current, now, @last.stamp)
   :notify
 }
 
-// An answer to any attempt of a check shows that the observer is still there.
-pub fn Observer.acknowledge(edit self, message_id: u16, now: MonotonicTime) {
-  claim @last == old @last and @conditions == old @conditions
-  claim if (old self).is_being_checked() and (old @message_ids).has(message_id) {
-    @contact == :answered(now, 0)
-  } else {
-    self == old self
-  }
+fn is_check_due(since_answer: Duration, unchecked: Unchecked) -> Bool {
+  unchecked + 1 >= notices_per_check or since_answer >= check_interval
+}
 
-  if @is_being_checked() and @message_ids.has(message_id) { @contact = :answered(now, 0) }
+// An answer ends a check, or if it's outdated, brings a first attempt within 3 s.
+pub spec fn Observer.has_taken_answer(self, was: Observer, id: u16, now: MonotonicTime) -> Bool {
+  if not was.is_being_checked() or not has_id(was.messages, id) { return self == was }
+  is_current = any sent in was.messages { sent.id == id and not sent.is_outdated }
+  if is_current { return @contact == :answered(now, 0) }
+  @contact is :behind(retry_at) and retry_at <= min(now + 3s, was.due_at(was.last.value))
+}
+
+// An answer to any attempt of a check shows that the observer is still there. If it's outdated, the
+// observer may not have the new state, so the attempts start afresh.
+pub fn Observer.acknowledge(edit self, message_id: u16, now: MonotonicTime) {
+  claim @last == old @last and @conditions == old @conditions and @messages == old @messages
+  claim @has_taken_answer(old self, message_id, now)
+
+  :checking(_, _, retry_at) | :behind(retry_at) = @contact else return
+  if @messages.any(sent => sent.id == message_id and not sent.is_outdated) {
+    @contact = :answered(now, 0)
+  } else if @messages.any(sent => sent.id == message_id) {
+    // A run of late answers mustn't keep putting off the next attempt.
+    @contact = :behind(min(retry_at, now + resend_delay))
+  }
 }

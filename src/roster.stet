@@ -5,7 +5,7 @@ import ./conditions { Conditions }
 import ./machines { Machines }
 import ./message { Token }
 import ./message_ids { MessageIds }
-import ./observer { AckTimeout, Observer }
+import ./observer { AckTimeout, Observer, Sent, has_id }
 import ./reading { Name, Value }
 import ./timers { Timers }
 
@@ -30,24 +30,24 @@ fn Entry.current(self, readings: Machines) -> read Value {
 // An acknowledgment or a reset has no token, only the id of the message that it answers.
 type MessageIndex = Map<(Peer, u16), ObserverId>
 
-fn index_messages(edit index: MessageIndex, id: ObserverId, message_ids: [u16]) {
+fn index_messages(edit index: MessageIndex, id: ObserverId, messages: [Sent]) {
   claim every key: (Peer, u16) {
-    is_named = key.0 == id.client and message_ids.has(key.1)
+    is_named = key.0 == id.client and has_id(messages, key.1)
     index.get(key) == if is_named { some(id) } else { (old index).get(key) }
   }
 
-  for message_id in message_ids { index[(id.client, message_id)] = id }
+  for sent in messages { index[(id.client, sent.id)] = id }
 }
 
 // An old message's id may since have gone to another of the client's observers.
-fn unindex_messages(edit index: MessageIndex, id: ObserverId, message_ids: [u16]) {
+fn unindex_messages(edit index: MessageIndex, id: ObserverId, messages: [Sent]) {
   claim every key: (Peer, u16) {
-    is_named = key.0 == id.client and message_ids.has(key.1) and (old index).get(key) == id
+    is_named = key.0 == id.client and has_id(messages, key.1) and (old index).get(key) == id
     index.get(key) == if is_named { none } else { (old index).get(key) }
   }
 
-  for message_id in message_ids {
-    if index.get((id.client, message_id)) == id { index.swap_remove((id.client, message_id)) }
+  for sent in messages {
+    if index.get((id.client, sent.id)) == id { index.swap_remove((id.client, sent.id)) }
   }
 }
 
@@ -87,7 +87,9 @@ pub type Roster {
     }
   }
   claim every key, id in @by_message {
-    key.0 == id.client and @entries.get(id) is some(entry) and entry.observer.message_ids.has(key.1)
+    key.0 == id.client
+      and @entries.get(id) is some(entry)
+      and has_id(entry.observer.messages, key.1)
   }
   claim every host: Addr? {
     (@count_by_host.get(host) else 0) == count_from(host, @entries)
@@ -155,7 +157,7 @@ pub spec fn Roster.addressee(self, client: Peer, message_id: u16) -> ObserverId?
 }
 
 spec fn Roster.is_answered_by(self, id: ObserverId, client: Peer, message_id: u16) -> Bool {
-  id.client == client and @entry(id) is some(entry) and entry.observer.message_ids.has(message_id)
+  id.client == client and @entry(id) is some(entry) and has_id(entry.observer.messages, message_id)
 }
 
 spec fn count_from(host: Addr?, entries: Map<ObserverId, Entry>) -> Int {
@@ -240,7 +242,7 @@ pub fn Roster.remove(edit self, id: ObserverId) -> ignorable Observer? {
 
   entry = try @entries.swap_remove(id)
   @timers.cancel(id)
-  unindex_messages(edit @by_message, id, entry.observer.message_ids)
+  unindex_messages(edit @by_message, id, entry.observer.messages)
 
   edit same_reading = @by_reading.get(entry.name) else never
   same_reading.swap_remove(id)
@@ -296,7 +298,9 @@ pub fn Roster.acknowledge(
   proved require @is_on_schedule(readings)
   claim @is_on_schedule(readings)
   claim if (old self).addressee(client, message_id) is some(id) {
-    @entry(id) is some(entry) and not entry.observer.is_being_checked()
+    @entry(id) is some(entry)
+      and (old self).entry(id) is some(was)
+      and entry.observer.has_taken_answer(was.observer, message_id, now)
   }
 
   claim every id: ObserverId { @keeps_terms_of(id, old self) }
@@ -420,14 +424,14 @@ pub fn Roster.wake_next(
     none
   }
 
-  unindex_messages(edit @by_message, id, entry.observer.message_ids)
+  unindex_messages(edit @by_message, id, entry.observer.messages)
   action = entry.observer.wake(current, now, fresh_id, random_ack_timeout())
-  index_messages(edit @by_message, id, entry.observer.message_ids)
+  index_messages(edit @by_message, id, entry.observer.messages)
   @timers.set(id, entry.observer.due_at(current))
   match action {
     :wait => none
     :notify | :repeat => {
-      message_id = entry.observer.message_ids.last() else never
+      message_id = entry.observer.messages.last()?.id else never
       Delivery { to: id, observer: entry.observer, message_id }
     }
     :forget => {
