@@ -1,7 +1,10 @@
 # Notes
 
 ## Open questions
-None.
+- **May an answer that's over two minutes late be ignored?** The ticket sets no bound on an answer to
+  an attempt from before a change of state. Here one is ignored once the latest notice is two minutes
+  old. Otherwise that notice could be repeated until its message id had gone to another, whose
+  acknowledgment would then pass for its own, against rule 8.
 
 ## Rules that must always hold
 1. I never miss a slow drift. A change is measured from the last value that was sent to me, and one
@@ -43,7 +46,11 @@ The rest:
 - Observe numbers follow the clock, at one for each 50 µs, and run ahead of it if an observer's
   notices come faster. Once an observation has ended, the next with its token starts from the clock.
 - An acknowledgment or a reset counts only if it's for the observer's last notice, or for an earlier
-  attempt of the same check. A reset has to come within three minutes of the last notice.
+  attempt of the same check. A reset has to come within three minutes of the last notice, and within
+  247 s of its id's first use. Each attempt lets go of earlier notices' ids that are older than that.
+- Each answer to an attempt from before a change of state starts the count afresh, if it comes within
+  two minutes of the latest notice. That's sent again 2 s later, with the same id, or when its retry
+  was due if that's sooner.
 - The same token from another port is another observer.
 - A reading that has never been written can't be observed, and gets 4.04.
 - An unknown, repeated or impossible condition gets 4.00. A registration or a cancellation that gets

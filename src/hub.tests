@@ -150,7 +150,7 @@ data Watch {
   asked: Asked,
   sent: Sample,
   sent_at: Int,
-  answerable_ids: List<u16> = [],
+  answerable_since: Map<u16, Int> = Map(),
   ids_with_state: List<u16> = [],
   tries: Int = 0,
   retry_at: Int? = none,
@@ -174,19 +174,25 @@ fn Watch.is_due(self, values: [Sample], now: Int) -> Bool {
 }
 
 fn Watch.is_answered_by(self, port: Int, id: u16) -> Bool {
-  @who.port == port and @answerable_ids.has(id)
+  @who.port == port and @answerable_since.has(id)
+}
+
+fn Watch.is_reset_by(self, port: Int, id: u16, now: Int) -> Bool {
+  since = @answerable_since.get(id) else return false
+  @who.port == port and now < since + 247_000 and now < @sent_at + 180_000
 }
 
 // Checks what an observer was sent when it was due.
 fn Watch.receive(edit self, notice: Message, is_repeat: Bool, value: Sample, now: Int) {
   expect is_repeat != @is_owed_notice(value, now)
+  @answerable_since.retain((_, since) => since == @sent_at or now < since + 247_000)
   changes_state =
     not is_repeat and value != @sent and (value.number is none or @sent.number is none)
   if not is_repeat {
     @sent = value
     @sent_at = now
-    if @retry_at is none { @answerable_ids.clear() }
-    @answerable_ids.push(notice.id)
+    if @retry_at is none { @answerable_since.clear() }
+    @answerable_since[notice.id] = now
     if changes_state { @ids_with_state.clear() }
     @ids_with_state.push(notice.id)
     @notices_since_answer += 1
@@ -240,16 +246,16 @@ fn World.check_observe_number(edit self, who: Who, notice: Message, is_repeat: B
 fn World.answer(edit self, port: Int, kind: Kind, id: u16) {
   @bench.answer(peer(port), kind, id)
   if kind is :reset {
-    return @watches.retain(
-      watch => not watch.is_answered_by(port, id) or @now >= watch.sent_at + 180_000
-    )
+    return @watches.retain(watch => not watch.is_reset_by(port, id, @now))
   }
 
   for edit watch in @watches {
     if not watch.is_answered_by(port, id) { continue }
     retry_at = watch.retry_at else continue
+    is_late = not watch.ids_with_state.has(id)
+    if is_late and @now >= watch.sent_at + 120_000 { continue }
     watch.tries = 0
-    if not watch.ids_with_state.has(id) {
+    if is_late {
       watch.retry_at = min(retry_at, @now + 2000)
       continue
     }
@@ -633,6 +639,62 @@ test "a run of late answers doesn't hold back the new state" {
   var door = slow_display()
   for second in 4..=10 { door.answer_at(second, 0) }
   expect door.log == ["1 cutting?", "3 paused?", "6 paused?", "8 paused?", "10 paused?"]
+}
+
+test "late answers can't keep a notice's id in use until it comes round again" {
+  var door = slow_display()
+  for second in 4..=185 { door.answer_at(second, 0) }
+
+  // The answer at 122 s is the last that comes within two minutes of the notice.
+  expect door.log.last_items(5) == [124, 126, 130, 138, 154].map(second => "{second} paused?")
+  expect door.bench.hub.next_deadline() is not none
+  door.answer_at(186, 0)
+  expect door.bench.hub.next_deadline() is none
+}
+
+// The state changes every 2 s until `end`, and each notice is answered just after the next is sent.
+fn lagging_display(end: Int) -> Display {
+  var door = slow_display()
+  for second in 3..=end by 2 {
+    door.answer_at(second, (second - 3) / 2)
+    door.write_at(second, "job {second}", answers: false)
+  }
+
+  door
+}
+
+test "a display that's always one answer behind is kept, but its old messages aren't" {
+  var door = lagging_display(1001)
+  id = ObserverId { client: peer(0), token: ['d'] }
+  kept = door.bench.hub.roster.observer_of(id, Name { machine: "red", reading: "state" })
+  expect kept?.messages.size == 124
+  door.wait_until(1100)
+  expect door.log.size == 502 and door.log.last() == "1003 job 1001?"
+}
+
+test "however long a check lasts, a reset doesn't count once its id could have been reused" {
+  var door = lagging_display(247)
+  second = each(247, 248)
+  door.wait_until(second)
+  door.bench.answer(peer(0), :reset, door.notices[0].id)
+  expect (door.bench.hub.next_deadline() is none) == (second == 247)
+}
+
+test "a long check doesn't take the answer to another observer that has been given its first id" {
+  var door = lagging_display(249)
+
+  // With no jitter, a new sequence gives the first id again, as one that had come round would.
+  door.bench.hub.ids = MessageIds()
+  _ = door.bench.ask(0, observe("red/temp", "t", 0))
+  _ = door.bench.write("red/temp", "fault")
+  door.wait_until(249, answers: false)
+  expect door.notices.last()?.id == door.notices[0].id
+
+  // The state's retry goes just before the answer arrives, and the fault's would be next.
+  door.bench.now += 2s
+  expect door.bench.hub.wake_next(door.bench.now)?.1.token == ['d']
+  door.bench.answer(peer(0), :acknowledgment, door.notices[0].id)
+  expect door.bench.due_notices().is_empty()
 }
 
 // All that the hub sends, if the red machine's key is `key` and only its writes have that.

@@ -1,5 +1,6 @@
 // One observer's schedule: when it's sent a notice, and what the notice holds.
 import ./conditions { Conditions }
+import ./message_ids { exchange_lifetime }
 import ./reading { Value, is_change }
 
 // Observe numbers have 24 bits, and may not rise by more than 2^23 in 256 s (RFC 7641, section
@@ -59,6 +60,10 @@ pub type AckTimeout = Duration where 2s <= it <= 3s
 // How long a late answer leaves for one to the latest notice, which may be close behind it.
 const resend_delay = 2s
 
+// Attempts that start afresh reuse the last notice's id, and take up to 95 s. So they have to start
+// this soon after that notice, to end before its id can be given to another.
+const late_answer_window = 2m
+
 type Attempts = Int where 1 <= it <= max_attempts
 type Unchecked = Int where 0 <= it < notices_per_check
 
@@ -70,7 +75,7 @@ type Contact =
   | answered(at: MonotonicTime, unchecked: Unchecked)
 
 // The message that carried a notice. It's outdated once a later one has carried a change of state.
-pub data Sent { id: u16, is_outdated: Bool = false }
+pub data Sent { id: u16, at: MonotonicTime, is_outdated: Bool = false }
 
 pub spec fn has_id(messages: [Sent], id: u16) -> Bool {
   any sent in messages { sent.id == id }
@@ -88,7 +93,7 @@ pub type Observer {
   claim if @contact is :checking(attempts, timeout, _) {
     1s * (1 << attempts) <= timeout <= 1500ms * (1 << attempts)
   }
-  claim if @contact is :checking(..) | :behind(_) { not @messages.is_empty() }
+  claim if @contact is :checking(..) | :behind(_) { @messages.last()?.at == @last.sent_at }
 
 // The response to a registration is the observer's first notice. `last_stamp` is from the
 // observer that this one replaces.
@@ -195,11 +200,12 @@ pub fn Observer.wake(
   claim if result is :notify {
     @messages.last()?.id == message_id
   } else {
-    @messages == old @messages
+    @messages.last() == (old @messages).last()
+      and every sent in @messages { (old @messages).has(sent) }
   }
 
   claim if (old self).is_being_checked() {
-    every earlier in old @messages { has_id(@messages, earlier.id) }
+    every earlier in old @messages { has_id(@messages, earlier.id) or now - earlier.at >= 247s }
   }
 
   claim if result is :repeat {
@@ -223,6 +229,9 @@ pub fn Observer.wake(
     :registered | :behind(_) | :answered(..) => :checking(1, ack_timeout, now + ack_timeout)
   }
 
+  // Late answers can keep a check going until its first ids belong to other messages.
+  @messages.retain(sent => now - sent.at < exchange_lifetime or sent.at == @last.sent_at)
+
   // A notice that's due takes a retry's place, and the attempts still add up.
   if now < @notice_due_at(current) { return :repeat }
   id = message_id else return :repeat
@@ -230,7 +239,7 @@ pub fn Observer.wake(
     for edit sent in @messages { sent.is_outdated = true }
   }
 
-  @messages.push(Sent { id })
+  @messages.push(Sent { id, at: now })
   @last = notice_of(current, now, @last.stamp)
   :notify
 }
@@ -244,6 +253,7 @@ pub spec fn Observer.has_taken_answer(self, was: Observer, id: u16, now: Monoton
   if not was.is_being_checked() or not has_id(was.messages, id) { return self == was }
   is_current = any sent in was.messages { sent.id == id and not sent.is_outdated }
   if is_current { return @contact == :answered(now, 0) }
+  if now - was.last.sent_at >= 2m { return self == was }
   @contact is :behind(retry_at) and retry_at <= min(now + 3s, was.due_at(was.last.value))
 }
 
@@ -256,7 +266,8 @@ pub fn Observer.acknowledge(edit self, message_id: u16, now: MonotonicTime) {
   :checking(_, _, retry_at) | :behind(retry_at) = @contact else return
   if @messages.any(sent => sent.id == message_id and not sent.is_outdated) {
     @contact = :answered(now, 0)
-  } else if @messages.any(sent => sent.id == message_id) {
+  } else if @messages.any(sent => sent.id == message_id)
+      and now - @last.sent_at < late_answer_window {
     // A run of late answers mustn't keep putting off the next attempt.
     @contact = :behind(min(retry_at, now + resend_delay))
   }

@@ -4,7 +4,7 @@ import net { Peer }
 import ./conditions { Conditions }
 import ./machines { Machines }
 import ./message { Token }
-import ./message_ids { MessageIds }
+import ./message_ids { MessageIds, exchange_lifetime }
 import ./observer { AckTimeout, Observer, Sent, has_id }
 import ./reading { Name, Value }
 import ./timers { Timers }
@@ -321,7 +321,8 @@ pub fn Roster.acknowledge(
 pub fn Roster.reset(edit self, client: Peer, message_id: u16, now: MonotonicTime) {
   claim if (old self).addressee(client, message_id) is some(id)
       and (old self).entry(id) is some(was) {
-    @entry(id) is none or now - was.observer.last.sent_at >= 3m
+    is_recent = any sent in was.observer.messages { sent.id == message_id and now - sent.at < 247s }
+    (@entry(id) is none) == (is_recent and now - was.observer.last.sent_at < 3m)
   }
 
   claim every id: ObserverId {
@@ -335,7 +336,9 @@ pub fn Roster.reset(edit self, client: Peer, message_id: u16, now: MonotonicTime
 
   id = @by_message.get((client, message_id)) else return
   entry = @entries.get(id) else never
-  if now - entry.observer.last.sent_at < reset_window { @remove(id) }
+  still_has_id =
+    entry.observer.messages.any(sent => sent.id == message_id and now - sent.at < exchange_lifetime)
+  if still_has_id and now - entry.observer.last.sent_at < reset_window { @remove(id) }
 }
 
 pub fn Roster.next_deadline(self) -> MonotonicTime? { @timers.next_deadline() }
