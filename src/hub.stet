@@ -137,6 +137,17 @@ pub fn Hub.receive(edit self, sender: Peer, bytes: [u8], now: MonotonicTime) -> 
       or (result is some(reply) and reply.token == id.token and has_observe(reply.options))
   }
 
+  // While an observation lasts, only an acknowledgment that isn't outdated can end its check.
+  claim every id: ObserverId {
+    if (old @roster).entry(id) is some(was) and @roster.entry(id) is some(entry) {
+      entry == was
+        or (result is some(reply) and reply.token == id.token and has_observe(reply.options))
+        or (message.decode(bytes) returns decoded
+          and decoded.kind is :acknowledgment
+          and entry.observer.has_taken_answer(was.observer, decoded.id, now))
+    }
+  }
+
   // A request leaves the observations with other tokens alone.
   claim if message.decode(bytes) returns decoded and decoded.code != 0 {
     @roster.differs_only_in(ObserverId { client: sender, token: decoded.token }, old @roster)
@@ -224,7 +235,7 @@ fn Hub.carry_out(
   }
 
   claim @is_truthful(asker, result.1)
-  claim @roster.keeps_terms_of(asker, old @roster)
+  claim @roster.has_kept_or_ended(asker, old @roster)
     or (request.observe_in(received) == 0 and has_observe(result.1.options))
   claim result.0 is :written(_) or @machines.reads_like(old @machines)
   claim identical(@replies, old @replies) and @roster.differs_only_in(asker, old @roster)
@@ -243,7 +254,7 @@ fn Hub.respond(edit self, asker: ObserverId, asked: Request, now: MonotonicTime)
   claim is_fair_change(asked, old @machines, @machines)
   claim (succeeds and asked.method == 3) or @machines.reads_like(old @machines)
   claim if succeeds { @is_truthful(asker, result) }
-  claim @roster.keeps_terms_of(asker, old @roster)
+  claim @roster.has_kept_or_ended(asker, old @roster)
     or (asked.observe == 0 and succeeds and has_observe(result.options))
   claim @roster.differs_only_in(asker, old @roster)
 

@@ -1,7 +1,7 @@
 // One observer's schedule: when it's sent a notice, and what the notice holds.
 import ./conditions { Conditions }
 import ./message_ids { exchange_lifetime }
-import ./reading { Value, is_change }
+import ./reading { Value, is_change, is_change_of_state }
 
 // Observe numbers have 24 bits, and may not rise by more than 2^23 in 256 s (RFC 7641, section
 // 4.4).
@@ -93,7 +93,10 @@ pub type Observer {
   claim if @contact is :checking(attempts, timeout, _) {
     1s * (1 << attempts) <= timeout <= 1500ms * (1 << attempts)
   }
-  claim if @contact is :checking(..) | :behind(_) { @messages.last()?.at == @last.sent_at }
+  // A check can always be ended by answering its latest attempt.
+  claim if @contact is :checking(..) | :behind(_) {
+    @messages.last() is some(latest) and latest.at == @last.sent_at and not latest.is_outdated
+  }
 
 // The response to a registration is the observer's first notice. `last_stamp` is from the
 // observer that this one replaces.
@@ -140,6 +143,16 @@ spec fn Observer.attempts(self) -> Int {
 // Whether the fifth attempt of a check has had its time, with no answer to any of them.
 pub spec fn Observer.has_run_out(self, now: MonotonicTime) -> Bool {
   @contact is :checking(5, _, retry_at) and now >= retry_at
+}
+
+// A turn ends no check, and a change of state is one. An answer can only end it if it's for the
+// notice that had that change, or for a later one.
+pub spec fn Observer.insists_on_state(self, was: Observer) -> Bool {
+  changes_state = is_change_of_state(was.last.value, @last.value)
+  (@is_being_checked() or not (changes_state or was.is_being_checked()))
+    and every sent in @messages {
+      sent.is_outdated or @messages.last() == sent or (not changes_state and was.messages.has(sent))
+    }
 }
 
 // After `notify` or `repeat`, the caller has to send `last`, with the id of the last of `messages`.
@@ -192,6 +205,19 @@ pub fn Observer.wake(
       and @contact == :answered(at, unchecked + 1)
   }
 
+  // If it has, only a change of state is.
+  claim if result is :notify and old @contact is :answered(at, unchecked) {
+    @is_being_checked()
+      == (is_change_of_state(old @last.value, current) or now - at >= 1m or unchecked == 9)
+  }
+
+  claim @insists_on_state(old self)
+
+  // Only a change of state makes an attempt outdated.
+  claim if not is_change_of_state(old @last.value, @last.value) {
+    every sent in @messages { not sent.is_outdated or (old @messages).has(sent) }
+  }
+
   // Each attempt is sent, gets 2 to 48 s, and can still be answered during the later ones.
   claim if result is :notify | :repeat and ((old self).is_being_checked() or @is_being_checked()) {
     @attempts() == (old self).attempts() + 1 and now + 2s <= @due_at(current) <= now + 48s
@@ -217,6 +243,7 @@ pub fn Observer.wake(
 
   if now < @due_at(current) { return :wait }
 
+  is_notice_due = now >= @notice_due_at(current)
   changes_state = current.is_new_state_after(@last.value)
   if not @is_being_checked() { @messages.clear() }
   @contact = match @contact {
@@ -233,7 +260,7 @@ pub fn Observer.wake(
   @messages.retain(sent => now - sent.at < exchange_lifetime or sent.at == @last.sent_at)
 
   // A notice that's due takes a retry's place, and the attempts still add up.
-  if now < @notice_due_at(current) { return :repeat }
+  if not is_notice_due { return :repeat }
   id = message_id else return :repeat
   if changes_state {
     for edit sent in @messages { sent.is_outdated = true }
@@ -250,6 +277,7 @@ fn is_check_due(since_answer: Duration, unchecked: Unchecked) -> Bool {
 
 // An answer ends a check, or if it's outdated, brings a first attempt within 3 s.
 pub spec fn Observer.has_taken_answer(self, was: Observer, id: u16, now: MonotonicTime) -> Bool {
+  if @messages != was.messages { return false }
   if not was.is_being_checked() or not has_id(was.messages, id) { return self == was }
   is_current = any sent in was.messages { sent.id == id and not sent.is_outdated }
   if is_current { return @contact == :answered(now, 0) }
@@ -260,7 +288,7 @@ pub spec fn Observer.has_taken_answer(self, was: Observer, id: u16, now: Monoton
 // An answer to any attempt of a check shows that the observer is still there. If it's outdated, the
 // observer may not have the new state, so the attempts start afresh.
 pub fn Observer.acknowledge(edit self, message_id: u16, now: MonotonicTime) {
-  claim @last == old @last and @conditions == old @conditions and @messages == old @messages
+  claim @last == old @last and @conditions == old @conditions
   claim @has_taken_answer(old self, message_id, now)
 
   :checking(_, _, retry_at) | :behind(retry_at) = @contact else return

@@ -75,6 +75,13 @@ pub fn Value.has_moved_from(self, earlier: Value, step: Step) -> Bool {
   }
 }
 
+// Any difference, unless it's between two numbers.
+pub spec fn is_change_of_state(from: Value, to: Value) -> Bool {
+  from.text != to.text and (from.number, to.number) is not (some(_), some(_))
+}
+
 pub fn Value.is_new_state_after(self, earlier: Value) -> Bool {
+  claim result == is_change_of_state(earlier, self)
+
   (@number is none or earlier.number is none) and @text != earlier.text
 }

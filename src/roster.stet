@@ -151,6 +151,10 @@ pub spec fn Roster.keeps_terms_of(self, id: ObserverId, earlier: Roster) -> Bool
     and entry.observer.last == was.observer.last
 }
 
+pub spec fn Roster.has_kept_or_ended(self, id: ObserverId, earlier: Roster) -> Bool {
+  @entry(id) is none or @entry(id) == earlier.entry(id)
+}
+
 // Whom an acknowledgment or a reset would be taken to come from.
 pub spec fn Roster.addressee(self, client: Peer, message_id: u16) -> ObserverId? {
   @by_message.get((client, message_id))
@@ -308,7 +312,7 @@ pub fn Roster.acknowledge(
 
   // An answer keeps nobody else alive.
   claim every id: ObserverId {
-    (old self).is_answered_by(id, client, message_id) or @entry(id) == (old self).entry(id)
+    (old self).addressee(client, message_id) == id or @entry(id) == (old self).entry(id)
   }
 
   id = @by_message.get((client, message_id)) else return
@@ -366,6 +370,7 @@ pub spec fn Roster.has_had_turn(
   entry.name == was.name
     and entry.observer.conditions == was.observer.conditions
     and (is_new or is_repeat)
+    and entry.observer.insists_on_state(was.observer)
 }
 
 // Nobody else counts as notified, and nobody is dropped before their fifth attempt runs out.
