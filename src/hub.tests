@@ -697,6 +697,43 @@ test "a long check doesn't take the answer to another observer that has been giv
   expect door.bench.due_notices().is_empty()
 }
 
+type State = idle | cutting | paused
+
+// A notice or its answer only arrives when a step says so, which may be late, twice or never.
+type Event = write(State) | wait(seconds: Back) | deliver_notice(Back) | deliver_answer(Back)
+
+test "whatever is lost or late, a display that's still observing ends up with the state" (
+  events: List<Event>,
+) {
+  var door = Display("state?pmax=86400"), second = 0, state = State.idle, delivered = List<Int>()
+  for event in events {
+    match event {
+      :write(next) => {
+        state = next
+        second += 2
+        door.write_at(second, state.name, answers: false)
+      }
+      :wait(seconds) => second += seconds
+      :deliver_notice(back) => if not door.notices.is_empty() {
+        delivered.push(max(0, door.notices.size - 1 - back))
+      }
+      :deliver_answer(back) => if delivered.last_items(back + 1).first() is some(place) {
+        door.answer_at(second, place)
+      }
+    }
+
+    door.wait_until(second, answers: false)
+  }
+
+  // Then the network mends. A display shows the newest notice that it has had.
+  mended_at = door.notices.size
+  door.wait_until(second + 100)
+  if door.bench.hub.next_deadline() is none { return }
+  for place in mended_at..door.notices.size { delivered.push(place) }
+  shown = delivered.max().map(place => door.notices[place].payload.utf8_lossy()) else "idle"
+  expect shown == state.name
+}
+
 // All that the hub sends, if the red machine's key is `key` and only its writes have that.
 fn replies_and_notices(key: Str, calls: [Call]) -> List<Message> {
   Env.vars["MACHINE_KEYS"] = "red:{key},blue:{client.blue_key}"

@@ -113,7 +113,7 @@ def send_junk(stranger):
 
 
 def check_full_roster(cutter, latecomer):
-    reading, value = "r" * 255, b"v" * 256
+    reading = "r" * 255
     assert cutter.write(reading, b"w" * 256) == CREATED
     clients = [Client(10 + n) for n in range(HOSTS)]
     for token in range(OBSERVERS_PER_HOST):
@@ -121,7 +121,11 @@ def check_full_roster(cutter, latecomer):
             assert client.ask(GET, reading, [], token.to_bytes(8, "big")).has_observe
     refused = latecomer.ask(GET, reading, [], b"late")
     assert refused.code == CONTENT and not refused.has_observe
+    first_ids = check_change_of_state(cutter, clients, reading, b"v" * 256, {})
+    check_change_of_state(cutter, clients, reading, b"x" * 256, first_ids)
 
+
+def check_change_of_state(cutter, clients, reading, value, earlier_ids):
     # The burst overflows the clients' buffers, so it takes retries to reach everyone.
     start = time.monotonic()
     assert cutter.write(reading, value) == CHANGED
@@ -132,9 +136,12 @@ def check_full_roster(cutter, latecomer):
         for ready in select.select(by_socket, [], [], 1)[0]:
             notice = Received(ready.recv(2048))
             by_socket[ready].acknowledge(notice)
-            assert notice.payload == value
+            if earlier_ids.get((ready, notice.token)) == notice.id:
+                continue  # It's a retry of the change before, whose answer was lost.
+            assert notice.payload == value and notice.kind == CON
             assert notice_ids.setdefault((ready, notice.token), notice.id) == notice.id, "doubled"
     print(f"{len(notice_ids)} observers were notified in {time.monotonic() - start:.1f} s")
+    return notice_ids
 
 
 server = subprocess.Popen(
