@@ -1,10 +1,10 @@
 # Notes
 
 ## Open questions
-- **May an answer that's over two minutes late be ignored?** The ticket sets no bound on an answer to
-  an attempt from before a change of state. Here one is ignored once the latest notice is two minutes
-  old. Otherwise that notice could be repeated until its message id had gone to another, whose
-  acknowledgment would then pass for its own, against rule 8.
+- **What should a registration that leaves no observer get, if its reading has never been written?**
+  That's one over a quota, or a copy of one whose observation has ended. Here it gets 2.05 with
+  `offline` and no Observe option, so that quotas work as for any other reading and a copy keeps its
+  status. It could instead count as a plain read, and get 4.04.
 
 ## Rules that must always hold
 1. I never miss a slow drift. A change is measured from the last value that was sent to me, and one
@@ -18,10 +18,14 @@
 6. If I answer checks I'm never forgotten, and if I never answer I am.
 7. Only a machine can change its own readings. A repeated datagram doesn't undo a later write if it
    comes within 247 seconds, from the same address and port, and repeats one of the latest 250,000
-   writes, counting all machines together.
+   writes, counting all machines together. A sign-off counts as a write.
 8. A change of state is sent to me until I acknowledge it or a later notice, or my observation ends
    or is replaced. A notice is a *change of state* if its value differs from the last one sent to
    me, and either of the two is words.
+9. No read and no new notice gives me a value that has lapsed.
+10. A reading lapses only when its latest write's lifetime is up, or its own machine signs off.
+11. Nothing that an observer does changes a reading or its lifetime, or keeps a machine from creating
+    one.
 
 ## Other rules
 The owner has decided these:
@@ -33,6 +37,11 @@ The owner has decided these:
 - A lost notice may leave a number wrong until the longest silence is up, but not a state. So every
   change of state is a check, and an answer to an attempt from before it only starts the count of
   attempts afresh.
+- Such an answer is ignored once the latest notice is two minutes old, and a check lets go of earlier
+  notices' ids after 247 s.
+- To observers, a lapse is just as if the machine had written `offline` at that instant. So an
+  earlier notice that's sent again may still have the value that lapsed.
+- A refused write, or a recognized copy, neither renews a lifetime nor brings back a lapsed value.
 
 The rest:
 - A request that names the server's host or port gets the same answer as one that doesn't.
@@ -52,15 +61,19 @@ The rest:
   two minutes of the latest notice. That's sent again 2 s later, with the same id, or when its retry
   was due if that's sooner.
 - The same token from another port is another observer.
-- A reading that has never been written can't be observed, and gets 4.04.
+- A cancellation for a reading that has never been written gets 4.04, but still ends the observation.
 - An unknown, repeated or impossible condition gets 4.00. A registration or a cancellation that gets
   any error also ends the observation that had its token.
 - A wrong or missing key gets 4.01. A short key only gets a warning at startup.
+- A write's `ttl` is checked after its key and before its value. It's spelled as `pmin` is, so `1e3`
+  will do. Any other parameter of a write or a sign-off is ignored, even a misspelled `ttl`.
+- `DELETE /machines/` and `DELETE /machines/red/` aren't sign-offs, and get 4.05.
 - A datagram that's the same as a request from the last 247 s, id included, has no new effect. So
   machines and gadgets should start their ids at random when they boot. A confirmable copy gets the
   same status, but never an old value: a read gets the current one, and a registration gets its
-  observer's last notice, or a plain read if that observation has ended. The latest 250,000 writes
-  and 50,000 other requests are remembered.
+  observer's last notice, even if that value has since lapsed, or the current value with no Observe
+  option if that observation has ended. The latest 250,000 writes and 50,000 other requests are
+  remembered.
 - A machine may have 1,000 readings, and gets 4.03 for more.
 - There may be 50,000 observers, and 1,000 from one address. Any more get the value with no Observe
   option.
