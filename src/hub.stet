@@ -48,9 +48,7 @@ pub fn Hub.next_deadline(self) -> MonotonicTime? {
   // Nor past the time to repeat a check, or to give up on it.
   claim every id: ObserverId {
     if @roster.entry(id) is some(entry) and entry.observer.is_being_checked() {
-      result is some(deadline)
-        and @machines.value(entry.name) is some(current)
-        and deadline <= entry.observer.due_at(current)
+      result is some(deadline) and deadline <= entry.observer.due_at(@machines.shown(entry.name))
     }
   }
 
@@ -59,8 +57,7 @@ pub fn Hub.next_deadline(self) -> MonotonicTime? {
 
 spec fn Hub.can_notify(self, id: ObserverId, now: MonotonicTime) -> Bool {
   @roster.entry(id) is some(entry)
-    and @machines.value(entry.name) is some(current)
-    and entry.observer.is_owed_notice(current, now)
+    and entry.observer.is_owed_notice(@machines.shown(entry.name), now)
     and not entry.observer.is_being_checked()
     and not @roster.is_short_of_ids(id.client, now)
 }
@@ -266,18 +263,29 @@ fn Hub.respond(edit self, asker: ObserverId, asked: Request, now: MonotonicTime)
 }
 
 fn Hub.read(self, asked: Request) -> Value fails Refusal {
-  value = @machines.value(asked.name()) else fail :not_found
+  name = asked.name()
+
+  // A display may start before its cutter, but a plain read has to show up a misspelled name.
+  is_found = if asked.observe == register {
+    @machines.can_be_observed(name)
+  } else {
+    @machines.value(name) is not none
+  }
+
+  if not is_found { fail :not_found }
   if asked.accept != request.plain_text { fail :not_acceptable }
-  value
+  @machines.shown(name)
 }
 
 fn Hub.observe(edit self, asker: ObserverId, asked: Request, now: MonotonicTime) -> Response
     fails Refusal {
+  proved require asked.observe == register
+
   // The response is the observer's first notice, and follows the last of the one that it replaces.
   claim if succeeds and @roster.entry(asker) is some(entry) {
     entry.name == asked.name()
       and entry.observer.conditions == Conditions.read(asked.query)
-      and entry.observer.last.value == @machines.value(entry.name)
+      and entry.observer.last.value == @machines.shown(entry.name)
       and @is_notice_for(entry.observer, result)
   }
 
@@ -293,7 +301,7 @@ fn Hub.observe(edit self, asker: ObserverId, asked: Request, now: MonotonicTime)
   claim if fails { identical(@roster, old @roster) }
 
   // A valid registration is never refused.
-  claim if asked.name() returns named and @machines.value(named) is not none {
+  claim if asked.name() returns named and @machines.can_be_observed(named) {
     if asked.accept == 0 and Conditions.read(asked.query) succeeds { succeeds }
   }
 

@@ -42,6 +42,8 @@ fn Bench.write(edit self, path: Str, value: Str) -> Text {
   summary(@ask(99, put(path, red_key, value, 0)))
 }
 
+fn Bench.read(edit self, path: Str) -> Text { summary(@ask(98, client.get(path, 0))) }
+
 fn Bench.answer(edit self, to: Peer, kind: Kind, id: u16) {
   expect @hub.receive(to, Message { kind, id }.encode(), @now) is none
 }
@@ -732,6 +734,68 @@ test "whatever is lost or late, a display that's still observing ends up with th
   for place in mended_at..door.notices.size { delivered.push(place) }
   shown = delivered.max().map(place => door.notices[place].payload.utf8_lossy()) else "idle"
   expect shown == state.name
+}
+
+const not_found = "4.04 there's no such reading"
+
+test "a display that starts before its cutter is told offline, and then hears the first write" {
+  var bench = Bench()
+  first = bench.ask(0, observe("red/state?pmax=2", "d", 0))
+  expect summary(first) == "2.05 offline"
+  expect number_option(first, 6) is not none and number_option(first, 14) == 7
+
+  var door = Display { start: bench.now, bench, path: "red/state" }
+  door.wait_until(3)
+  expect door.bench.read("red/state") == not_found
+  expect summary(door.bench.ask(1, observe("green/state", "e", 0))) == not_found
+  expect door.bench.write("red/state", "idle") == "2.01"
+  door.wait_until(3)
+  expect door.log == ["2 offline?", "3 idle?"]
+}
+
+test "observing readings that were never written uses none of their machine's quota" {
+  var bench = Bench()
+  for n in 0..1000 {
+    expect number_option(bench.ask(0, observe("red/wanted-{n}", "{n}", 0)), 6) is not none
+  }
+
+  // It does use the observer's own.
+  refused = bench.ask(0, observe("red/extra", "extra", 0))
+  expect summary(refused) == "2.05 offline" and number_option(refused, 6) is none
+
+  for n in 0..1000 { expect bench.write("red/{n}", "1") == "2.01" }
+  expect bench.write("red/wanted-0", "1") == "4.03 this machine has too many readings"
+  expect bench.due_notices().is_empty()
+}
+
+test "before the first write, a cancellation or a bad renewal is refused and ends the observation" {
+  var bench = Bench()
+  _ = bench.ask(0, observe("red/state", "d", 0))
+  (last, status) = each(
+    (client.stop_observing("red/state", "d", 0), "4.04"),
+    (observe("red/", "d", 0), "4.04"),
+    (observe("red/state?st=-1", "d", 0), "4.00"),
+    (client.with_option(observe("red/state", "d", 0), 17, [50]), "4.06"),
+  )
+
+  expect summary(bench.ask(0, last)).starts_with(status)
+  expect bench.hub.next_deadline() is none
+}
+
+// Sends a request with the id that it has, so that it can be sent again as a copy.
+fn Bench.send(edit self, port: Int, sent: Message) -> Message? {
+  @hub.receive(peer(port), sent.encode(), @now)
+}
+
+test "before the first write, a copy of a registration keeps its status" {
+  var bench = Bench()
+  registration = observe("red/state", "d", 100)
+  first = bench.send(0, registration)
+  expect bench.send(0, registration) == first
+
+  _ = bench.ask(0, client.stop_observing("red/state", "d", 0))
+  again = bench.send(0, registration) else panic("no reply")
+  expect summary(again) == "2.05 offline" and number_option(again, 6) is none
 }
 
 // All that the hub sends, if the red machine's key is `key` and only its writes have that.

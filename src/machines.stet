@@ -1,7 +1,7 @@
 // The machines, and the latest value of each of their readings.
 import server/auth
 import server/config { Tokens }
-import ./reading { Name, Value }
+import ./reading { Name, Value, offline }
 import ./request { Refusal, Success }
 
 pub const max_readings_per_machine = 1000
@@ -16,6 +16,17 @@ pub fn Machines.value(self, name: Name) -> read Value? {
   from self
 
   (try @readings.get(name.machine)).get(name.reading)
+}
+
+// What an observer is told, even of a reading that has never been written.
+pub fn Machines.shown(self, name: Name) -> read Value {
+  from self
+
+  @value(name) else offline
+}
+
+pub fn Machines.can_be_observed(self, name: Name) -> Bool {
+  @value(name) is not none or @keys.has(name.machine)
 }
 
 pub spec fn Machines.reads_like(self, other: Machines) -> Bool {

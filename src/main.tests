@@ -211,7 +211,7 @@ test "an observation ends when it's canceled or its renewal is refused" {
     (last, status) = each(
       (client.stop_observing("red/temp", "d", 2), "2.05"),
       (observe("red/temp?st=-1", "d", 2), "4.00"),
-      (observe("red/typo", "d", 2), "4.04"),
+      (observe("green/temp", "d", 2), "4.04"),
       (with_option(observe("red/temp", "d", 2), 15, concat(["st=2", [0xb0]])), "4.00"),
       (with_option(observe("red/temp", "d", 2), 23, []), "4.02"),
       (with_option(client.stop_observing("red/temp", "d", 2), 11, [0xff]), "4.00"),

@@ -29,6 +29,9 @@ spec fn is_nearest(number: Number, written: Written) -> Bool {
   rounding.is_nearest(size, written.whole.bytes + written.fraction.bytes, written.scale() + 6)
 }
 
+// What stands in for a value that its machine isn't there to give.
+pub const offline = Value { text: "offline", number: none }
+
 pub type BadValue = too_long | not_text | empty | number_too_large
 
 pub fn Value.read(payload: [u8]) -> Value fails BadValue {

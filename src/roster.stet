@@ -20,13 +20,6 @@ pub data ObserverId { client: Peer, token: Token }
 
 pub data Entry { name: Name, observer: Observer }
 
-fn Entry.current(self, readings: Machines) -> read Value {
-  from readings
-  proved require readings.value(@name) is not none
-
-  readings.value(@name) else never
-}
-
 // An acknowledgment or a reset has no token, only the id of the message that it answers.
 type MessageIndex = Map<(Peer, u16), ObserverId>
 
@@ -118,8 +111,8 @@ pub type Roster {
 // Every observer has a timer at its due time, or else at the end of its client's shortage of ids.
 pub spec fn Roster.is_on_schedule(self, readings: Machines) -> Bool {
   every id, entry in @entries {
-    readings.value(entry.name) is some(current)
-      and @timers.deadline_of(id) is some(deadline)
+    current = readings.shown(entry.name)
+    @timers.deadline_of(id) is some(deadline)
       and if deadline > entry.observer.due_at(current) and not entry.observer.is_being_checked() {
         @shortages.has(Shortage { client: id.client, until: deadline })
       } else {
@@ -318,7 +311,7 @@ pub fn Roster.acknowledge(
   id = @by_message.get((client, message_id)) else return
   edit entry = @entries.get(id) else never
   entry.observer.acknowledge(message_id, now)
-  @timers.set(id, entry.observer.due_at(entry.current(readings)))
+  @timers.set(id, entry.observer.due_at(readings.shown(entry.name)))
 }
 
 // A client resets a notice to say that it's no longer interested.
@@ -360,7 +353,7 @@ pub spec fn Roster.has_had_turn(
 ) -> Bool {
   was = earlier.entry(id) else return false
   entry = @entry(id) else return false
-  current = readings.value(was.name) else return false
+  current = readings.shown(was.name)
   last = entry.observer.last
   is_new = was.observer.is_owed_notice(current, now)
     and last.value == current
@@ -419,7 +412,7 @@ pub fn Roster.wake_next(
 
   id = try @timers.first_due(now)
   edit entry = @entries.get(id) else never
-  current = entry.current(readings)
+  current = readings.shown(entry.name)
   fresh_id = some(ids.next_for(id.client, now, @count_by_client)) catch exhausted {
     // A check can't wait, since by then its own id could have gone to another notice.
     if not entry.observer.is_being_checked() {
