@@ -41,6 +41,10 @@ pub fn put(path: Str, key: Str, value: Str, id: u16) -> Message {
   Message { ..request(3, "{path}?key={key}", id), payload: copy value.bytes }
 }
 
+pub fn put_for(ttl: Str, path: Str, key: Str, value: Str, id: u16) -> Message {
+  with_option(put(path, key, value, id), 15, "ttl={ttl}")
+}
+
 // Returns the status and the payload, as in "2.05 idle".
 pub fn summary(response: Message) -> Text {
   status = "{response.code >> 5}.{(response.code & 31).zero_pad(2)}"

@@ -1,7 +1,6 @@
 // What an observer asks for in its query, as in ?st=0.5&pmin=2&pmax=60.
-import decimal
 import ./reading { Step }
-import ./request { Refusal }
+import ./request { Refusal, read_seconds }
 
 const default_silence = 5m
 pub const min_silence = 1s
@@ -35,5 +34,3 @@ pub fn Conditions.read(query: [Text]) -> Conditions fails Refusal {
 }
 
 fn read_step(text: Str) -> Step? { Step.of(try reading.Number.read(text)) }
-
-fn read_seconds(text: Str) -> Duration? { Duration.from_ms(try decimal.read(text, 3)) }

@@ -7,7 +7,7 @@ import ./machines { Machines }
 import ./message { Kind, Message, Option }
 import ./message_ids { MessageIds }
 import ./observer { Observer }
-import ./reading { Name, Value }
+import ./reading { Name, Value, offline }
 import ./replies { Arrival, Fingerprint, Outcome, Replies }
 import ./request { OptionName, Refusal, Request, Response, Success }
 import ./roster { ObserverId, Roster }
@@ -52,7 +52,8 @@ pub fn Hub.next_deadline(self) -> MonotonicTime? {
     }
   }
 
-  @roster.next_deadline()
+  turn = @roster.next_deadline() else return @machines.next_lapse()
+  min(turn, @machines.next_lapse() else turn)
 }
 
 spec fn Hub.can_notify(self, id: ObserverId, now: MonotonicTime) -> Bool {
@@ -60,6 +61,11 @@ spec fn Hub.can_notify(self, id: ObserverId, now: MonotonicTime) -> Bool {
     and entry.observer.is_owed_notice(@machines.shown(entry.name), now)
     and not entry.observer.is_being_checked()
     and not @roster.is_short_of_ids(id.client, now)
+}
+
+// This comes before every turn and datagram, so no value outlives its lifetime in a busy server.
+fn Hub.lapse_all_due(edit self, now: MonotonicTime) {
+  while @machines.lapse_next(now) is some(name) { @roster.reading_changed(name, offline) }
 }
 
 // Gives one observer its turn, if any is due, and returns what to send to it.
@@ -85,6 +91,7 @@ pub fn Hub.wake_next(edit self, now: MonotonicTime) -> (Peer, Message)? {
     result is not none or @roster.has_forgotten_or_put_off(old @roster)
   }
 
+  @lapse_all_due(now)
   delivery = try @roster.wake_next(@machines, edit @ids, now)
   notice = @notice_for(delivery.observer)
   kind: Kind = if delivery.observer.is_being_checked() { :confirmable } else { :non_confirmable }
@@ -150,6 +157,7 @@ pub fn Hub.receive(edit self, sender: Peer, bytes: [u8], now: MonotonicTime) -> 
     @roster.differs_only_in(ObserverId { client: sender, token: decoded.token }, old @roster)
   }
 
+  @lapse_all_due(now)
   received = message.decode(bytes) catch e {
     return if e is :malformed(kind, id) { rejection(kind, id) } else { none }
   }
@@ -255,7 +263,7 @@ fn Hub.respond(edit self, asker: ObserverId, asked: Request, now: MonotonicTime)
     or (asked.observe == 0 and succeeds and has_observe(result.options))
   claim @roster.differs_only_in(asker, old @roster)
 
-  if asked.method == request.put { return @write(asked) }
+  if asked.method == request.put { return @write(asked, now) }
   if asked.method != request.get { fail :bad_method }
   if asked.observe == deregister { @roster.remove(asker) }
   if asked.observe != register { return content(@read(asked), 0s) }
@@ -364,7 +372,7 @@ fn content(value: Value, fresh_for: Duration) -> Response {
   }
 }
 
-fn Hub.write(edit self, asked: Request) -> Response fails Refusal {
+fn Hub.write(edit self, asked: Request, now: MonotonicTime) -> Response fails Refusal {
   proved require asked.method == request.put
   claim is_fair_change(asked, old @machines, @machines)
   claim (succeeds and result.code is 0x41 | 0x44) or @machines.reads_like(old @machines)
@@ -387,6 +395,7 @@ fn Hub.write(edit self, asked: Request) -> Response fails Refusal {
   name = asked.name()
   key = asked.key() else fail :wrong_key
   allowed = @machines.check_key(name, key) else fail :wrong_key
+  lapses_at = asked.lifetime().map(lifetime => now + lifetime)
   if asked.content_format != request.plain_text { fail :bad_format }
   value = Value.read(asked.payload) catch e {
     fail match e {
@@ -397,7 +406,7 @@ fn Hub.write(edit self, asked: Request) -> Response fails Refusal {
     }
   }
 
-  outcome = @machines.write(allowed, value)
+  outcome = @machines.write(allowed, value, lapses_at)
   @roster.reading_changed(name, value)
   Response { code: outcome.code }
 }

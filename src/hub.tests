@@ -2,7 +2,7 @@
 import net { fake_sender }
 import system { FakeEnv }
 import server/config
-import ./client { number_option, observe, put, red_key, summary }
+import ./client { number_option, observe, put, put_for, red_key, summary }
 
 // With this, a check's first timeout is always 2 s.
 data NoJitter {}
@@ -40,6 +40,10 @@ fn Bench.ask(edit self, port: Int, asked: Message) -> Message {
 
 fn Bench.write(edit self, path: Str, value: Str) -> Text {
   summary(@ask(99, put(path, red_key, value, 0)))
+}
+
+fn Bench.write_for(edit self, ttl: Str, path: Str, value: Str) -> Text {
+  summary(@ask(99, put_for(ttl, path, red_key, value, 0)))
 }
 
 fn Bench.read(edit self, path: Str) -> Text { summary(@ask(98, client.get(path, 0))) }
@@ -480,6 +484,10 @@ fn Display.new(target: Str) -> Display {
   var bench = Bench()
   _ = bench.write("red/state", "idle")
   _ = bench.write("red/temp", "20")
+  observing(bench, target)
+}
+
+fn observing(take bench: Bench, target: Str) -> Display {
   _ = bench.ask(0, observe("red/{target}", "d", 0))
   Display { start: bench.now, bench, path: "red/{target.cut('?').0}" }
 }
@@ -499,9 +507,15 @@ fn Display.wait_until(edit self, second: Int, answers: Bool = true) {
   @bench.now = end
 }
 
-fn Display.write_at(edit self, second: Int, value: Str, answers: Bool = true) {
+fn Display.write_at(edit self, second: Int, value: Str, answers: Bool = true, ttl: Int? = none) {
   @wait_until(second, answers)
-  expect @bench.write(@path, value) == "2.04"
+  status = if ttl is some(seconds) {
+    @bench.write_for("{seconds}", @path, value)
+  } else {
+    @bench.write(@path, value)
+  }
+
+  expect status == "2.04"
   @wait_until(second, answers)
 }
 
@@ -796,6 +810,111 @@ test "before the first write, a copy of a registration keeps its status" {
   _ = bench.ask(0, client.stop_observing("red/state", "d", 0))
   again = bench.send(0, registration) else panic("no reply")
   expect summary(again) == "2.05 offline" and number_option(again, 6) is none
+}
+
+// Only the reading that `target` names has been written, with a lifetime.
+fn display_of(target: Str, value: Str, ttl: Int) -> Display {
+  var bench = Bench()
+  expect bench.write_for("{ttl}", "red/{target.cut('?').0}", value) == "2.01"
+  observing(bench, target)
+}
+
+test "a cutter that goes quiet shows as offline, and recovers with its next write" {
+  var door = display_of("state", "cutting", ttl: 3)
+  _ = door.bench.write("red/hours", "412")
+  door.write_at(2, "cutting", ttl: 3)
+  door.wait_until(4)
+  door.bench.now += 999ms
+  expect door.bench.read("red/state") == "2.05 cutting"
+  door.bench.now += 1ms
+  expect door.bench.read("red/state") == "2.05 offline"
+  expect door.bench.read("red/hours") == "2.05 412"
+
+  door.write_at(7, "idle", ttl: 3)
+  door.write_at(8, "idle")
+  door.wait_until(300)
+  expect door.log == ["5 offline?", "7 idle?"]
+  door.wait_until(8 + 86_400)
+  expect door.bench.read("red/state") == "2.05 idle"
+}
+
+test "a shorter lifetime replaces a longer one, and a lapse passes any step" {
+  var door = display_of("temp?st=5", "20", ttl: 60)
+  door.write_at(1, "20", ttl: 1)
+  door.wait_until(2, answers: false)
+  for (second, value) in [(6, "20.1"), (7, "25"), (8, "25.1")] {
+    door.write_at(second, value, ttl: 60)
+  }
+
+  expect door.log == ["2 offline?", "4 offline?", "6 20.1?", "8 25.1"]
+}
+
+test "a lapse waits for a quiet period, and isn't sent if the machine is back by then" {
+  var door = display_of("temp?st=1&pmin=3", "20", ttl: 2)
+  _ = door.bench.ask(1, observe("red/temp?st=1&pmin=5", "e", 0))
+  door.write_at(4, "20.5", ttl: 60)
+  door.wait_until(300)
+  expect door.log == ["3 offline?", "6 20.5?", "64 offline?", "64 offline?"]
+  expect door.notices.map(notice => notice.token.utf8_lossy()).join("") is "ddde" | "dded"
+}
+
+test "a copy or a refused write neither renews a lifetime nor brings back a lapsed value" {
+  var bench = Bench()
+  first = put_for("3", "red/state", red_key, "cutting", 100)
+  created = bench.send(99, first) else panic("no reply")
+  expect summary(created) == "2.01"
+
+  bench.now += 2s
+  for value in ["cutting", "offline"] {
+    expect bench.send(99, first) == created
+    forged = put_for("x", "red/state", client.blue_key, "cutting", 0)
+    expect summary(bench.ask(99, forged)).starts_with("4.01")
+    for query in ["ttl=0.999", "ttl=86400.001", "ttl=1.0005", "ttl=x", "ttl", "ttl=5&ttl=5"] {
+      bad = put("red/state", "{red_key}&{query}", "cutting", 0)
+      expect summary(bench.ask(99, bad)).starts_with("4.00 give ttl")
+    }
+
+    expect bench.write_for("60", "red/state", "") == "4.00 the value is empty"
+    expect bench.read("red/state") == "2.05 {value}"
+    bench.now += 1s
+    expect bench.read("red/state") == "2.05 offline"
+    bench.now += 1s
+  }
+}
+
+test "a late answer doesn't stand for the lapse that a retry carried" {
+  var door = Display("state")
+  door.write_at(1, "cutting", answers: false, ttl: 1)
+  door.answer_at(5, 0)
+  door.wait_until(300)
+  expect door.log == ["1 cutting?", "3 offline?", "7 offline?"]
+}
+
+test "a lapse of a machine's own offline is no change" {
+  var door = display_of("state", "offline", ttl: 1)
+  door.wait_until(299)
+  expect door.log.is_empty()
+}
+
+test "a notice is sent again as it was, even if its value has lapsed in the quiet period" {
+  var door = Display("state?pmin=5")
+  door.write_at(5, "cutting", answers: false, ttl: 1)
+  door.wait_until(300)
+  expect door.log == ["5 cutting?", "7 cutting?", "10 offline?"]
+}
+
+test "a server that has fallen behind gives no value that has lapsed" {
+  var bench = Bench()
+  for n in 0..100 {
+    _ = bench.ask(0, observe("red/{n}", "{n}", 0))
+    _ = bench.write_for("{100 - n}", "red/{n}", "cutting")
+  }
+
+  // Every observer is owed `cutting`, and the first has the reading that lapses last.
+  bench.now += 100s
+  asked = each(none, some(client.get("red/0", 0)), some(observe("red/0", "late", 0)))
+  if asked is some(sent) { expect summary(bench.ask(1, sent)) == "2.05 offline" }
+  expect bench.due_notices().is_empty()
 }
 
 // All that the hub sends, if the red machine's key is `key` and only its writes have that.

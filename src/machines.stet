@@ -1,12 +1,20 @@
-// The machines, and the latest value of each of their readings.
+// The machines, the latest value of each of their readings, and when it lapses.
 import server/auth
 import server/config { Tokens }
 import ./reading { Name, Value, offline }
 import ./request { Refusal, Success }
+import ./timers { Timers }
 
 pub const max_readings_per_machine = 1000
 
-pub type Machines { keys: Tokens, readings: Map<Text, Map<Text, Value>> = Map() }
+pub type Machines {
+  keys: Tokens,
+  readings: Map<Text, Map<Text, Value>> = Map(),
+  lapses: Timers<Name> = Timers(),
+}
+  claim every name: Name {
+    @lapses.deadline_of(name) is none or @value(name) is not none
+  }
   claim every method { identical(@keys, old @keys) }
 
 // `keys` has each machine's name and key.
@@ -54,7 +62,12 @@ pub fn Machines.check_key(self, name: Name, key: Str) -> MayWrite? {
 }
 
 // The first write creates a reading, and nothing removes one.
-pub fn Machines.write(edit self, allowed: MayWrite, take value: Value) -> Success fails Refusal {
+pub fn Machines.write(
+  edit self,
+  allowed: MayWrite,
+  take value: Value,
+  lapses_at: MonotonicTime?,
+) -> Success fails Refusal {
   claim if succeeds { @value(allowed.name) == old value }
   claim if fails { fails :too_many_readings and @value(allowed.name) is none }
   claim every other: Name {
@@ -66,5 +79,17 @@ pub fn Machines.write(edit self, allowed: MayWrite, take value: Value) -> Succes
   is_new = not readings.has(name.reading)
   if is_new and readings.size >= max_readings_per_machine { fail :too_many_readings }
   readings[name.reading] = value
+  if lapses_at is some(end) { @lapses.set(name, end) } else { @lapses.cancel(name) }
   if is_new { :created } else { :changed }
+}
+
+pub fn Machines.next_lapse(self) -> MonotonicTime? { @lapses.next_deadline() }
+
+// Lapses one reading whose lifetime is up, if there is any, and returns its name.
+pub fn Machines.lapse_next(edit self, now: MonotonicTime) -> Name? {
+  name = try @lapses.first_due(now)
+  @lapses.cancel(name)
+  edit readings = @readings.get(name.machine) else never
+  readings[name.reading] = offline
+  name
 }

@@ -170,6 +170,16 @@ test "a held change and the longest silence are sent on time, with no datagram t
   })
 }
 
+test "a lapse is sent on time, with no datagram to prompt it" {
+  with_server(() => {
+    expect ask("door", observe("red/state", "d", 1)) == "2.05 offline"
+    since = checkpoint()
+    expect ask("cutter", client.put_for("30", "red/state", red_key, "cutting", 1)) == "2.01"
+    expect next_value("door") == "cutting"
+    expect next_value("door", 1m) == "offline" and 30_000 <= checkpoint().at - since.at <= 30_200
+  })
+}
+
 test "registering again with the same token replaces the observation" {
   with_server(() => {
     write_temp("20", 1)

@@ -1,4 +1,5 @@
 // What a request's options mean, and the responses that a request can get.
+import decimal
 import ./message { Kind, Message, Option, Token }
 import ./reading { Name }
 
@@ -43,6 +44,7 @@ pub table Refusal   | code: u8 | reason: Str {
   unknown_condition | 0x80     | "give each of st, pmin and pmax at most once, and nothing else"
   bad_step          | 0x80     | "st has to be 0 or more, with at most 6 decimal places"
   bad_period        | 0x80     | "0 <= pmin <= pmax, and 1 <= pmax <= 86400, to the millisecond"
+  bad_lifetime      | 0x80     | "give ttl at most once, from 1 to 86400, to the millisecond"
   wrong_key         | 0x81     | "that isn't this machine's key"
   bad_option        | 0x82     | "an option isn't supported"
   too_many_readings | 0x83     | "this machine has too many readings"
@@ -145,3 +147,22 @@ pub fn Request.name(self) -> Name fails Refusal {
 pub fn Request.key(self) -> Str? {
   (try @query.first_where(parameter => parameter.starts_with("key="))).strip_prefix("key=")
 }
+
+pub type Lifetime = Duration where 1s <= it <= 24h
+
+// A write may give its value a lifetime in seconds, as in ?ttl=30.
+pub fn Request.lifetime(self) -> Lifetime? fails Refusal {
+  var lifetime: Lifetime? = none
+  for parameter in @query {
+    (name, given) = parameter.cut('=')
+    if name != "ttl" { continue }
+    if lifetime is not none { fail :bad_lifetime }
+    lifetime = read_lifetime(given else fail :bad_lifetime) else fail :bad_lifetime
+  }
+
+  lifetime
+}
+
+fn read_lifetime(text: Str) -> Lifetime? { Lifetime.of(try read_seconds(text)) }
+
+pub fn read_seconds(text: Str) -> Duration? { Duration.from_ms(try decimal.read(text, 3)) }

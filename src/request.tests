@@ -38,6 +38,24 @@ test "only a path of the right shape names a reading" {
   }.name() fails :not_found
 }
 
+fn lifetime_in(query: Str) -> Duration? {
+  Request { method: put, query: query.split('&').map(part => copy part) }.lifetime()
+}
+
+test lifetime_in {
+  "key=k"                 => none
+  "key=k&ttl=1"           => 1s
+  "ttl=86400&key=k"       => 24h
+  "ttl=1.001"             => 1001ms
+  "ttl=1e3"               => 1000s
+  "key=ttl=5&ttls=5&TTL=" => none
+}
+
+test "a lifetime that's bad or repeated is refused" {
+  query = each("ttl=0", "ttl=-5", "ttl=", "ttl=9e15", "ttl=1e99", "ttl=5=5", "ttl=5&key=k&ttl")
+  expect lifetime_in(query) fails :bad_lifetime
+}
+
 fn bytes_for(number: u32) -> List<u8> { OptionName.max_age.holding(number).value }
 
 test bytes_for {
