@@ -45,6 +45,10 @@ pub fn put_for(ttl: Str, path: Str, key: Str, value: Str, id: u16) -> Message {
   with_option(put(path, key, value, id), 15, "ttl={ttl}")
 }
 
+pub fn sign_off(machine: Str, key: Str, id: u16) -> Message {
+  request(4, "{machine}?key={key}", id)
+}
+
 // Returns the status and the payload, as in "2.05 idle".
 pub fn summary(response: Message) -> Text {
   status = "{response.code >> 5}.{(response.code & 31).zero_pad(2)}"

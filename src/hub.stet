@@ -251,7 +251,7 @@ fn Hub.carry_out(
     return (:refused(refusal), refusal.response())
   }
 
-  (if received.code == request.put { :written(response.code) } else { :fetched }, response)
+  (if received.code == request.get { :fetched } else { :written(response.code) }, response)
 }
 
 fn Hub.respond(edit self, asker: ObserverId, asked: Request, now: MonotonicTime) -> Response
@@ -264,6 +264,7 @@ fn Hub.respond(edit self, asker: ObserverId, asked: Request, now: MonotonicTime)
   claim @roster.differs_only_in(asker, old @roster)
 
   if asked.method == request.put { return @write(asked, now) }
+  if asked.method == request.delete { return @sign_off(asked, now) }
   if asked.method != request.get { fail :bad_method }
   if asked.observe == deregister { @roster.remove(asker) }
   if asked.observe != register { return content(@read(asked), 0s) }
@@ -394,7 +395,7 @@ fn Hub.write(edit self, asked: Request, now: MonotonicTime) -> Response fails Re
 
   name = asked.name()
   key = asked.key() else fail :wrong_key
-  allowed = @machines.check_key(name, key) else fail :wrong_key
+  allowed = @machines.check_key(name.machine, key) else fail :wrong_key
   lapses_at = asked.lifetime().map(lifetime => now + lifetime)
   if asked.content_format != request.plain_text { fail :bad_format }
   value = Value.read(asked.payload) catch e {
@@ -406,7 +407,18 @@ fn Hub.write(edit self, asked: Request, now: MonotonicTime) -> Response fails Re
     }
   }
 
-  outcome = @machines.write(allowed, value, lapses_at)
+  outcome = @machines.write(allowed, name, value, lapses_at)
   @roster.reading_changed(name, value)
   Response { code: outcome.code }
+}
+
+fn Hub.sign_off(edit self, asked: Request, now: MonotonicTime) -> Response fails Refusal {
+  proved require asked.method == request.delete
+
+  machine = asked.machine() else fail :bad_method
+  key = asked.key() else fail :wrong_key
+  allowed = @machines.check_key(machine, key) else fail :wrong_key
+  @machines.end_lifetimes(allowed, now)
+  @lapse_all_due(now)
+  Response { code: Success.deleted.code }
 }

@@ -2,7 +2,7 @@
 import net { fake_sender }
 import system { FakeEnv }
 import server/config
-import ./client { number_option, observe, put, put_for, red_key, summary }
+import ./client { number_option, observe, put, put_for, red_key, sign_off, summary }
 
 // With this, a check's first timeout is always 2 s.
 data NoJitter {}
@@ -915,6 +915,80 @@ test "a server that has fallen behind gives no value that has lapsed" {
   asked = each(none, some(client.get("red/0", 0)), some(observe("red/0", "late", 0)))
   if asked is some(sent) { expect summary(bench.ask(1, sent)) == "2.05 offline" }
   expect bench.due_notices().is_empty()
+}
+
+// Answers the notices that are due, and returns their tokens and values in alphabetical order.
+fn Bench.answered_notices(edit self) -> List<Text> {
+  var heard = List<Text>()
+  for (to, notice) in @due_notices() {
+    heard.push("{notice.token.utf8_lossy()} {notice.payload.utf8_lossy()}")
+    if notice.kind is :confirmable { @answer(to, :acknowledgment, notice.id) }
+  }
+
+  heard.sorted()
+}
+
+test "a sign-off lapses its own machine's readings that have a lifetime, and its copy doesn't" {
+  var bench = Bench()
+  _ = bench.write_for("60", "red/state", "cutting")
+  _ = bench.write_for("60", "red/temp", "20")
+  _ = bench.ask(99, put_for("60", "blue/state", client.blue_key, "idle", 0))
+  _ = bench.write("red/hours", "412")
+  for token, path in ["red/state", "red/temp", "blue/state", "red/hours"] {
+    _ = bench.ask(0, observe(path, "{token}", 0))
+  }
+
+  bench.now += 1s
+  expect summary(bench.ask(99, sign_off("red", client.blue_key, 0))).starts_with("4.01")
+  expect bench.answered_notices().is_empty()
+
+  bench.now += 1s
+  goodbye = sign_off("red", red_key, 100)
+  expect bench.send(99, goodbye).map(reply => summary(reply)) == "2.02"
+  expect bench.answered_notices() == ["0 offline", "1 offline"]
+
+  bench.now += 1s
+  expect bench.write_for("60", "red/state", "idle") == "2.04"
+  bench.now += 1s
+  expect bench.send(99, goodbye).map(reply => summary(reply)) == "2.02"
+  bench.now += 58_999ms
+  expect bench.read("red/state") == "2.05 idle"
+  bench.now += 1ms
+  expect bench.read("red/state") == "2.05 offline" and bench.read("red/hours") == "2.05 412"
+}
+
+test "a sign-off that lapses nothing is still taken, and remembered among the writes" {
+  set_time_limit(120s)
+  var bench = Bench()
+  goodbye = Message {
+    ..sign_off("red", red_key, 60_000),
+    kind: each(:confirmable, :non_confirmable),
+  }
+
+  expect bench.send(99, goodbye).map(reply => summary(reply)) == "2.02"
+  expect bench.write_for("60", "red/state", "idle") == "2.01"
+
+  for _ in 0..50_000 { _ = bench.read("red/state") }
+  expect (bench.send(99, goodbye) is not none) == (goodbye.kind is :confirmable)
+  expect bench.read("red/state") == "2.05 idle"
+}
+
+test "a DELETE that isn't a machine's own sign-off is refused, and changes nothing" {
+  var bench = Bench()
+  _ = bench.write_for("60", "red/state", "cutting")
+  (asked, status) = each(
+    (client.request(4, "red", 0), "4.01"),
+    (sign_off("red", "guess", 0), "4.01"),
+    (sign_off("green", red_key, 0), "4.01"),
+    (sign_off("red/state", red_key, 0), "4.05"),
+    (sign_off("red/", red_key, 0), "4.05"),
+    (sign_off("", red_key, 0), "4.05"),
+    (Message { ..sign_off("red", red_key, 0), code: 2 }, "4.05"),
+  )
+
+  expect summary(bench.ask(99, asked)).starts_with(status)
+  expect bench.read("red/state") == "2.05 cutting"
+  expect bench.hub.next_deadline() == bench.now + 60s
 }
 
 // All that the hub sends, if the red machine's key is `key` and only its writes have that.

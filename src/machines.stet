@@ -42,8 +42,8 @@ pub spec fn Machines.reads_like(self, other: Machines) -> Bool {
   every name: Name { @value(name) == other.value(name) }
 }
 
-// Shows that the writer has the key of the machine that this reading belongs to.
-pub check MayWrite { name: Name }
+// Shows that the writer has this machine's key.
+pub check MayWrite { machine: Text }
 
 // Whether the key has been looked up, and turned out to be this machine's.
 pub spec fn Machines.has_verified(self, key: Str, machine: Str) -> Bool {
@@ -52,35 +52,45 @@ pub spec fn Machines.has_verified(self, key: Str, machine: Str) -> Bool {
   }
 }
 
-pub fn Machines.check_key(self, name: Name, key: Str) -> MayWrite? {
+pub fn Machines.check_key(self, machine: Str, key: Str) -> MayWrite? {
   claim auth.verify_token_text(text: key) called
-  claim (result is not none) == @has_verified(key, name.machine)
-  claim if result is some(allowed) { allowed.name == name }
+  claim (result is not none) == @has_verified(key, machine)
+  claim if result is some(allowed) { allowed.machine == machine }
 
   owner = try auth.verify_token_text(key, @keys)
-  if owner.id == name.machine { MayWrite { name } } else { none }
+  if owner.id == machine { MayWrite { machine } } else { none }
 }
 
 // The first write creates a reading, and nothing removes one.
 pub fn Machines.write(
   edit self,
   allowed: MayWrite,
+  name: Name,
   take value: Value,
   lapses_at: MonotonicTime?,
 ) -> Success fails Refusal {
-  claim if succeeds { @value(allowed.name) == old value }
-  claim if fails { fails :too_many_readings and @value(allowed.name) is none }
+  proved require name.machine == allowed.machine
+  claim if succeeds { @value(name) == old value }
+  claim if fails { fails :too_many_readings and @value(name) is none }
   claim every other: Name {
-    (succeeds and other == allowed.name) or @value(other) == (old self).value(other)
+    (succeeds and other == name) or @value(other) == (old self).value(other)
   }
 
-  name = allowed.name
   edit readings = @readings.get_or_insert(name.machine, Map())
   is_new = not readings.has(name.reading)
   if is_new and readings.size >= max_readings_per_machine { fail :too_many_readings }
   readings[name.reading] = value
   if lapses_at is some(end) { @lapses.set(name, end) } else { @lapses.cancel(name) }
   if is_new { :created } else { :changed }
+}
+
+// Brings the ends of a machine's lifetimes forward to now, and leaves `lapse_next` to act on them.
+pub fn Machines.end_lifetimes(edit self, allowed: MayWrite, now: MonotonicTime) {
+  readings = @readings.get(allowed.machine) else return
+  for reading, _ in readings {
+    name = Name { machine: allowed.machine, reading }
+    if @lapses.has(name) { @lapses.set(name, now) }
+  }
 }
 
 pub fn Machines.next_lapse(self) -> MonotonicTime? { @lapses.next_deadline() }

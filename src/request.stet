@@ -5,6 +5,7 @@ import ./reading { Name }
 
 pub const get: u8 = 1
 pub const put: u8 = 3
+pub const delete: u8 = 4
 pub const plain_text = 0  // The only content format here.
 
 // The options that a request may have, with their sizes in bytes (RFC 7252, section 5.10).
@@ -33,6 +34,7 @@ pub fn OptionName.holding(self, number: u32) -> Option {
 // In a code, the top three bits are the class, so 0x45 is 2.05 and 0x84 is 4.04.
 pub table Success | code: u8 {
   created         | 0x41
+  deleted         | 0x42
   changed         | 0x44
   content         | 0x45
 }
@@ -141,6 +143,14 @@ pub fn Request.name(self) -> Name fails Refusal {
   ["machines", machine, reading] = @path[..] else fail :not_found
   if reading.is_empty() { fail :not_found }
   Name { machine, reading }
+}
+
+// Returns none unless the path is /machines/MACHINE.
+pub fn Request.machine(self) -> Str? {
+  claim if result is some(named) { @path == ["machines", named] }
+
+  ["machines", machine] = @path[..] else return none
+  if machine.is_empty() { none } else { machine }
 }
 
 // A machine gives its key in the query, as in ?key=KEY.

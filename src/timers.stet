@@ -15,6 +15,8 @@ pub type Timers<K: Key + Copy + Owned> {
   claim every key, place in @places { @queue.get(place) == key and place.2 <= @times_set }
   claim every entry in @queue.entries() { @places.get(entry.value) == entry.key }
 
+pub fn Timers.has(self, key: K) -> Bool { @places.has(key) }
+
 pub spec fn Timers.deadline_of(self, key: K) -> MonotonicTime? { (try @places.get(key)).0 }
 
 pub spec fn Timers.differ_only_in(self, key: K, earlier: Timers<K>) -> Bool {
