@@ -20,6 +20,8 @@ fn env_with_keys() -> FakeEnv {
 
 with Random = NoJitter {}, Env = env_with_keys()
 
+const not_found = "4.04 there's no such reading"
+
 // A hub, its clock, and a counter for the ids of requests.
 type Bench { hub: Hub, now: MonotonicTime, request_id: u16 = 0 }
 
@@ -102,6 +104,7 @@ table Sample | text: Str            | number: Int? {
   lowest     | "-9e12"              | -9_000_000_000_000_000_000
   idle       | "idle"               | none
   jobs       | "2 jobs"             | none
+  offline    | "offline"            | none
 }
 
 table StepSize | text: Str  | number: Int {
@@ -127,7 +130,10 @@ table WrongKey | text: Str {
 
 type Call =
   | write(reading: Two, value: Sample)
+  | write_for(reading: Two, value: Sample, ttl: Span)
   | forge(reading: Two, value: Sample, key: WrongKey)
+  | sign_off
+  | forge_sign_off(WrongKey)
   | register(Who, Asked)
   | register_badly(Who)
   | deregister(Who)
@@ -139,6 +145,7 @@ type Back = Int where 0 <= it <= 7
 // Notices only go out in the last three steps, so a datagram may arrive while some are overdue.
 type Step =
   | write(reading: Two, value: Sample)
+  | write_for(reading: Two, value: Sample, ttl: Span)
   | register(Who, Asked)
   | call(Call, is_confirmable: Bool)
   | repeat_call(Back)
@@ -177,6 +184,11 @@ fn Watch.is_owed_notice(self, value: Sample, now: Int) -> Bool {
 fn Watch.is_due(self, values: [Sample], now: Int) -> Bool {
   if @retry_at is some(at) { return now >= at }
   @is_owed_notice(values[@asked.reading], now)
+}
+
+fn Watch.first_due_at(self, values: [Sample]) -> Int {
+  moments = [@retry_at else @sent_at + @asked.pmin.ms, @sent_at + @asked.pmax()]
+  moments.first_where(moment => @is_due(values, moment)) else panic("it's never due")
 }
 
 fn Watch.is_answered_by(self, port: Int, id: u16) -> Bool {
@@ -229,7 +241,9 @@ data Exchange { call: Call, sent: Message, reply: Message, at: Int }
 type World {
   bench: Bench,
   watches: List<Watch> = [],
-  values: [Sample; 2] = [:zero, :zero],
+  values: [Sample; 2] = [:offline, :offline],
+  is_written: [Bool; 2] = [false, false],
+  lapses_at: [Int?; 2] = [none, none],
   now: Int = 0,
   is_answering: [Bool; 2] = [true, false],
   last_ids: Map<Who, u16> = Map(),
@@ -249,7 +263,18 @@ fn World.check_observe_number(edit self, who: Who, notice: Message, is_repeat: B
   }
 }
 
+// This goes with each call of the hub, whose deadline can't move in between.
+fn World.lapse(edit self) {
+  for number in 0..2 {
+    if @lapses_at[number] is some(end) and end <= @now {
+      @values[number] = :offline
+      @lapses_at[number] = none
+    }
+  }
+}
+
 fn World.answer(edit self, port: Int, kind: Kind, id: u16) {
+  @lapse()
   @bench.answer(peer(port), kind, id)
   if kind is :reset {
     return @watches.retain(watch => not watch.is_reset_by(port, id, @now))
@@ -276,12 +301,13 @@ fn World.due_by(self, time: Int) -> List<Watch> {
   @watches.filter(watch => watch.is_due(@values, time))
 }
 
-// The hub's deadline has to be the first moment at which anyone is due.
+fn World.first_turn_at(self) -> Int? { @watches.map(watch => watch.first_due_at(@values)).min() }
+
+// The hub's deadline has to be the first moment at which anyone is due or a lifetime is up.
 fn World.checked_deadline(self) -> Int? {
-  real = @bench.hub.next_deadline()
-  expect (real is none) == @watches.is_empty()
-  deadline = @now + ((try real) - @bench.now).ms()
-  expect @due_by(deadline - 1).is_empty() and not @due_by(deadline).is_empty()
+  deadline = [@first_turn_at(), @lapses_at[0], @lapses_at[1]].filter_map(at => at).min()
+  expect @bench.hub.next_deadline() == deadline.map(at => @bench.now + 1ms * (at - @now))
+  if deadline is some(first) { expect @due_by(first - 1).is_empty() }
   deadline
 }
 
@@ -292,7 +318,9 @@ fn World.stall(edit self, ms: Int) {
 
 // The turn may go to any of those that have been due for longest.
 fn World.give_one_turn(edit self) {
-  first_due = @due_by(min(@now, @checked_deadline() else @now))
+  _ = @checked_deadline()
+  @lapse()
+  first_due = @due_by(min(@now, @first_turn_at() else @now))
   (to, notice) = @bench.hub.wake_next(@bench.now) else {
     if first_due.is_empty() { return }
     gone = first_due.first_where(watch => watch.tries == 5) else panic("a notice was due")
@@ -326,10 +354,14 @@ fn World.pass(edit self, ms: Int) {
 }
 
 // Returns the port that a call comes from, and its message.
-fn Call.datagram(self, id: u16) -> (Int, Message) {
+fn Call.datagram(self, id: u16, own_key: Str = red_key) -> (Int, Message) {
   match self {
-    :write(number, value) => (99, put("red/{number}", red_key, value.text, id))
+    :write(number, value) => (99, put("red/{number}", own_key, value.text, id))
+    :write_for(number, value, ttl) =>
+      (99, put_for(in_seconds(ttl.ms), "red/{number}", own_key, value.text, id))
     :forge(number, value, key) => (99, put("red/{number}", key.text, value.text, id))
+    :sign_off => (99, sign_off("red", own_key, id))
+    :forge_sign_off(key) => (99, sign_off("red", key.text, id))
     :register(who, asked) => {
       periods = "pmin={in_seconds(asked.pmin.ms)}&pmax={in_seconds(asked.pmax())}"
       (who.port, observe("red/{asked.reading}?st={asked.st.text}&{periods}", "{who.token}", id))
@@ -355,18 +387,35 @@ fn World.register(edit self, who: Who, asked: Asked, response: Message) {
   @watches.push(added)
 }
 
+fn World.write(edit self, number: Two, value: Sample, lapses_at: Int?, reply: Message) {
+  expect summary(reply) == if @is_written[number] { "2.04" } else { "2.01" }
+  @is_written[number] = true
+  @values[number] = value
+  @lapses_at[number] = lapses_at
+}
+
 // Sends a call that has to take effect.
 fn World.exchange(edit self, call: Call, kind: Kind, id: u16) {
+  @lapse()
   (port, asked) = call.datagram(id)
   sent = Message { ..asked, kind }
   reply = @bench.hub.receive(peer(port), sent.encode(), @bench.now) else panic("no reply")
   @exchanges.push(Exchange { call, sent, reply, at: @now })
   match call {
-    :write(number, value) => {
-      expect summary(reply) == "2.04"
-      @values[number] = value
+    :write(number, value) => @write(number, value, none, reply)
+    :write_for(number, value, ttl) => if ttl.ms >= 1000 {
+      @write(number, value, @now + ttl.ms, reply)
+    } else {
+      expect summary(reply).starts_with("4.00")
     }
-    :forge(..) => {
+    :sign_off => {
+      expect summary(reply) == "2.02"
+      for number in 0..2 {
+        if @lapses_at[number] is not none { @values[number] = :offline }
+        @lapses_at[number] = none
+      }
+    }
+    :forge(..) | :forge_sign_off(_) => {
       expect summary(reply) == "4.01 that isn't this machine's key"
     }
     :register(who, wanted) => @register(who, wanted, reply)
@@ -374,7 +423,11 @@ fn World.exchange(edit self, call: Call, kind: Kind, id: u16) {
       expect number_option(reply, 6) is none
       @watches.retain(watch => watch.who != who)
     }
-    :read(_, number) => @check_plain_read(number, reply)
+    :read(_, number) => if @is_written[number] {
+      @check_plain_read(number, reply)
+    } else {
+      expect summary(reply) == not_found
+    }
   }
 }
 
@@ -400,10 +453,11 @@ fn World.check_reply_to_copy(edit self, call: Call, first: Message, again: Messa
   }
 
   match call {
+    :read(..) | :deregister(_) if summary(first) == not_found => { expect again == first }
     :read(_, number) => @check_plain_read(number, again)
     :register(_, asked) => @check_plain_read(asked.reading, again)
     :deregister(_) => @check_plain_read(0, again)
-    :write(..) | :forge(..) | :register_badly(_) => { expect again == first }
+    else => { expect again == first }
   }
 }
 
@@ -411,6 +465,7 @@ fn World.repeat_call(edit self, back: Back) {
   place = @exchanges.size - 1 - back
   Exchange { call, sent, reply, at } = copy @exchanges.get(place) else return
   if @now < at + 247_000 {
+    @lapse()
     again = @bench.hub.receive(peer(call.datagram(0).0), sent.encode(), @bench.now)
     expect (again is not none) == (sent.kind is :confirmable)
     @check_reply_to_copy(call, reply, again else return)
@@ -423,6 +478,7 @@ fn World.repeat_call(edit self, back: Back) {
 fn World.apply(edit self, step: Step) {
   match step {
     :write(number, value) => @call(:write(number, value))
+    :write_for(number, value, ttl) => @call(:write_for(number, value, ttl))
     :register(who, asked) => @call(:register(who, asked))
     :call(call, is_confirmable) => @call(call, is_confirmable)
     :repeat_call(back) => @repeat_call(back)
@@ -447,10 +503,18 @@ type Pace = none_between | one_between | all_between
 
 type Steps = List<Step> where it.size <= 30
 
-test "the hub sends just what a plain model does" (first: [Asked; 4], steps: Steps, pace: Pace) {
+test "the hub sends just what a plain model does" (
+  first: [Asked; 4],
+  steps: Steps,
+  pace: Pace,
+  starts_written: [Bool; 2],
+) {
   set_time_limit(120s)
   var world = World { bench: Bench() }
-  for number in 0..2 { expect world.bench.write("red/{number}", "0") == "2.01" }
+  for number in 0..2 {
+    if starts_written[number] { world.apply(:write(number, :zero)) }
+  }
+
   for n, asked in first {
     world.apply(:register(Who { port: n / 2, token: n % 2 }, asked))
   }
@@ -750,8 +814,6 @@ test "whatever is lost or late, a display that's still observing ends up with th
   expect shown == state.name
 }
 
-const not_found = "4.04 there's no such reading"
-
 test "a display that starts before its cutter is told offline, and then hears the first write" {
   var bench = Bench()
   first = bench.ask(0, observe("red/state?pmax=2", "d", 0))
@@ -991,17 +1053,12 @@ test "a DELETE that isn't a machine's own sign-off is refused, and changes nothi
   expect bench.hub.next_deadline() == bench.now + 60s
 }
 
-// All that the hub sends, if the red machine's key is `key` and only its writes have that.
+// All that the hub sends, if the red machine's key is `key` and only its own calls have that.
 fn replies_and_notices(key: Str, calls: [Call]) -> List<Message> {
   Env.vars["MACHINE_KEYS"] = "red:{key},blue:{client.blue_key}"
   var bench = Bench(), sent = List<Message>()
   for call in calls {
-    (port, asked) = if call is :write(number, value) {
-      (99, put("red/{number}", key, value.text, 0))
-    } else {
-      call.datagram(0)
-    }
-
+    (port, asked) = call.datagram(0, key)
     sent.push(bench.ask(port, asked))
     for (_, notice) in bench.due_notices() { sent.push(notice) }
   }
@@ -1162,7 +1219,7 @@ fn Bench.use_up_ids(edit self, port: Int) {
 // A reading, and when its observer is due, after a non-confirmable call.
 fn effect_of(call: Call, has_ids: Bool) -> (Text, MonotonicTime?) {
   var bench = Bench()
-  _ = bench.write("red/0", "start")
+  _ = bench.write_for("86400", "red/0", "start")
   _ = bench.ask(0, observe("red/0", "0", 0))
   (port, asked) = call.datagram(100)
   if not has_ids { bench.use_up_ids(port) }
