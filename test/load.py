@@ -10,7 +10,8 @@ import subprocess
 import time
 
 CON, NON, ACK, RST = range(4)
-GET, PUT, CREATED, CHANGED, CONTENT = 1, 3, 0x41, 0x44, 0x45
+GET, PUT, DELETE = 1, 3, 4
+CREATED, DELETED, CHANGED, CONTENT, FORBIDDEN = 0x41, 0x42, 0x44, 0x45, 0x83
 KEY = "0123456789abcdef0123"
 SERVER = ("127.0.0.1", int(os.environ["PORT"]))
 HOSTS, OBSERVERS_PER_HOST = 50, 1000
@@ -51,7 +52,7 @@ class Client:
 
     def ask(self, method, reading, query, token=b"", payload=b""):
         options = [(6, b"")] if token else []
-        options += [(11, part) for part in (b"machines", b"red", reading.encode())]
+        options += [(11, part) for part in (b"machines", b"red", reading.encode()) if part]
         options += [(15, part.encode()) for part in query]
         self.next_id += 1
         for _ in range(5):
@@ -61,8 +62,12 @@ class Client:
                     return reply
         raise AssertionError("no reply")
 
-    def write(self, reading, value):
-        return self.ask(PUT, reading, [f"key={KEY}"], payload=value).code
+    def write(self, reading, value, ttl=None):
+        query = [f"key={KEY}"] + ([f"ttl={ttl}"] if ttl else [])
+        return self.ask(PUT, reading, query, payload=value).code
+
+    def sign_off(self):
+        return self.ask(DELETE, "", [f"key={KEY}"]).code
 
     def acknowledge(self, notice):
         if notice.kind == CON:
@@ -114,21 +119,34 @@ def send_junk(stranger):
 
 def check_full_roster(cutter, latecomer):
     reading = "r" * 255
-    assert cutter.write(reading, b"w" * 256) == CREATED
     clients = [Client(10 + n) for n in range(HOSTS)]
     for token in range(OBSERVERS_PER_HOST):
         for client in clients:
             assert client.ask(GET, reading, [], token.to_bytes(8, "big")).has_observe
     refused = latecomer.ask(GET, reading, [], b"late")
     assert refused.code == CONTENT and not refused.has_observe
-    first_ids = check_change_of_state(cutter, clients, reading, b"v" * 256, {})
-    check_change_of_state(cutter, clients, reading, b"x" * 256, first_ids)
+    assert cutter.write(reading, b"v" * 256) == CREATED
+    ids = check_change_of_state(clients, b"v" * 256, {})
+
+    assert cutter.write(reading, b"v" * 256, ttl=1) == CHANGED
+    ids = check_change_of_state(clients, b"offline", ids)
+    assert cutter.write(reading, b"x" * 256, ttl=86400) == CHANGED
+    ids = check_change_of_state(clients, b"x" * 256, ids)
+
+    # The machine has three readings so far, and signs off with all that it may have.
+    others = [str(n).rjust(255, "r") for n in range(997)]
+    for other in others:
+        assert cutter.write(other, b"y" * 256, ttl=86400) == CREATED
+    assert cutter.write("extra", b"y") == FORBIDDEN
+    assert cutter.sign_off() == DELETED
+    check_change_of_state(clients, b"offline", ids)
+    assert all(latecomer.ask(GET, other, []).payload == b"offline" for other in others)
+    assert latecomer.ask(GET, "jobs", []).payload == b"3"
 
 
-def check_change_of_state(cutter, clients, reading, value, earlier_ids):
+def check_change_of_state(clients, value, earlier_ids):
     # The burst overflows the clients' buffers, so it takes retries to reach everyone.
     start = time.monotonic()
-    assert cutter.write(reading, value) == CHANGED
     by_socket = {client.socket: client for client in clients}
     notice_ids = {}
     while len(notice_ids) < HOSTS * OBSERVERS_PER_HOST:
