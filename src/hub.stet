@@ -3,7 +3,7 @@ import net { Peer }
 import server/auth
 import server/config { Tokens }
 import ./conditions { Conditions }
-import ./machines { Machines }
+import ./machines { Held, Machines }
 import ./message { Kind, Message, Option }
 import ./message_ids { MessageIds }
 import ./observer { Observer }
@@ -27,9 +27,7 @@ pub type Hub {
   replies: Replies = Replies(),
 }
   claim @roster.is_on_schedule(@machines)
-  claim every pub method except [receive] {
-    identical(@machines, old @machines) and identical(@replies, old @replies)
-  }
+  claim every pub method except [receive] { identical(@replies, old @replies) }
 
 // Observe numbers count from `epoch`.
 pub fn Hub.new(take keys: Tokens, epoch: MonotonicTime) -> Hub {
@@ -52,6 +50,11 @@ pub fn Hub.next_deadline(self) -> MonotonicTime? {
     }
   }
 
+  // Nor past the end of a lifetime.
+  claim every name: Name {
+    if @machines.held(name).lapses_at is some(end) { result is some(deadline) and deadline <= end }
+  }
+
   turn = @roster.next_deadline() else return @machines.next_lapse()
   min(turn, @machines.next_lapse() else turn)
 }
@@ -65,11 +68,27 @@ spec fn Hub.can_notify(self, id: ObserverId, now: MonotonicTime) -> Bool {
 
 // This comes before every turn and datagram, so no value outlives its lifetime in a busy server.
 fn Hub.lapse_all_due(edit self, now: MonotonicTime) {
-  while @machines.lapse_next(now) is some(name) { @roster.reading_changed(name, offline) }
+  claim @machines.has_only_aged(old @machines, now) and @machines.has_keys_of(old @machines)
+  claim @roster.has_same_observers(old @roster) and identical(@replies, old @replies)
+  claim if (old @machines).is_up_to_date(now) { identical(@roster, old @roster) }
+
+  while @machines.lapse_next(now) is some(name) {
+    invariant @roster.is_on_schedule(@machines) and @roster.has_same_observers(old @roster)
+    invariant @machines.has_keys_of(old @machines)
+    invariant every other: Name {
+      was = (old @machines).held(other)
+      @machines.held(other) == was or @machines.held(other) == was.at(now)
+    }
+
+    invariant if (old @machines).is_up_to_date(now) { identical(@roster, old @roster) }
+
+    @roster.reading_changed(name, offline)
+  }
 }
 
 // Gives one observer its turn, if any is due, and returns what to send to it.
 pub fn Hub.wake_next(edit self, now: MonotonicTime) -> (Peer, Message)? {
+  claim @machines.has_only_aged(old @machines, now)
   claim if result is some((client, sent)) {
     id = ObserverId { client, token: sent.token }
     @roster.has_had_turn(id, old @roster, @machines, now)
@@ -86,9 +105,12 @@ pub fn Hub.wake_next(edit self, now: MonotonicTime) -> (Peer, Message)? {
     @roster.spares_all_but(none, old @roster, now)
   }
 
-  // A turn that's due is never wasted.
+  // A turn that's due is never wasted, though a lapse may mean that it's no longer due.
   claim if (old @roster).next_deadline() is some(deadline) and deadline <= now {
-    result is not none or @roster.has_forgotten_or_put_off(old @roster)
+    result is not none
+      or @roster.has_forgotten_or_put_off(old @roster)
+      or (not (old @machines).is_up_to_date(now)
+        and not (@roster.next_deadline() is some(next) and next <= now))
   }
 
   @lapse_all_due(now)
@@ -98,42 +120,72 @@ pub fn Hub.wake_next(edit self, now: MonotonicTime) -> (Peer, Message)? {
   (delivery.to.client, notice.in_message(kind, delivery.message_id, delivery.to.token))
 }
 
-// Only a PUT to a reading, with its own machine's key, has changed it, and to just what it says.
-spec fn is_fair_change(asked: Request, was: Machines, now: Machines) -> Bool {
+// Apart from time, only a request with its own machine's key has changed a reading or its lifetime.
+// That's a PUT to it, which made it just what that says, or a sign-off, which lapsed it.
+spec fn is_fair_change(asked: Request, was: Machines, after: Machines, now: MonotonicTime) -> Bool {
   every name: Name {
-    if now.value(name) != was.value(name) {
-      asked.method == 3
-        and asked.name() returns named
-        and named == name
-        and asked.key() is some(key)
+    held = after.held(name)
+    if held != was.held(name).at(now) {
+      asked.key() is some(key)
         and was.has_verified(key, name.machine)
-        and Value.read(asked.payload) returns written
-        and now.value(name) == written
+        and if asked.method == 4 {
+          asked.machine() == name.machine and held == was.held(name).lapsed()
+        } else {
+          asked.method == 3
+            and asked.name() returns named
+            and named == name
+            and is_as_written(held, asked, now)
+        }
     }
   }
 }
 
+spec fn is_as_written(held: Held, asked: Request, now: MonotonicTime) -> Bool {
+  Value.read(asked.payload) returns written
+    and asked.lifetime() returns lifetime
+    and held.value == written
+    and if lifetime is some(span) { held.lapses_at == now + span } else { held.lapses_at is none }
+}
+
+// A lifetime can't reach past the end of the clock, which is 18,000 years away.
+spec fn Hub.holds_nothing_lapsed(self, now: MonotonicTime) -> Bool {
+  @machines.is_up_to_date(now) or now == MonotonicTime.distant_future()
+}
+
 // Returns the reply, if there is one.
 pub fn Hub.receive(edit self, sender: Peer, bytes: [u8], now: MonotonicTime) -> Message? {
-  claim identical(@machines, old @machines)
+  claim @holds_nothing_lapsed(now)
+  claim @machines.has_only_aged(old @machines, now)
     or (message.decode(bytes) returns decoded
       and Request.read(decoded) returns asked
-      and is_fair_change(asked, old @machines, @machines))
+      and is_fair_change(asked, old @machines, @machines, now))
 
   // Whatever changes a reading goes on record, and a copy of it changes none.
   spec arrival = Arrival { asked: Fingerprint(sender, bytes), at: now }
   claim if (old @replies).is_recent_write(arrival.asked, now) {
-    identical(@machines, old @machines)
+    @machines.has_only_aged(old @machines, now)
   }
 
   claim @replies.accepted_writes() == (old @replies).accepted_writes() + [arrival]
     or (@replies.accepted_writes() == (old @replies).accepted_writes()
-      and @machines.reads_like(old @machines))
+      and @machines.has_only_aged(old @machines, now))
+
+  // So does a write or a sign-off that changes nothing now, since its copy might later.
+  claim if result is some(reply) and reply.code is 0x41 | 0x42 | 0x44 {
+    (old @replies).find(arrival.asked, now) is not none
+      or @replies.accepted_writes() == (old @replies).accepted_writes() + [arrival]
+  }
 
   // No datagram can end, renew or answer for another client's observation.
   claim @roster.differs_only_for(sender, old @roster)
 
   claim if result is some(reply) { @is_truthful_reply(sender, reply) }
+
+  // A reply has its reading's current value, unless it only repeats an observer's last notice.
+  claim if result is some(reply) and gives_value(response_in(reply)) {
+    (message.decode(bytes) returns decoded and @is_current_reply(decoded, response_in(reply)))
+      or (has_observe(reply.options) and @roster.has_same_observers(old @roster))
+  }
 
   // What an observer's changes are measured from never moves unless the reply tells it so.
   claim every id: ObserverId {
@@ -202,6 +254,9 @@ fn reply_to(received: Message, take response: Response, id: u16) -> Message {
 // A copy has no effect. But it may be from a gadget that has restarted, and will believe the reply.
 fn Hub.reply_to_copy(self, sender: Peer, received: Message, earlier: Outcome) -> Message? {
   claim if result is some(reply) { @is_truthful_reply(sender, reply) }
+  claim if result is some(reply) {
+    @is_current_reply(received, response_in(reply)) or has_observe(reply.options)
+  }
 
   if received.kind is not :confirmable { return none }
   asker = ObserverId { client: sender, token: received.token }
@@ -233,8 +288,10 @@ fn Hub.carry_out(
   received: Message,
   now: MonotonicTime,
 ) -> (Outcome, Response) {
+  proved require @machines.is_up_to_date(now)
+  claim @holds_nothing_lapsed(now) and @is_current_reply(received, result.1)
   claim if Request.read(received) returns asked {
-    is_fair_change(asked, old @machines, @machines)
+    is_fair_change(asked, old @machines, @machines, now)
   } else {
     identical(@machines, old @machines)
   }
@@ -242,7 +299,8 @@ fn Hub.carry_out(
   claim @is_truthful(asker, result.1)
   claim @roster.has_kept_or_ended(asker, old @roster)
     or (request.observe_in(received) == 0 and has_observe(result.1.options))
-  claim result.0 is :written(_) or @machines.reads_like(old @machines)
+  claim result.0 is :written(_)
+    or (@machines.reads_like(old @machines) and result.1.code is not 0x41 | 0x42 | 0x44)
   claim identical(@replies, old @replies) and @roster.differs_only_in(asker, old @roster)
 
   response = @respond(asker, Request.read(received), now) catch refusal {
@@ -256,9 +314,11 @@ fn Hub.carry_out(
 
 fn Hub.respond(edit self, asker: ObserverId, asked: Request, now: MonotonicTime) -> Response
     fails Refusal {
-  claim is_fair_change(asked, old @machines, @machines)
-  claim (succeeds and asked.method == 3) or @machines.reads_like(old @machines)
-  claim if succeeds { @is_truthful(asker, result) }
+  proved require @machines.is_up_to_date(now)
+  claim @holds_nothing_lapsed(now) and is_fair_change(asked, old @machines, @machines, now)
+  claim (succeeds and asked.method is 3 | 4) or @machines.reads_like(old @machines)
+  claim if succeeds { @is_truthful(asker, result) and @is_current(asked, result) }
+  claim if succeeds and asked.method == 1 { result.code == 0x45 }
   claim @roster.has_kept_or_ended(asker, old @roster)
     or (asked.observe == 0 and succeeds and has_observe(result.options))
   claim @roster.differs_only_in(asker, old @roster)
@@ -298,6 +358,7 @@ fn Hub.observe(edit self, asker: ObserverId, asked: Request, now: MonotonicTime)
       and @is_notice_for(entry.observer, result)
   }
 
+  claim if succeeds { result.code == 0x45 and @is_current(asked, result) }
   claim if succeeds {
     has_observe(result.options) == (@roster.entry(asker) is not none)
   }
@@ -339,6 +400,18 @@ spec fn Hub.is_truthful_reply(self, client: Peer, reply: Message) -> Bool {
   @is_truthful(ObserverId { client, token: reply.token }, response_in(reply))
 }
 
+spec fn gives_value(told: Response) -> Bool { told.code == 0x45 and not told.payload.is_empty() }
+
+// Any value in the response is that of the reading that was asked for.
+spec fn Hub.is_current(self, asked: Request, told: Response) -> Bool {
+  not gives_value(told)
+    or (asked.name() returns named and told.payload == @machines.shown(named).text.bytes)
+}
+
+spec fn Hub.is_current_reply(self, received: Message, told: Response) -> Bool {
+  not gives_value(told) or (Request.read(received) returns asked and @is_current(asked, told))
+}
+
 spec fn response_in(sent: Message) -> Response {
   Response { code: sent.code, options: sent.options, payload: sent.payload }
 }
@@ -374,8 +447,8 @@ fn content(value: Value, fresh_for: Duration) -> Response {
 }
 
 fn Hub.write(edit self, asked: Request, now: MonotonicTime) -> Response fails Refusal {
-  proved require asked.method == request.put
-  claim is_fair_change(asked, old @machines, @machines)
+  proved require asked.method == request.put and @machines.is_up_to_date(now)
+  claim @holds_nothing_lapsed(now) and is_fair_change(asked, old @machines, @machines, now)
   claim (succeeds and result.code is 0x41 | 0x44) or @machines.reads_like(old @machines)
   claim if succeeds { result.options.is_empty() }
   claim if asked.name() succeeds and asked.key() is some(given) {
@@ -385,8 +458,10 @@ fn Hub.write(edit self, asked: Request, now: MonotonicTime) -> Response fails Re
   // Without the key, the refusal is always the same. With it, a valid write is taken.
   claim if asked.name() returns named {
     if asked.key() is some(given) and (old @machines).has_verified(given, named.machine) {
-      if asked.content_format == 0 and Value.read(asked.payload) returns written {
-        fails :too_many_readings or (succeeds and @machines.value(named) == written)
+      if asked.content_format == 0
+          and Value.read(asked.payload) succeeds
+          and asked.lifetime() succeeds {
+        fails :too_many_readings or (succeeds and is_as_written(@machines.held(named), asked, now))
       }
     } else {
       fails :wrong_key
@@ -413,7 +488,25 @@ fn Hub.write(edit self, asked: Request, now: MonotonicTime) -> Response fails Re
 }
 
 fn Hub.sign_off(edit self, asked: Request, now: MonotonicTime) -> Response fails Refusal {
-  proved require asked.method == request.delete
+  proved require asked.method == request.delete and @machines.is_up_to_date(now)
+  claim @holds_nothing_lapsed(now) and is_fair_change(asked, old @machines, @machines, now)
+  claim if fails { identical(@machines, old @machines) }
+  claim if succeeds { result == Response { code: 0x42 } }
+  claim @roster.has_same_observers(old @roster) and identical(@replies, old @replies)
+  claim if asked.machine() is not none and asked.key() is some(given) {
+    auth.verify_token_text(text: given) called
+  }
+
+  // Without the key, the refusal is always the same. With it, every lifetime of that machine ends.
+  claim if asked.machine() is some(named) {
+    if asked.key() is some(given) and (old @machines).has_verified(given, named) {
+      succeeds and every name: Name {
+        if name.machine == named { @machines.held(name) == (old @machines).held(name).lapsed() }
+      }
+    } else {
+      fails :wrong_key
+    }
+  }
 
   machine = asked.machine() else fail :bad_method
   key = asked.key() else fail :wrong_key

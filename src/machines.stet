@@ -29,6 +29,7 @@ pub fn Machines.value(self, name: Name) -> read Value? {
 // What an observer is told, even of a reading that has never been written.
 pub fn Machines.shown(self, name: Name) -> read Value {
   from self
+  claim if @value(name) is some(kept) { result == kept } else { result.text == "offline" }
 
   @value(name) else offline
 }
@@ -37,9 +38,38 @@ pub fn Machines.can_be_observed(self, name: Name) -> Bool {
   @value(name) is not none or @keys.has(name.machine)
 }
 
+// All that's kept of a reading. One that has never been written has no value.
+pub spec data Held { value: Value?, lapses_at: MonotonicTime? }
+
+pub spec fn Machines.held(self, name: Name) -> Held {
+  Held { value: @value(name), lapses_at: @lapses.deadline_of(name) }
+}
+
+pub spec fn Held.lapsed(self) -> Held {
+  if @lapses_at is none { self } else { Held { value: offline, lapses_at: none } }
+}
+
+// What time alone makes of a reading.
+pub spec fn Held.at(self, now: MonotonicTime) -> Held {
+  if @lapses_at is some(end) and end <= now { @lapsed() } else { self }
+}
+
+pub spec fn Machines.has_only_aged(self, earlier: Machines, now: MonotonicTime) -> Bool {
+  every name: Name { @held(name) == earlier.held(name).at(now) }
+}
+
+// No value is still held whose lifetime is up.
+pub spec fn Machines.is_up_to_date(self, now: MonotonicTime) -> Bool {
+  every name: Name {
+    if @held(name).lapses_at is some(end) { now < end }
+  }
+}
+
+pub spec fn Machines.has_keys_of(self, other: Machines) -> Bool { identical(@keys, other.keys) }
+
 pub spec fn Machines.reads_like(self, other: Machines) -> Bool {
   opaque
-  every name: Name { @value(name) == other.value(name) }
+  every name: Name { @held(name) == other.held(name) }
 }
 
 // Shows that the writer has this machine's key.
@@ -70,10 +100,10 @@ pub fn Machines.write(
   lapses_at: MonotonicTime?,
 ) -> Success fails Refusal {
   proved require name.machine == allowed.machine
-  claim if succeeds { @value(name) == old value }
+  claim if succeeds { @held(name) == Held { value: old value, lapses_at } }
   claim if fails { fails :too_many_readings and @value(name) is none }
   claim every other: Name {
-    (succeeds and other == name) or @value(other) == (old self).value(other)
+    (succeeds and other == name) or @held(other) == (old self).held(other)
   }
 
   edit readings = @readings.get_or_insert(name.machine, Map())
@@ -86,17 +116,45 @@ pub fn Machines.write(
 
 // Brings the ends of a machine's lifetimes forward to now, and leaves `lapse_next` to act on them.
 pub fn Machines.end_lifetimes(edit self, allowed: MayWrite, now: MonotonicTime) {
+  claim every name: Name {
+    was = (old self).held(name)
+    is_ended = name.machine == allowed.machine and was.lapses_at is not none
+    @held(name) == if is_ended { Held { ..was, lapses_at: now } } else { was }
+  }
+
   readings = @readings.get(allowed.machine) else return
   for reading, _ in readings {
+    invariant every other: Name {
+      was = (old @lapses).deadline_of(other)
+      is_done = other.machine == allowed.machine and not _rest.has(other.reading)
+      @lapses.deadline_of(other) == if is_done and was is not none { some(now) } else { was }
+    }
+
     name = Name { machine: allowed.machine, reading }
     if @lapses.has(name) { @lapses.set(name, now) }
   }
 }
 
-pub fn Machines.next_lapse(self) -> MonotonicTime? { @lapses.next_deadline() }
+pub fn Machines.next_lapse(self) -> MonotonicTime? {
+  claim every name: Name {
+    if @held(name).lapses_at is some(end) { result is some(next) and next <= end }
+  }
+
+  @lapses.next_deadline()
+}
 
 // Lapses one reading whose lifetime is up, if there is any, and returns its name.
 pub fn Machines.lapse_next(edit self, now: MonotonicTime) -> Name? {
+  claim if result is some(name) {
+    (old self).held(name).lapses_at is some(end)
+      and end <= now
+      and @held(name) == (old self).held(name).lapsed()
+  } else {
+    @is_up_to_date(now)
+  }
+
+  claim every other: Name { result == other or @held(other) == (old self).held(other) }
+
   name = try @lapses.first_due(now)
   @lapses.cancel(name)
   edit readings = @readings.get(name.machine) else never

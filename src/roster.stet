@@ -127,6 +127,10 @@ pub spec fn Roster.is_short_of_ids(self, client: Peer, now: MonotonicTime) -> Bo
 
 pub spec fn Roster.entry(self, id: ObserverId) -> Entry? { @entries.get(id) }
 
+pub spec fn Roster.has_same_observers(self, earlier: Roster) -> Bool {
+  identical(@entries, earlier.entries) and @shortages == earlier.shortages
+}
+
 pub spec fn Roster.differs_only_for(self, client: Peer, earlier: Roster) -> Bool {
   every id: ObserverId { id.client == client or @entry(id) == earlier.entry(id) }
 }
