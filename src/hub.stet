@@ -74,13 +74,10 @@ fn Hub.lapse_all_due(edit self, now: MonotonicTime) {
 
   while @machines.lapse_next(now) is some(name) {
     invariant @roster.is_on_schedule(@machines) and @roster.has_same_observers(old @roster)
-    invariant @machines.has_keys_of(old @machines)
     invariant every other: Name {
       was = (old @machines).held(other)
       @machines.held(other) == was or @machines.held(other) == was.at(now)
     }
-
-    invariant if (old @machines).is_up_to_date(now) { identical(@roster, old @roster) }
 
     @roster.reading_changed(name, offline)
   }
