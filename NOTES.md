@@ -1,16 +1,17 @@
 # Notes
 
 ## Open questions
-- **What should a registration that leaves no observer get, if its reading has never been written?**
-  That's one over a quota, or a copy of one whose observation has ended. Here it gets 2.05 with
-  `offline` and no Observe option, so that quotas work as for any other reading and a copy keeps its
-  status. It could instead count as a plain read, and get 4.04.
+- **Should a crossing cut a quiet period short?** The ticket on limits says that a crossing "goes out
+  at once", and lifts the step for it, but doesn't name the quiet period, which rule 2 protects. So
+  here a crossing waits for the end of `pmin`, as any change of state does, and isn't sent if the
+  value is back in its old range by then. With no `pmin` it goes at once. It could instead ignore
+  `pmin`, but then a value that hovers at a limit would send that observer a check at every write.
 
 ## Rules that must always hold
 1. I never miss a slow drift. A change is measured from the last value that was sent to me, and one
    that reaches my step is sent.
-2. I get no new notice during my quiet period, and none for less than my step unless my longest
-   silence is up.
+2. I get no new notice during my quiet period, and none for less than my step unless it's a crossing
+   or my longest silence is up.
 3. A change that was held in my quiet period reaches me when that ends, if it still qualifies.
 4. While I answer checks promptly, and am due no more than 250 messages a second, I never go longer
    without a notice than my longest silence.
@@ -21,11 +22,16 @@
    writes, counting all machines together. A sign-off counts as a write.
 8. A change of state is sent to me until I acknowledge it or a later notice, or my observation ends
    or is replaced. A notice is a *change of state* if its value differs from the last one sent to
-   me, and either of the two is words.
+   me, and either of the two is words. A crossing counts as one too.
 9. No read and no new notice gives me a value that has lapsed.
 10. A reading lapses only when its latest write's lifetime is up, or its own machine signs off.
 11. Nothing that an observer does changes a reading or its lifetime, or keeps a machine from creating
     one.
+12. I never miss a crossing of my limit because it's smaller than my step. There's a *crossing* when
+    the current value and the last one sent to me are both numbers, and are in different ranges: high
+    (over my `gt`), low (under my `lt`) or normal.
+13. My limits make no difference to any other observer. Observations from one address and port still
+    share its message ids, as below, and a crossing uses one as any notice does.
 
 ## Other rules
 The owner has decided these:
@@ -42,13 +48,17 @@ The owner has decided these:
 - To observers, a lapse is just as if the machine had written `offline` at that instant. So an
   earlier notice that's sent again may still have the value that lapsed.
 - A refused write, or a recognized copy, neither renews a lifetime nor brings back a lapsed value.
+- A registration that leaves no observer, for a reading that has never been written, gets 2.05 with
+  `offline` and no Observe option. That's one over a quota, or a copy of one whose observation has
+  ended.
 
 The rest:
 - A request that names the server's host or port gets the same answer as one that doesn't.
 - A value has 1 to 256 bytes of UTF-8, and whitespace around it is dropped.
 - Numbers are compared to the nearest millionth, with ties to even, so `20` and `20.0` are the same,
   but are sent as the machine wrote them. One beyond about ±9.2e12 is refused with 4.00.
-- An observer gets the value that's current at its turn. One that was replaced sooner is skipped.
+- An observer gets the value that's current at its turn. One that was replaced sooner is skipped,
+  even if it was past a limit.
 - Writes take effect in the order that they arrive.
 - The response to a registration counts as a notice: it starts a quiet period, and changes are
   measured from it. Registering again also ends an unanswered check.
@@ -62,6 +72,8 @@ The rest:
   was due if that's sooner.
 - The same token from another port is another observer.
 - A cancellation for a reading that has never been written gets 4.04, but still ends the observation.
+- A limit is never rounded: one with a digit other than 0 beyond six places, or beyond about ±9.2e12,
+  is a bad one.
 - An unknown, repeated or impossible condition gets 4.00. A registration or a cancellation that gets
   any error also ends the observation that had its token.
 - A wrong or missing key gets 4.01. A short key only gets a warning at startup.
