@@ -78,6 +78,37 @@ pub fn Value.has_moved_from(self, earlier: Value, step: Step) -> Bool {
   }
 }
 
+// An observer's limits, which split numbers into three ranges. A number at a limit is normal.
+pub data Limits { lower: Number? = none, upper: Number? = none } where are_in_order(lower, upper)
+
+pub fn are_in_order(lower: Number?, upper: Number?) -> Bool {
+  not (lower is some(low) and upper is some(high) and low > high)
+}
+
+type Range = low | normal | high
+
+fn Limits.range_of(self, number: Number) -> Range {
+  if @upper is some(limit) and number > limit { return :high }
+  if @lower is some(limit) and number < limit { return :low }
+  :normal
+}
+
+// One of two numbers is past a limit, and the other isn't.
+pub spec fn is_crossing(from: Value, to: Value, limits: Limits) -> Bool {
+  from.number is some(a)
+    and to.number is some(b)
+    and ((limits.upper is some(upper) and (a > upper) != (b > upper))
+      or (limits.lower is some(lower) and (a < lower) != (b < lower)))
+}
+
+pub fn Value.has_crossed_from(self, earlier: Value, limits: Limits) -> Bool {
+  claim result == is_crossing(earlier, self, limits)
+
+  @number is some(to)
+    and earlier.number is some(from)
+    and limits.range_of(to) != limits.range_of(from)
+}
+
 // Any difference, unless it's between two numbers.
 pub spec fn is_change_of_state(from: Value, to: Value) -> Bool {
   from.text != to.text and (from.number, to.number) is not (some(_), some(_))

@@ -59,3 +59,25 @@ test has_moved {
   "20", "fault", 100     => true
   "fault", "20", 100     => true
 }
+
+fn has_crossed(from: Str, to: Str, lower: Number?, upper: Number?) -> Bool {
+  Value.read(to).has_crossed_from(Value.read(from), Limits { lower, upper })
+}
+
+test has_crossed {
+  "24", "25", none, 25         => false
+  "25", "25.000001", none, 25  => true
+  "25", "25.0000004", none, 25 => false
+  "26", "25.0", none, 25       => true
+  "26", "9e12", none, 25       => false
+  "24", "-9e12", none, 25      => false
+  "0", "-1", -1, none          => false
+  "-1", "-1.000001", -1, none  => true
+  "-2", "9e12", -1, none       => true
+  "-2", "2", -1, 1             => true
+  "5", "5.1", 5, 5             => true
+  "5", "4.9", 5, 5             => true
+  "-9e12", "9e12", none, none  => false
+  "fault", "26", none, 25      => false
+  "26", "offline", none, 25    => false
+}
