@@ -1053,6 +1053,104 @@ test "a DELETE that isn't a machine's own sign-off is refused, and changes nothi
   expect bench.hub.next_deadline() == bench.now + 60s
 }
 
+// The temperature is written with `first`, and then observed.
+fn temp_display(first: Str, query: Str) -> Display {
+  var bench = Bench()
+  _ = bench.write("red/temp", first)
+  observing(bench, "temp?{query}")
+}
+
+// The first of `values` is there when the display registers, and the rest come a second apart.
+fn notices_of(query: Str, values: Str) -> Text {
+  written = values.words().list()
+  var gadget = temp_display(written[0], query)
+  for second in 1..written.size { gadget.write_at(second, written[second]) }
+  gadget.wait_until(299)
+  gadget.log.join(", ")
+}
+
+test "a crossing goes out at once as a check, on the way up and on the way back" {
+  expect notices_of("st=2&gt=25", "24.1 24.9 25 25.1 25.7 25.0") == "3 25.1?, 5 25.0?"
+}
+
+test "changes that reach the step are still sent, and are measured from a crossing" {
+  expect notices_of("st=2&gt=25", "20 22 24 25.5 26 27.4 27.5") == "1 22?, 2 24, 3 25.5?, 6 27.5"
+}
+
+test "limits are compared to the nearest millionth, and a jump over both is one crossing" {
+  expect notices_of("st=100&c.lt=-0.5&c.gt=0.5", "0 -0.5 -0.5000004 -0.500001 0.6 0.5")
+    == "3 -0.500001?, 4 0.6?, 5 0.5?"
+}
+
+test "with equal limits, only that number is normal" {
+  expect notices_of("lt=5&gt=5&st=1", "5 5.1 5.2 5 4.9") == "1 5.1?, 3 5?, 4 4.9?"
+}
+
+test "with no step, every change is sent, but only a crossing has to be a check" {
+  expect notices_of("gt=25", "24 24.1 24.2 25.1 25.2") == "1 24.1?, 2 24.2, 3 25.1?, 4 25.2"
+}
+
+test "a value that starts past a limit is no crossing, and words are as before" {
+  var bench = Bench()
+  _ = bench.write("red/temp", "30")
+  expect summary(bench.ask(0, observe("red/temp?st=5&gt=25", "d", 0))) == "2.05 30"
+
+  var gadget = Display { start: bench.now, bench, path: "red/temp" }
+  for n, value in ["31", "fault", "26"] { gadget.write_at(n + 1, value) }
+  gadget.write_at(4, "26.5", ttl: 1)
+  gadget.wait_until(299)
+  expect gadget.log == ["2 fault?", "3 26?", "5 offline?"]
+}
+
+test "a late answer doesn't stand for the crossing that a retry carried" {
+  var gadget = temp_display("20", "st=2&gt=25")
+  gadget.write_at(1, "24", answers: false)
+  gadget.write_at(2, "25.1", answers: false)
+  gadget.answer_at(5, 0)
+  gadget.wait_until(299)
+  expect gadget.log == ["1 24?", "3 25.1?", "7 25.1?"]
+}
+
+test "a crossing waits for a quiet period, but sending it again doesn't" {
+  var gadget = temp_display("24", "st=2&gt=25&pmin=5")
+  gadget.write_at(1, "25.1")
+  gadget.write_at(6, "24.9")
+  gadget.wait_until(10, answers: false)
+  gadget.wait_until(299)
+  expect gadget.log == ["5 25.1?", "10 24.9?", "12 24.9?"]
+}
+
+test "each observer has its own limits, and registering again replaces them" {
+  var bench = Bench()
+  _ = bench.write("red/temp", "24")
+  _ = bench.ask(0, observe("red/temp?st=5&gt=25", "a", 0))
+  _ = bench.ask(1, observe("red/temp?st=5", "b", 0))
+  bench.now += 1s
+  _ = bench.write("red/temp", "26")
+  expect bench.answered_notices() == ["a 26"]
+
+  bench.now += 500ms
+  expect summary(bench.ask(0, observe("red/temp?st=5&gt=30", "a", 0))) == "2.05 26"
+  bench.now += 500ms
+  _ = bench.write("red/temp", "24")
+  expect bench.answered_notices().is_empty()
+
+  bench.now += 1s
+  _ = bench.write("red/temp", "30.5")
+  expect bench.answered_notices() == ["a 30.5", "b 30.5"]
+  bench.now += 299s
+  expect bench.answered_notices().is_empty()
+}
+
+test "a registration with a bad limit is refused, and leaves no observer" {
+  var bench = Bench()
+  _ = bench.write("red/temp", "5")
+  if each(false, true) { _ = bench.ask(0, observe("red/temp?gt=6", "d", 0)) }
+  query = each("gt=x", "gt", "lt=1.0000001", "gt=1&c.gt=2", "lt=5&gt=4")
+  expect summary(bench.ask(0, observe("red/temp?{query}", "d", 0))).starts_with("4.00")
+  expect bench.hub.next_deadline() is none
+}
+
 // All that the hub sends, if the red machine's key is `key` and only its own calls have that.
 fn replies_and_notices(key: Str, calls: [Call]) -> List<Message> {
   Env.vars["MACHINE_KEYS"] = "red:{key},blue:{client.blue_key}"

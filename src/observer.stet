@@ -1,7 +1,7 @@
 // One observer's schedule: when it's sent a notice, and what the notice holds.
 import ./conditions { Conditions }
 import ./message_ids { exchange_lifetime }
-import ./reading { Value, is_change, is_change_of_state }
+import ./reading { Value, is_change, is_change_of_state, is_crossing }
 
 // Observe numbers have 24 bits, and may not rise by more than 2^23 in 256 s (RFC 7641, section
 // 4.4).
@@ -49,7 +49,7 @@ pub proof fn observe_numbers_rise(earlier: Notice, later: Notice, epoch: Monoton
 
 // A check is a notice that has to be acknowledged. The first notice after a registration is one, so
 // that a forged registration can't start a stream to someone else without forged answers too.
-// So is every change of state, which a display mustn't miss.
+// So is every change of state, which a display mustn't miss. A crossing of a limit counts as one.
 const notices_per_check = 10
 const check_interval = 1m
 
@@ -118,6 +118,7 @@ pub fn Observer.is_being_checked(self) -> Bool { @contact is :checking(..) | :be
 
 fn Observer.notice_due_at(self, current: Value) -> MonotonicTime {
   qualifies = current.has_moved_from(@last.value, @conditions.step)
+    or current.has_crossed_from(@last.value, @conditions.limits)
   @last.sent_at + if qualifies { @conditions.gap } else { @conditions.silence }
 }
 
@@ -132,7 +133,9 @@ pub fn Observer.due_at(self, current: Value) -> MonotonicTime {
 pub spec fn Observer.is_owed_notice(self, current: Value, now: MonotonicTime) -> Bool {
   is_quiet = now < @last.sent_at + @conditions.gap
   is_silence_up = now >= @last.sent_at + @conditions.silence
-  not is_quiet and (is_change(@last.value, current, @conditions.step) or is_silence_up)
+  qualifies = is_change(@last.value, current, @conditions.step)
+    or is_crossing(@last.value, current, @conditions.limits)
+  not is_quiet and (qualifies or is_silence_up)
 }
 
 // How many times the check that's under way has been tried, or 0 if there's none.
@@ -148,7 +151,7 @@ pub spec fn Observer.has_run_out(self, now: MonotonicTime) -> Bool {
 // A turn ends no check, and a change of state is one. An answer can only end it if it's for the
 // notice that had that change, or for a later one.
 pub spec fn Observer.insists_on_state(self, was: Observer) -> Bool {
-  changes_state = is_change_of_state(was.last.value, @last.value)
+  changes_state = is_change_of_state(was.last.value, @last.value, was.conditions.limits)
   (@is_being_checked() or not (changes_state or was.is_being_checked()))
     and every sent in @messages {
       sent.is_outdated or @messages.last() == sent or (not changes_state and was.messages.has(sent))
@@ -207,14 +210,14 @@ pub fn Observer.wake(
 
   // If it has, only a change of state is.
   claim if result is :notify and old @contact is :answered(at, unchecked) {
-    @is_being_checked()
-      == (is_change_of_state(old @last.value, current) or now - at >= 1m or unchecked == 9)
+    changes_state = is_change_of_state(old @last.value, current, @conditions.limits)
+    @is_being_checked() == (changes_state or now - at >= 1m or unchecked == 9)
   }
 
   claim @insists_on_state(old self)
 
   // Only a change of state makes an attempt outdated.
-  claim if not is_change_of_state(old @last.value, @last.value) {
+  claim if not is_change_of_state(old @last.value, @last.value, @conditions.limits) {
     every sent in @messages { not sent.is_outdated or (old @messages).has(sent) }
   }
 
@@ -244,7 +247,7 @@ pub fn Observer.wake(
   if now < @due_at(current) { return :wait }
 
   is_notice_due = now >= @notice_due_at(current)
-  changes_state = current.is_new_state_after(@last.value)
+  changes_state = current.is_new_state_after(@last.value, @conditions.limits)
   if not @is_being_checked() { @messages.clear() }
   @contact = match @contact {
     :checking(attempts, timeout, _) => {

@@ -41,6 +41,16 @@ test "the longest silence sends the current value, which later changes are measu
   expect notices("st=3 pmax=3", "10 11 12 12 13 15 15 15 15") == "10 . . 12 . 15 . . 15"
 }
 
+test "a crossing is sent whatever the step, and later changes are measured from it" {
+  expect notices("st=3 gt=10", "9 10 11 13 14 11 10") == "9 . 11 . 14 11 10"
+  expect notices("gt=10", "8 9 9 11 12") == "8 9 . 11 12"
+}
+
+test "a crossing waits for the quiet period, and is dropped if the value is back by then" {
+  expect notices("st=5 gt=10 pmin=3", "10 11 12 12 10 10 10") == "10 . . 12 . . 10"
+  expect notices("st=5 gt=10 pmin=3", "10 11 10 10 11") == "10 . . . 11"
+}
+
 test "Observe numbers rise even within one tick, and wrap at 24 bits" {
   now = Clock.monotonic()
   epoch = now - 50us * 0xff_fffe

@@ -79,7 +79,7 @@ pub fn Value.has_moved_from(self, earlier: Value, step: Step) -> Bool {
 }
 
 // An observer's limits, which split numbers into three ranges. A number at a limit is normal.
-pub data Limits { lower: Number? = none, upper: Number? = none } where are_in_order(lower, upper)
+pub data Limits { lower: Number?, upper: Number? } where are_in_order(lower, upper)
 
 pub fn are_in_order(lower: Number?, upper: Number?) -> Bool {
   not (lower is some(low) and upper is some(high) and low > high)
@@ -109,13 +109,15 @@ pub fn Value.has_crossed_from(self, earlier: Value, limits: Limits) -> Bool {
     and limits.range_of(to) != limits.range_of(from)
 }
 
-// Any difference, unless it's between two numbers.
-pub spec fn is_change_of_state(from: Value, to: Value) -> Bool {
-  from.text != to.text and (from.number, to.number) is not (some(_), some(_))
+// Between two numbers, only a crossing. Otherwise, any difference.
+pub spec fn is_change_of_state(from: Value, to: Value, limits: Limits) -> Bool {
+  is_crossing(from, to, limits)
+    or (from.text != to.text and (from.number, to.number) is not (some(_), some(_)))
 }
 
-pub fn Value.is_new_state_after(self, earlier: Value) -> Bool {
-  claim result == is_change_of_state(earlier, self)
+pub fn Value.is_new_state_after(self, earlier: Value, limits: Limits) -> Bool {
+  claim result == is_change_of_state(earlier, self, limits)
 
-  (@number is none or earlier.number is none) and @text != earlier.text
+  if @number is none or earlier.number is none { return @text != earlier.text }
+  @has_crossed_from(earlier, limits)
 }
