@@ -118,9 +118,38 @@ table StepSize | text: Str  | number: Int {
   huge         | "9e12"     | 9_000_000_000_000_000_000
 }
 
-data Asked { reading: Two, st: StepSize, pmin: Span, pmax_over_pmin: Span }
+// Most of these are at a sample, so that values land on a limit as well as on each side of it.
+table Limit | text: Str  | number: Int {
+  lowest    | "-9e12"    | -9_000_000_000_000_000_000
+  negative  | "-0.1"     | -100_000
+  zero      | "0"        | 0
+  short     | "0.299999" | 299_999
+  rounded   | "0.3"      | 300_000
+  two       | "2"        | 2_000_000
+  four      | "4"        | 4_000_000
+}
+
+data Asked { reading: Two, st: StepSize, lt: Limit?, gt: Limit?, pmin: Span, pmax_over_pmin: Span }
 
 fn Asked.pmax(self) -> Int { max(1000, @pmin.ms + @pmax_over_pmin.ms) }
+
+fn Asked.is_valid(self) -> Bool {
+  not (@lt is some(lt) and @gt is some(gt) and lt.number > gt.number)
+}
+
+// This is 1 for high, -1 for low and 0 for normal.
+fn Asked.range_of(self, number: Int) -> Int {
+  is_high = @gt is some(gt) and number > gt.number
+  is_low = @lt is some(lt) and number < lt.number
+  if is_high { 1 } else if is_low { -1 } else { 0 }
+}
+
+fn Asked.query(self) -> Text {
+  var query = "st={@st.text}&pmin={in_seconds(@pmin.ms)}&pmax={in_seconds(@pmax())}"
+  if @lt is some(lt) { query += "&lt={lt.text}" }
+  if @gt is some(gt) { query += "&gt={gt.text}" }
+  query
+}
 
 table WrongKey | text: Str {
   blank        | ""
@@ -171,9 +200,16 @@ data Watch {
   notices_since_answer: Int = 0,
 }
 
+fn Watch.is_crossed_by(self, value: Sample) -> Bool {
+  value.number is some(to)
+    and @sent.number is some(from)
+    and @asked.range_of(to) != @asked.range_of(from)
+}
+
 fn Watch.is_owed_notice(self, value: Sample, now: Int) -> Bool {
   qualifies = if value.number is some(to) and @sent.number is some(from) {
-    to != from and i128(max(to, from)) - i128(min(to, from)) >= @asked.st.number
+    @is_crossed_by(value)
+      or (to != from and i128(max(to, from)) - i128(min(to, from)) >= @asked.st.number)
   } else {
     value != @sent
   }
@@ -204,8 +240,8 @@ fn Watch.is_reset_by(self, port: Int, id: u16, now: Int) -> Bool {
 fn Watch.receive(edit self, notice: Message, is_repeat: Bool, value: Sample, now: Int) {
   expect is_repeat != @is_owed_notice(value, now)
   @answerable_since.retain((_, since) => since == @sent_at or now < since + 247_000)
-  changes_state =
-    not is_repeat and value != @sent and (value.number is none or @sent.number is none)
+  changes_words = value != @sent and (value.number is none or @sent.number is none)
+  changes_state = not is_repeat and (changes_words or @is_crossed_by(value))
   if not is_repeat {
     @sent = value
     @sent_at = now
@@ -362,10 +398,8 @@ fn Call.datagram(self, id: u16, own_key: Str = red_key) -> (Int, Message) {
     :forge(number, value, key) => (99, put("red/{number}", key.text, value.text, id))
     :sign_off => (99, sign_off("red", own_key, id))
     :forge_sign_off(key) => (99, sign_off("red", key.text, id))
-    :register(who, asked) => {
-      periods = "pmin={in_seconds(asked.pmin.ms)}&pmax={in_seconds(asked.pmax())}"
-      (who.port, observe("red/{asked.reading}?st={asked.st.text}&{periods}", "{who.token}", id))
-    }
+    :register(who, asked) =>
+      (who.port, observe("red/{asked.reading}?{asked.query()}", "{who.token}", id))
     :register_badly(who) => (who.port, observe("red/0?st=-1", "{who.token}", id))
     :deregister(who) => (who.port, client.stop_observing("red/0", "{who.token}", id))
     :read(who, number) => (who.port, client.request(1, "red/{number}", id, "{who.token}"))
@@ -373,6 +407,11 @@ fn Call.datagram(self, id: u16, own_key: Str = red_key) -> (Int, Message) {
 }
 
 fn World.register(edit self, who: Who, asked: Asked, response: Message) {
+  if not asked.is_valid() {
+    expect summary(response).starts_with("4.00") and number_option(response, 6) is none
+    return @watches.retain(watch => watch.who != who)
+  }
+
   added = Watch { who, asked, sent: @values[asked.reading], sent_at: @now }
   added.check_contents(response)
 
@@ -444,7 +483,7 @@ fn World.call(edit self, call: Call, is_confirmable: Bool = true) {
 // The copy may be from a gadget that has restarted, so what it's told has to be true now.
 fn World.check_reply_to_copy(edit self, call: Call, first: Message, again: Message) {
   expect (again.kind, again.id, again.token) == (first.kind, first.id, first.token)
-  if call is :register(who, asked) {
+  if call is :register(who, asked) and asked.is_valid() {
     observing = @watches.filter(watch => watch.who == who and watch.asked.reading == asked.reading)
     if observing.first() is some(watch) {
       watch.check_contents(again)
@@ -455,7 +494,7 @@ fn World.check_reply_to_copy(edit self, call: Call, first: Message, again: Messa
   match call {
     :read(..) | :deregister(_) if summary(first) == not_found => { expect again == first }
     :read(_, number) => @check_plain_read(number, again)
-    :register(_, asked) => @check_plain_read(asked.reading, again)
+    :register(_, asked) if asked.is_valid() => @check_plain_read(asked.reading, again)
     :deregister(_) => @check_plain_read(0, again)
     else => { expect again == first }
   }
