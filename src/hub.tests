@@ -816,41 +816,56 @@ test "a long check doesn't take the answer to another observer that has been giv
   expect door.bench.due_notices().is_empty()
 }
 
-type State = idle | cutting | paused
-
 // A notice or its answer only arrives when a step says so, which may be late, twice or never.
-type Event = write(State) | wait(seconds: Back) | deliver_notice(Back) | deliver_answer(Back)
+type Event = write(choice: Back) | wait(seconds: Back) | deliver_notice(Back) | deliver_answer(Back)
+
+// The display has been told the first of `values`, which the writes choose from. Returns what it
+// ends up showing and what was last written, or none if it has been forgotten.
+fn Display.live_through(edit self, events: [Event], values: [Str]) -> (Text, Text)? {
+  var second = 0, written = values[0], delivered = List<Int>()
+  for event in events {
+    match event {
+      :write(choice) => {
+        written = values[choice % values.size]
+        second += 2
+        @write_at(second, written, answers: false)
+      }
+      :wait(seconds) => second += seconds
+      :deliver_notice(back) => if not @notices.is_empty() {
+        delivered.push(max(0, @notices.size - 1 - back))
+      }
+      :deliver_answer(back) => if delivered.last_items(back + 1).first() is some(place) {
+        @answer_at(second, place)
+      }
+    }
+
+    @wait_until(second, answers: false)
+  }
+
+  // Then the network mends. A display shows the newest notice that it has had.
+  mended_at = @notices.size
+  @wait_until(second + 100)
+  if @bench.hub.next_deadline() is none { return none }
+  for place in mended_at..@notices.size { delivered.push(place) }
+  shown = delivered.max().map(place => @notices[place].payload.utf8_lossy()) else values[0]
+  (shown, written)
+}
 
 test "whatever is lost or late, a display that's still observing ends up with the state" (
   events: List<Event>,
 ) {
-  var door = Display("state?pmax=86400"), second = 0, state = State.idle, delivered = List<Int>()
-  for event in events {
-    match event {
-      :write(next) => {
-        state = next
-        second += 2
-        door.write_at(second, state.name, answers: false)
-      }
-      :wait(seconds) => second += seconds
-      :deliver_notice(back) => if not door.notices.is_empty() {
-        delivered.push(max(0, door.notices.size - 1 - back))
-      }
-      :deliver_answer(back) => if delivered.last_items(back + 1).first() is some(place) {
-        door.answer_at(second, place)
-      }
-    }
+  var door = Display("state?pmax=86400")
+  (shown, written) = door.live_through(events, ["idle", "cutting", "paused"]) else return
+  expect shown == written
+}
 
-    door.wait_until(second, answers: false)
-  }
-
-  // Then the network mends. A display shows the newest notice that it has had.
-  mended_at = door.notices.size
-  door.wait_until(second + 100)
-  if door.bench.hub.next_deadline() is none { return }
-  for place in mended_at..door.notices.size { delivered.push(place) }
-  shown = delivered.max().map(place => door.notices[place].payload.utf8_lossy()) else "idle"
-  expect shown == state.name
+test "whatever is lost or late, a gadget that's still observing ends up in the right range" (
+  events: List<Event>,
+) {
+  ranges: [[Str]; 3] = [["20", "10", "25"], ["25.1", "30"], ["9.9", "5"]]
+  var gadget = Display("temp?st={each(0, 2, 100)}&lt=10&gt=25&pmax=86400")
+  (shown, written) = gadget.live_through(events, ranges[0] + ranges[1] + ranges[2]) else return
+  expect ranges.any(range => range.has(shown) and range.has(written))
 }
 
 test "a display that starts before its cutter is told offline, and then hears the first write" {
@@ -1188,6 +1203,41 @@ test "a registration with a bad limit is refused, and leaves no observer" {
   query = each("gt=x", "gt", "lt=1.0000001", "gt=1&c.gt=2", "lt=5&gt=4")
   expect summary(bench.ask(0, observe("red/temp?{query}", "d", 0))).starts_with("4.00")
   expect bench.hub.next_deadline() is none
+}
+
+// What two gadgets are sent each second, while another observer has the query `mine`. One of them
+// shares that observer's port, and so its sequence of message ids, which are left out.
+fn sent_to_others(mine: Str, theirs: Asked, values: [Sample]) -> List<List<Message>> {
+  var bench = Bench(), seconds = List<List<Message>>()
+  _ = bench.ask(0, observe("red/temp?{mine}", "mine", 0))
+  for port in 0..2 {
+    _ = bench.ask(port, observe("red/temp?{theirs.query()}", "{port}", 0))
+  }
+
+  for value in values {
+    bench.now += 1s
+    _ = bench.write("red/temp", value.text)
+    var sent = List<Message>()
+    for (to, notice) in bench.due_notices() {
+      if notice.kind is :confirmable { bench.answer(to, :acknowledgment, notice.id) }
+      if notice.token == ['0'] { sent.insert(0, Message { ..notice, id: 0 }) }
+      if notice.token == ['1'] { sent.push(notice) }
+    }
+
+    seconds.push(sent)
+  }
+
+  seconds
+}
+
+test "my limits make no difference to what any other observer is sent" (
+  mine: Asked,
+  theirs: Asked,
+  values: List<Sample>,
+) {
+  unlimited = Asked { ..mine, lt: none, gt: none }
+  expect sent_to_others(mine.query(), theirs, values)
+    == sent_to_others(unlimited.query(), theirs, values)
 }
 
 // All that the hub sends, if the red machine's key is `key` and only its own calls have that.
