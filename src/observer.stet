@@ -138,6 +138,15 @@ pub spec fn Observer.is_owed_notice(self, current: Value, now: MonotonicTime) ->
   not is_quiet and (qualifies or is_silence_up)
 }
 
+// Whether a gadget that's told `value` would sound its alarm for too high, and for too low.
+spec fn Observer.alarms_for(self, value: Value) -> (Bool, Bool) {
+  number = value.number else return (false, false)
+  (
+    @conditions.limits.upper is some(upper) and number.units > upper.units,
+    @conditions.limits.lower is some(lower) and number.units < lower.units,
+  )
+}
+
 // How many times the check that's under way has been tried, or 0 if there's none.
 spec fn Observer.attempts(self) -> Int {
   if @contact is :checking(attempts, _, _) { attempts } else { 0 }
@@ -196,6 +205,14 @@ pub fn Observer.wake(
       @last.value.text == current.text
     }
   }
+
+  // Nor is it left with the wrong alarm, whatever its step.
+  claim if not @is_being_checked() and now >= @last.sent_at + @conditions.gap {
+    @alarms_for(@last.value) == @alarms_for(current)
+  }
+
+  // No alarm starts or stops by a notice that needn't be acknowledged.
+  claim @is_being_checked() or @alarms_for(@last.value) == @alarms_for(old @last.value)
 
   // The same value never comes twice within a second, whatever the observer asked for.
   claim if result is :notify and current == old @last.value { now >= old @last.sent_at + 1s }

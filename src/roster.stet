@@ -407,9 +407,11 @@ pub fn Roster.wake_next(
 
   claim if result is some(sent) { @has_had_turn(sent.to, old self, readings, now) }
 
-  // A turn that's due is never wasted.
+  // A turn that's due is never wasted, and nothing changes if none is.
   claim if (old self).next_deadline() is some(deadline) and deadline <= now {
     result is not none or @has_forgotten_or_put_off(old self)
+  } else {
+    result is none and identical(self, old self)
   }
 
   claim @spares_all_but(result?.to, old self, now)
