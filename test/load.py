@@ -120,13 +120,21 @@ def send_junk(stranger):
 def check_full_roster(cutter, latecomer):
     reading = "r" * 255
     clients = [Client(10 + n) for n in range(HOSTS)]
+    query = ["st=100", "lt=-5", "gt=25"]
     for token in range(OBSERVERS_PER_HOST):
         for client in clients:
-            assert client.ask(GET, reading, [], token.to_bytes(8, "big")).has_observe
+            assert client.ask(GET, reading, query, token.to_bytes(8, "big")).has_observe
     refused = latecomer.ask(GET, reading, [], b"late")
     assert refused.code == CONTENT and not refused.has_observe
     assert cutter.write(reading, b"v" * 256) == CREATED
     ids = check_change_of_state(clients, b"v" * 256, {})
+
+    # The second of these is far less than the step, but crosses a limit.
+    for number in [b"25", b"25.000001".ljust(256, b"0")]:
+        assert cutter.write(reading, number) == CHANGED
+        ids = check_change_of_state(clients, number, ids)
+    assert cutter.write(reading, b"v" * 256) == CHANGED
+    ids = check_change_of_state(clients, b"v" * 256, ids)
 
     assert cutter.write(reading, b"v" * 256, ttl=1) == CHANGED
     ids = check_change_of_state(clients, b"offline", ids)
