@@ -51,3 +51,59 @@ README.md or NOTES.md allows each of these, so none counts as a bug. I saw them 
 One measurement differs from README.md's. With 49,000 observers and 100 writes a second, another
 reading's notice usually took 1 ms, but the longest delay in each of seven runs was 0.6 to 3.2 s, and
 not under half a second. That may be this machine. The two lighter paces were as README.md says.
+
+## 2027-01-08, a second review, at 6ca4776
+One more bug, which is about speed under a heavy load. I found no panic. The code hasn't changed since
+the review above, so its bug and gaps still stand.
+
+### What I tried
+I ran the built server on loopback sockets, with a client of my own:
+- README.md's paces, with values that keep changing back, and the same load with and without limits.
+- 300 gadgets for 15 minutes, so that Observe numbers came round. They dropped copies and old notices
+  as RFC 7641 says, and 200 of them lost, delayed and doubled datagrams. None of 49,000 notices broke
+  a rule, and every gadget had the right state and range after each of six lulls.
+- 130,000 clients, a copy on each side of the 250,000th write, and 49,000 observers that vanished.
+  Those were really forgotten, and their places were free 96 s later.
+- The ticket's sixth case, 15 options that other CoAP clients may send, odd names of readings, text
+  that resembles a number, and datagrams of 0 to 3 bytes.
+- Closed ports beside a live observer, a server paused past a lapse, a second server on the same port,
+  and a machine that writes fast and observes from one socket.
+
+No third-party CoAP client or real network was to hand.
+
+### Bug: a value that keeps changing back swamps the server, at a pace that README.md lists as safe
+- **Input:** write 24.9 to red's `temp`, and register 49,000 observers with `st=2&gt=25&pmin=60`,
+  1,000 from each of 49 addresses. Write 25.1 and 24.9 in turn, 100 times a second. Meanwhile blue
+  writes a new word to its `state` every 10 s, confirmable, and a door observes that with no
+  conditions. Everyone answers checks at once.
+- **Right answer:** the door gets each state in under half a second. README.md gives that for 49,000
+  observers and 100 writes a second, "with numbers and with words". The ticket also says that limits
+  make no difference to any other observer. With `gt=25` left out, the door got all 20 states, each
+  within 5 ms.
+- **What it did:** it used a whole core and fell further and further behind. The door's notice was
+  1.5 s late after 10 s, and 10 s late after 40 s, when none of the 49,000 had yet been sent a notice.
+  After 80 s it was 27 s late. Five of the first 17 states never reached the door, and the server's
+  socket dropped 13,544 datagrams in 200 s.
+- **It needs neither `pmin` nor a limit.** With `st=2&gt=25`, the door was up to 16 s late. With no
+  conditions, and `idle` and `cutting` in turn, it was 5 s late within a 20 s run.
+- **It isn't this machine.** A write took 3 to 4 ms with no limit, or with a new word each time, which
+  fits README.md's 300 a second. It took 14 ms when it hovered at the limit, or went between two
+  words, so about 70 a second is the most. With 1,000 observers on one port and 1,000 writes a second,
+  the same values delayed the door by under 1 ms.
+
+### Gaps for the owner to decide
+README.md or NOTES.md allows each of these, so none counts as a bug. I saw them all. The worst is first.
+1. **A misspelled `ttl` turns off both lapsing and signing off, with no warning.** `cutting` with
+   `TTL=1`, `tll=1` or `c.ttl=1` got 2.04. Over a second later, the machine signed off and got 2.02,
+   and the reading still said `cutting`. `c.ttl` is an easy slip, since every condition may have that
+   prefix. Should a write with an unknown parameter get 4.00, as a registration does?
+2. **A door that's off the network for 93 s can say `idle` for a whole `pmax`.** One with `pmax=3600`
+   missed the five attempts for `cutting`, and was forgotten. Once it was back, it heard nothing of
+   `paused`, and its `idle` had a Max-Age of 3,605 s. Should README.md advise a short `pmax` for doors?
+3. **A lost response to a non-confirmable renewal loses a change of state.** A door that showed `idle`
+   missed the check for `cutting`, and registered again. That ended the check, and its response was
+   lost too. The door sent the same datagram three more times, and got nothing in the 96 s that I
+   waited. Should README.md tell gadgets to make their registrations confirmable?
+4. **A label that looks like a number is treated as one.** Observers with no conditions weren't told
+   when a version went from `1.1` to `1.10`, or a job from `0042` to `42`. The job ids `4e51234` and
+   `20270108134911` got 4.00, so the job before stayed on show.
