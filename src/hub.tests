@@ -998,6 +998,24 @@ test "a copy or a refused write neither renews a lifetime nor brings back a laps
   }
 }
 
+test "a write with a misspelled lifetime is refused, and changes nothing" {
+  var door = display_of("state", "idle", ttl: 3)
+  door.wait_until(1)
+  for query in ["c.ttl=1", "TTL=1", "tll=1", "ttl=60&x"] {
+    misspelled = put("red/state", "{red_key}&{query}", "cutting", 0)
+    expect summary(door.bench.ask(99, misspelled)) == "4.00 a write takes only key and ttl"
+  }
+
+  forged = put("red/state", "{client.blue_key}&tll=1", "cutting", 0)
+  expect summary(door.bench.ask(99, forged)).starts_with("4.01")
+  door.wait_until(300)
+  expect door.log == ["3 offline?"]
+
+  first = put("red/hours", "{red_key}&tll=1", "412", 0)
+  expect summary(door.bench.ask(99, first)).starts_with("4.00")
+  expect door.bench.read("red/hours") == not_found
+}
+
 test "a late answer doesn't stand for the lapse that a retry carried" {
   var door = Display("state")
   door.write_at(1, "cutting", answers: false, ttl: 1)
