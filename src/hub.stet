@@ -138,10 +138,18 @@ spec fn is_fair_change(asked: Request, was: Machines, after: Machines, now: Mono
 }
 
 spec fn is_as_written(held: Held, asked: Request, now: MonotonicTime) -> Bool {
-  Value.read(asked.payload) returns written
+  has_only_known_names(asked)
+    and Value.read(asked.payload) returns written
     and asked.lifetime() returns lifetime
     and held.value == written
     and if lifetime is some(span) { held.lapses_at == now + span } else { held.lapses_at is none }
+}
+
+// A write has no parameter that its machine could be counting on, and that the server would ignore.
+spec fn has_only_known_names(asked: Request) -> Bool {
+  every parameter in asked.query {
+    parameter is "key" | "ttl" or parameter.starts_with("key=") or parameter.starts_with("ttl=")
+  }
 }
 
 // A lifetime can't reach past the end of the clock, which is 18,000 years away.
@@ -171,6 +179,14 @@ pub fn Hub.receive(edit self, sender: Peer, bytes: [u8], now: MonotonicTime) -> 
   claim if result is some(reply) and reply.code is 0x41 | 0x42 | 0x44 {
     (old @replies).find(arrival.asked, now) is not none
       or @replies.accepted_writes() == (old @replies).accepted_writes() + [arrival]
+  }
+
+  // No write is accepted with a parameter that the server doesn't know, even if it changes nothing.
+  claim if result is some(reply) and reply.code is 0x41 | 0x44 {
+    (old @replies).find(arrival.asked, now) is not none
+      or (message.decode(bytes) returns decoded
+        and Request.read(decoded) returns asked
+        and has_only_known_names(asked))
   }
 
   // No datagram can end, renew or answer for another client's observation.
@@ -298,6 +314,10 @@ fn Hub.carry_out(
     or (request.observe_in(received) == 0 and has_observe(result.1.options))
   claim result.0 is :written(_)
     or (@machines.reads_like(old @machines) and result.1.code is not 0x41 | 0x42 | 0x44)
+  claim if result.1.code is 0x41 | 0x44 {
+    Request.read(received) returns asked and has_only_known_names(asked)
+  }
+
   claim identical(@replies, old @replies) and @roster.differs_only_in(asker, old @roster)
 
   response = @respond(asker, Request.read(received), now) catch refusal {
@@ -316,6 +336,7 @@ fn Hub.respond(edit self, asker: ObserverId, asked: Request, now: MonotonicTime)
   claim (succeeds and asked.method is 3 | 4) or @machines.reads_like(old @machines)
   claim if succeeds { @is_truthful(asker, result) and @is_current(asked, result) }
   claim if succeeds and asked.method == 1 { result.code == 0x45 }
+  claim if succeeds and result.code is 0x41 | 0x44 { has_only_known_names(asked) }
   claim @roster.has_kept_or_ended(asker, old @roster)
     or (asked.observe == 0 and succeeds and has_observe(result.options))
   claim @roster.differs_only_in(asker, old @roster)
@@ -447,7 +468,7 @@ fn Hub.write(edit self, asked: Request, now: MonotonicTime) -> Response fails Re
   proved require asked.method == request.put and @machines.is_up_to_date(now)
   claim @holds_nothing_lapsed(now) and is_fair_change(asked, old @machines, @machines, now)
   claim (succeeds and result.code is 0x41 | 0x44) or @machines.reads_like(old @machines)
-  claim if succeeds { result.options.is_empty() }
+  claim if succeeds { result.options.is_empty() and has_only_known_names(asked) }
   claim if asked.name() succeeds and asked.key() is some(given) {
     auth.verify_token_text(text: given) called
   }
@@ -455,7 +476,9 @@ fn Hub.write(edit self, asked: Request, now: MonotonicTime) -> Response fails Re
   // Without the key, the refusal is always the same. With it, a valid write is taken.
   claim if asked.name() returns named {
     if asked.key() is some(given) and (old @machines).has_verified(given, named.machine) {
-      if asked.content_format == 0
+      if not has_only_known_names(asked) {
+        fails Refusal(refusal) and refusal.code == 0x80
+      } else if asked.content_format == 0
           and Value.read(asked.payload) succeeds
           and asked.lifetime() succeeds {
         fails :too_many_readings or (succeeds and is_as_written(@machines.held(named), asked, now))
