@@ -32,6 +32,7 @@
     (over my `gt`), low (under my `lt`) or normal.
 13. My limits make no difference to any other observer. Observations from one address and port still
     share its message ids, as below, and a crossing uses one as any notice does.
+14. A write that's accepted has no parameter whose name the server doesn't know.
 
 ## Other rules
 The owner has decided these:
@@ -77,8 +78,9 @@ The rest:
 - An unknown, repeated or impossible condition gets 4.00. A registration or a cancellation that gets
   any error also ends the observation that had its token.
 - A wrong or missing key gets 4.01. A short key only gets a warning at startup.
-- A write's `ttl` is checked after its key and before its value. It's spelled as `pmin` is, so `1e3`
-  will do. Any other parameter of a write or a sign-off is ignored, even a misspelled `ttl`.
+- A write's key is checked first, then its parameters' names, then its `ttl`, and then its value. An
+  empty parameter is an unknown one. Of two `key`s, the first counts. `ttl` is spelled as `pmin` is,
+  so `1e3` will do.
 - `DELETE /machines/` and `DELETE /machines/red/` aren't sign-offs, and get 4.05.
 - A datagram that's the same as a request from the last 247 s, id included, has no new effect. So
   machines and gadgets should start their ids at random when they boot. A confirmable copy gets the

@@ -491,6 +491,7 @@ fn Hub.write(edit self, asked: Request, now: MonotonicTime) -> Response fails Re
   name = asked.name()
   key = asked.key() else fail :wrong_key
   allowed = @machines.check_key(name.machine, key) else fail :wrong_key
+  if not asked.has_only_key_and_ttl() { fail :unknown_parameter }
   lapses_at = asked.lifetime().map(lifetime => now + lifetime)
   if asked.content_format != request.plain_text { fail :bad_format }
   value = Value.read(asked.payload) catch e {

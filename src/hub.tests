@@ -157,9 +157,18 @@ table WrongKey | text: Str {
   almost       | "red-0123456789abcde"
 }
 
+table Misspelling | text: Str {
+  prefixed        | "c.ttl=1"
+  longer          | "ttls=1"
+  after_ttl       | "ttl=60&x"
+  after_bad_ttl   | "ttl=0&KEY=1"
+  blank           | ""
+}
+
 type Call =
   | write(reading: Two, value: Sample)
   | write_for(reading: Two, value: Sample, ttl: Span)
+  | write_misspelled(reading: Two, value: Sample, Misspelling)
   | forge(reading: Two, value: Sample, key: WrongKey)
   | sign_off
   | forge_sign_off(WrongKey)
@@ -395,6 +404,8 @@ fn Call.datagram(self, id: u16, own_key: Str = red_key) -> (Int, Message) {
     :write(number, value) => (99, put("red/{number}", own_key, value.text, id))
     :write_for(number, value, ttl) =>
       (99, put_for(in_seconds(ttl.ms), "red/{number}", own_key, value.text, id))
+    :write_misspelled(number, value, query) =>
+      (99, put("red/{number}", "{own_key}&{query.text}", value.text, id))
     :forge(number, value, key) => (99, put("red/{number}", key.text, value.text, id))
     :sign_off => (99, sign_off("red", own_key, id))
     :forge_sign_off(key) => (99, sign_off("red", key.text, id))
@@ -446,6 +457,9 @@ fn World.exchange(edit self, call: Call, kind: Kind, id: u16) {
       @write(number, value, @now + ttl.ms, reply)
     } else {
       expect summary(reply).starts_with("4.00")
+    }
+    :write_misspelled(..) => {
+      expect summary(reply) == "4.00 a write takes only key and ttl"
     }
     :sign_off => {
       expect summary(reply) == "2.02"

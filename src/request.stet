@@ -47,6 +47,7 @@ pub table Refusal   | code: u8 | reason: Str {
   bad_step          | 0x80     | "st has to be 0 or more, with at most 6 decimal places"
   bad_limit         | 0x80     | "lt <= gt, and each is a number with at most 6 decimal places"
   bad_period        | 0x80     | "0 <= pmin <= pmax, and 1 <= pmax <= 86400, to the millisecond"
+  unknown_parameter | 0x80     | "a write takes only key and ttl"
   bad_lifetime      | 0x80     | "give ttl at most once, from 1 to 86400, to the millisecond"
   wrong_key         | 0x81     | "that isn't this machine's key"
   bad_option        | 0x82     | "an option isn't supported"
@@ -157,6 +158,11 @@ pub fn Request.machine(self) -> Str? {
 // A machine gives its key in the query, as in ?key=KEY.
 pub fn Request.key(self) -> Str? {
   (try @query.first_where(parameter => parameter.starts_with("key="))).strip_prefix("key=")
+}
+
+// Ignoring a write's other parameters would turn a misspelled `ttl` into no lifetime at all.
+pub fn Request.has_only_key_and_ttl(self) -> Bool {
+  @query.all(parameter => parameter.cut('=').0 is "key" | "ttl")
 }
 
 pub type Lifetime = Duration where 1s <= it <= 24h
