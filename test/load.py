@@ -1,77 +1,16 @@
 #!/usr/bin/env python3
 """Runs the built server on real sockets, with the most observers and the largest datagrams that it
-allows. The client here shares no code with the server."""
+allows."""
 import os
 import random
 import select
 import signal
-import socket
-import subprocess
 import time
 
-CON, NON, ACK, RST = range(4)
-GET, PUT, DELETE = 1, 3, 4
-CREATED, DELETED, CHANGED, CONTENT, FORBIDDEN = 0x41, 0x42, 0x44, 0x45, 0x83
-KEY = "0123456789abcdef0123"
-SERVER = ("127.0.0.1", int(os.environ["PORT"]))
+from coap import CHANGED, CON, CONTENT, CREATED, DELETED, FORBIDDEN, GET, NON, PUT, RST
+from coap import Client, Received, encode, running_server
+
 HOSTS, OBSERVERS_PER_HOST = 50, 1000
-
-
-def encode(kind, code, message_id, token=b"", options=(), payload=b""):
-    data = bytes([0x40 | kind << 4 | len(token), code]) + message_id.to_bytes(2, "big") + token
-    previous = 0
-    for number, value in options:
-        data += bytes([(number - previous) << 4 | min(len(value), 13)])
-        data += (bytes([len(value) - 13]) if len(value) >= 13 else b"") + value
-        previous = number
-    return data + (b"\xff" + payload if payload else b"")
-
-
-class Received:
-    def __init__(self, data):
-        self.kind, self.code = data[0] >> 4 & 3, data[1]
-        self.id = int.from_bytes(data[2:4], "big")
-        at = 4 + (data[0] & 15)
-        self.token = data[4:at]
-        self.has_observe = at < len(data) and data[at] >> 4 == 6
-        while at < len(data) and data[at] != 0xFF:
-            at += 1 + (data[at] & 15)  # The server's options are all short.
-        self.payload = data[at + 1 :]
-
-
-class Client:
-    def __init__(self, host):
-        self.socket = socket.socket(socket.AF_INET, socket.SOCK_DGRAM)
-        self.socket.bind((f"127.0.0.{host}", 0))
-        self.socket.connect(SERVER)
-        self.next_id = 0
-
-    def receive(self, timeout):
-        if select.select([self.socket], [], [], timeout)[0]:
-            return Received(self.socket.recv(2048))
-
-    def ask(self, method, reading, query, token=b"", payload=b""):
-        options = [(6, b"")] if token else []
-        options += [(11, part) for part in (b"machines", b"red", reading.encode()) if part]
-        options += [(15, part.encode()) for part in query]
-        self.next_id += 1
-        for _ in range(5):
-            self.socket.send(encode(CON, method, self.next_id, token, options, payload))
-            while reply := self.receive(3):
-                if reply.kind == ACK and reply.id == self.next_id:
-                    return reply
-        raise AssertionError("no reply")
-
-    def write(self, reading, value, ttl=None):
-        query = [f"key={KEY}"] + ([f"ttl={ttl}"] if ttl else [])
-        return self.ask(PUT, reading, query, payload=value).code
-
-    def sign_off(self):
-        return self.ask(DELETE, "", [f"key={KEY}"]).code
-
-    def acknowledge(self, notice):
-        if notice.kind == CON:
-            self.socket.send(encode(ACK, 0, notice.id))
 
 
 def check_quiet_period(cutter, door):
@@ -97,7 +36,7 @@ def check_write_during_burst(server, cutter, door):
     # The server is paused, so that both writes are waiting when it reads the first.
     server.send_signal(signal.SIGSTOP)
     os.waitpid(server.pid, os.WUNTRACED)
-    options = [(11, b"machines"), (11, b"red"), (11, b"jobs"), (15, f"key={KEY}".encode())]
+    options = cutter.options("jobs", [cutter.key])
     for message_id, value in [(60_000, b"2"), (60_001, b"3")]:
         cutter.socket.send(encode(NON, PUT, message_id, b"", options, value))
     server.send_signal(signal.SIGCONT)
@@ -170,19 +109,9 @@ def check_change_of_state(clients, value, earlier_ids):
     return notice_ids
 
 
-server = subprocess.Popen(
-    [os.environ["PROGRAM"], "--listen", "%s:%d" % SERVER],
-    env={**os.environ, "MACHINE_KEYS": f"red:{KEY}"},
-    stdout=subprocess.PIPE,
-)
-try:
-    assert server.stdout.readline().startswith(b"listening on")
+with running_server() as server:
     cutter = Client(2)
     check_quiet_period(cutter, Client(3))
     check_write_during_burst(server, cutter, Client(3))
     send_junk(Client(4))
     check_full_roster(cutter, Client(5))
-    server.send_signal(signal.SIGTERM)
-    assert server.wait(10) == 0
-finally:
-    server.kill()
