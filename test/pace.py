@@ -1,0 +1,105 @@
+#!/usr/bin/env python3
+"""Times a door's notices while another machine writes fast to a reading that a crowd observes."""
+import multiprocessing
+import select
+import socket
+import time
+
+from coap import CHANGED, CREATED, GET, NON, PUT, Client, Received, encode, running_server
+
+OBSERVERS_PER_HOST = 1000
+LONGEST_WAIT = 10
+processes = multiprocessing.get_context("fork")
+
+
+def in_turn(*values):
+    return lambda n: values[n % len(values)]
+
+
+def time_until(moment):
+    return max(0, moment - time.monotonic())
+
+
+def write_at_pace(cutter, value_at, pace, count, start):
+    options = cutter.options("temp", [cutter.key])
+    for n in range(1, count + 1):
+        time.sleep(time_until(start + (n - 1) / pace))
+        cutter.socket.send(encode(NON, PUT, n % 65_536, n.to_bytes(4, "big"), options, value_at(n)))
+
+
+def follow(crowd, first, last, has_stopped, patience):
+    """Answers every check, until the writes have stopped and every observer has the last value."""
+    by_socket = {client.socket: client for client in crowd}
+    shown = {(each, token): first for each in by_socket for token in range(OBSERVERS_PER_HOST)}
+    give_up_at = float("inf")
+    while time.monotonic() < give_up_at:
+        ready = select.select(by_socket, [], [], 1.5)[0]
+        for each in ready:
+            notice = Received(each.recv(2048))
+            by_socket[each].acknowledge(notice)
+            shown[each, int.from_bytes(notice.token, "big")] = notice.payload
+        if not ready and has_stopped.is_set() and set(shown.values()) == {last}:
+            return
+        if give_up_at == float("inf") and has_stopped.is_set():
+            give_up_at = time.monotonic() + patience
+    raise AssertionError("some observers never got the last value")
+
+
+def delay_of(state, blue, door):
+    start = time.monotonic()
+    assert blue.write("state", state) == CHANGED
+    while notice := door.receive(LONGEST_WAIT):
+        door.acknowledge(notice)
+        if notice.payload == state:
+            break
+    return time.monotonic() - start
+
+
+def longest_delay(query_of, value_at, seconds, hosts=49, pace=100, settle=None):
+    """Blue writes a new state every 2 s. Observer `n` of the crowd has the query `query_of(n)`.
+    With `settle`, they all have to have the last value within that many seconds of the end."""
+    with running_server():
+        cutter, blue, door = Client(2), Client(3, "blue"), Client(4, "blue")
+        assert cutter.write("temp", value_at(0)) == CREATED
+        assert blue.write("state", b"idle") == CREATED
+        crowd = [Client(10 + n) for n in range(hosts)]
+        for n in range(hosts * OBSERVERS_PER_HOST):
+            token = (n // hosts).to_bytes(2, "big")
+            assert crowd[n % hosts].ask(GET, "temp", query_of(n).split(), token).has_observe
+        for client in crowd:
+            client.socket.setsockopt(socket.SOL_SOCKET, socket.SO_RCVBUF, 1 << 20)
+        assert door.ask(GET, "state", [], b"d").has_observe
+
+        # An odd count leaves a value that goes back and forth different from how it began.
+        count, has_stopped = seconds * pace + 1, processes.Event()
+        following = (crowd, value_at(0), value_at(count), has_stopped, settle)
+        follower = processes.Process(target=follow, args=following, daemon=True)
+        start = time.monotonic() + 0.1
+        writing = (cutter, value_at, pace, count, start)
+        writer = processes.Process(target=write_at_pace, args=writing, daemon=True)
+        follower.start()
+        writer.start()
+
+        # Blue writes just after red, when the whole crowd may be ahead of the door.
+        delays = []
+        time.sleep(time_until(start + 0.005))
+        while writer.is_alive():
+            delays.append(delay_of(b"job %d" % len(delays), blue, door))
+            writer.join(time_until(start + 0.005 + 2 * len(delays)))
+        assert writer.exitcode == 0
+        if settle:
+            has_stopped.set()
+            follower.join()
+            assert follower.exitcode == 0
+        follower.kill()
+        return max(delays)
+
+
+HOVERING, TWO_STATES = in_turn(b"24.9", b"25.1"), in_turn(b"idle", b"cutting")
+CHANGING_BACK = [("st=2 gt=25 pmin=60", HOVERING), ("st=2 gt=25", HOVERING), ("", TWO_STATES)]
+
+if __name__ == "__main__":
+    for query, value_at in CHANGING_BACK:
+        delay = longest_delay(lambda _: query, value_at, seconds=5)
+        print(f"With {query or 'no conditions'}, the door waited up to {delay:.3f} s", flush=True)
+        assert delay < 0.5
