@@ -1,6 +1,7 @@
 #!/usr/bin/env python3
 """Times a door's notices while another machine writes fast to a reading that a crowd observes."""
 import multiprocessing
+import random
 import select
 import socket
 import time
@@ -98,8 +99,27 @@ def longest_delay(query_of, value_at, seconds, hosts=49, pace=100, settle=None):
 HOVERING, TWO_STATES = in_turn(b"24.9", b"25.1"), in_turn(b"idle", b"cutting")
 CHANGING_BACK = [("st=2 gt=25 pmin=60", HOVERING), ("st=2 gt=25", HOVERING), ("", TWO_STATES)]
 
+
+def drawn(seed):
+    """Values that go round in any order, and a crowd in which no two ask for the same."""
+    rng = random.Random(seed)
+    values = [b"9", b"20", b"24.9", b"25.1", b"40", b"idle", b"x" * 256]
+    cycle = rng.sample(values, rng.randint(2, 5))
+
+    def query_of(_):
+        ranges = {"st": (0, 20), "lt": (5, 21), "gt": (21, 30), "pmin": (0, 90), "pmax": (90, 900)}
+        names = rng.sample(list(ranges), rng.randint(1, len(ranges)))
+        return " ".join(f"{name}={rng.uniform(*ranges[name]):.3f}" for name in names)
+
+    return query_of, in_turn(*cycle)
+
+
+def check(title, delay):
+    print(f"{title}: the door waited up to {delay:.3f} s", flush=True)
+    assert delay < 0.5
+
+
 if __name__ == "__main__":
+    check("Drawn", longest_delay(*drawn(0), seconds=5))
     for query, value_at in CHANGING_BACK:
-        delay = longest_delay(lambda _: query, value_at, seconds=5)
-        print(f"With {query or 'no conditions'}, the door waited up to {delay:.3f} s", flush=True)
-        assert delay < 0.5
+        check(query or "No conditions", longest_delay(lambda _: query, value_at, seconds=5))
