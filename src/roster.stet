@@ -7,7 +7,7 @@ import ./message { Token }
 import ./message_ids { MessageIds, exchange_lifetime }
 import ./observer { AckTimeout, Observer, Sent, has_id }
 import ./reading { Name, Value }
-import ./timers { Timers }
+import ./turns { Turn, Turns }
 
 pub const max_observers = 50_000
 pub const max_observers_per_host = 1000
@@ -62,21 +62,23 @@ fn note_shortage(
   short_until[client] = until
 }
 
-// `short_until` has the end of each recent shortage. The other maps and the timers index `entries`.
+// `short_until` has the end of each recent shortage. The other maps and `turns` index `entries`.
+// `by_reading` and `turns` go by position in it, so that a write needn't look up each observer.
 pub type Roster {
   entries: Map<ObserverId, Entry> = Map(),
-  by_reading: Map<Name, Set<ObserverId>> = Map(),
+  by_reading: Map<Name, Set<Int>> = Map(),
   by_message: MessageIndex = Map(),
   count_by_host: Map<Addr?, Int> = Map(),
   pub readonly count_by_client: Map<Peer, Int> = Map(),
-  timers: Timers<ObserverId> = Timers(),
+  turns: Turns = Turns(),
   short_until: Map<Peer, MonotonicTime> = Map(),
   shortages: ProofOnly<List<Shortage>> = proof_only([]),
 }
   // The indexes agree with `entries`.
   claim every name: Name {
-    every id: ObserverId {
-      (@by_reading.get(name) is some(ids) and ids.has(id)) == (@entries.get(id)?.name == name)
+    every at: Int {
+      (@by_reading.get(name) is some(positions) and positions.has(at))
+        == (0 <= at < @entries.size and @entries.value_at(at).name == name)
     }
   }
   claim every key, id in @by_message {
@@ -92,7 +94,7 @@ pub type Roster {
       == @entries.entry_list().count(pair => pair.key.client == client)
   }
   claim every _, count in @count_by_client { 1 <= count }
-  claim every id: ObserverId { @entries.has(id) == (@timers.deadline_of(id) is not none) }
+  claim @turns.size() == @entries.size
   claim @entries.size <= 50_000 and every _, count in @count_by_host { 1 <= count <= 1000 }
   // A message's id leads to its observer for as long as it can be answered, unless another of the
   // client's observers has the same id.
@@ -108,11 +110,21 @@ pub type Roster {
   claim every client, until in @short_until { @shortages.has(Shortage { client, until }) }
   claim every method except [wake_next] { @shortages == old @shortages }
 
+spec fn Roster.deadline_of(self, id: ObserverId) -> MonotonicTime? {
+  @turns.deadline_at(try @entries.position(id))
+}
+
+spec fn Roster.keeps_deadlines_but(self, id: ObserverId, earlier: Roster) -> Bool {
+  every other: ObserverId {
+    other == id or @deadline_of(other) == earlier.deadline_of(other)
+  }
+}
+
 // Every observer has a timer at its due time, or else at the end of its client's shortage of ids.
 pub spec fn Roster.is_on_schedule(self, readings: Machines) -> Bool {
   every id, entry in @entries {
     current = readings.shown(entry.name)
-    @timers.deadline_of(id) is some(deadline)
+    @deadline_of(id) is some(deadline)
       and if deadline > entry.observer.due_at(current) and not entry.observer.is_being_checked() {
         @shortages.has(Shortage { client: id.client, until: deadline })
       } else {
@@ -211,19 +223,19 @@ pub fn Roster.register(
       == (old @entries.size == 50_000 or count_from(host_of(id), old @entries) == 1000)
   }
 
-  claim if result is some(added) { @timers.deadline_of(id) == added.due_at(current) }
-  claim @timers.differ_only_in(id, old @timers)
+  claim if result is some(added) { @deadline_of(id) == added.due_at(current) }
+  claim @keeps_deadlines_but(id, old self)
 
   replaced = @remove(id)
   host_count = @count_by_host.get(host_of(id)) else 0
   if @entries.size >= max_observers or host_count >= max_observers_per_host { return none }
 
   added = Observer(conditions, current, now, replaced?.last.stamp)
+  @by_reading.get_or_insert(name, Set()).add(@entries.size)
   @entries[id] = Entry { name, observer: added }
-  @by_reading.get_or_insert(name, Set()).add(id)
   @count_by_host[host_of(id)] = host_count + 1
   @count_by_client.increment(id.client)
-  @timers.set(id, added.due_at(current))
+  @turns.push(on_time(added, current))
   added
 }
 
@@ -239,15 +251,23 @@ pub fn Roster.remove(edit self, id: ObserverId) -> ignorable Observer? {
     @entry(other) == if other == id { none } else { (old self).entry(other) }
   }
 
-  claim @timers.differ_only_in(id, old @timers)
+  claim @keeps_deadlines_but(id, old self)
 
-  entry = try @entries.swap_remove(id)
-  @timers.cancel(id)
+  gap = try @entries.position(id)
+  entry = @entries.swap_remove(id) else never
+  @turns.swap_remove(gap)
   unindex_messages(edit @by_message, id, entry.observer.messages)
 
   edit same_reading = @by_reading.get(entry.name) else never
-  same_reading.swap_remove(id)
+  same_reading.swap_remove(gap)
   if same_reading.is_empty() { @by_reading.swap_remove(entry.name) }
+
+  // The last entry has moved into the gap.
+  if gap < @entries.size {
+    edit moved = @by_reading.get(@entries.value_at(gap).name) else never
+    moved.swap_remove(@entries.size)
+    moved.add(gap)
+  }
 
   edit host_count = @count_by_host.get(host_of(id)) else never
   if host_count > 1 { host_count -= 1 } else { @count_by_host.swap_remove(host_of(id)) }
@@ -256,36 +276,51 @@ pub fn Roster.remove(edit self, id: ObserverId) -> ignorable Observer? {
   entry.observer
 }
 
+fn on_time(waiting: Observer, current: Value) -> Turn {
+  due = waiting.due_at(current)
+  Turn { deadline: due, due }
+}
+
 // A change doesn't put an observer ahead of those that are already waiting for its client's ids.
-fn turn_at(waiting: Observer, due: MonotonicTime, short_until: MonotonicTime?) -> MonotonicTime {
-  if short_until is some(until) and not waiting.is_being_checked() { max(due, until) } else { due }
+fn turn_of(waiting: Observer, current: Value, short_until: MonotonicTime?) -> Turn {
+  due = waiting.due_at(current)
+  if short_until is some(until) and not waiting.is_being_checked() {
+    Turn { deadline: max(due, until), due }
+  } else {
+    Turn { deadline: due, due }
+  }
+}
+
+fn Roster.turn_at(self, at: Int, current: Value) -> Turn {
+  proved require 0 <= at < @entries.size
+
+  turn_of(@entries.value_at(at).observer, current, @short_until.get(@entries.key_at(at).client))
 }
 
 pub fn Roster.reading_changed(edit self, name: Name, current: Value) {
   claim identical(@entries, old @entries)
   claim every id, entry in @entries {
-    @timers.deadline_of(id)
+    @deadline_of(id)
       == if entry.name == name {
-        turn_at(entry.observer, entry.observer.due_at(current), @short_until.get(id.client))
+        turn_of(entry.observer, current, @short_until.get(id.client)).deadline
       } else {
-        (old @timers).deadline_of(id)
+        (old self).deadline_of(id)
       }
   }
 
-  observers = @by_reading.get(name) else return
-  for id in observers {
-    invariant every other: ObserverId {
-      @timers.deadline_of(other)
-        == if observers.has(other) and not _rest.has(other) and @entries.get(other) is some(done) {
-          turn_at(done.observer, done.observer.due_at(current), @short_until.get(other.client))
-        } else {
-          (old @timers).deadline_of(other)
-        }
-    }
+  positions = @by_reading.get(name) else return
+  turns = positions.map(at => (at, @turn_at(at, current)))
+  prove every pair in turns {
+    positions.has(pair.0) and pair.1 == @turn_at(pair.0, current)
+  }
 
-    entry = @entries.get(id) else never
-    due = entry.observer.due_at(current)
-    @timers.set(id, turn_at(entry.observer, due, @short_until.get(id.client)), put_off_from: due)
+  prove every at in positions {
+    any pair in turns { pair.0 == at }
+  }
+
+  @turns.set_all(turns)
+  prove every at in positions {
+    @turns.deadline_at(at) == (old self).turn_at(at, current).deadline
   }
 }
 
@@ -313,9 +348,10 @@ pub fn Roster.acknowledge(
   }
 
   id = @by_message.get((client, message_id)) else return
-  edit entry = @entries.get(id) else never
+  at = @entries.position(id) else never
+  edit entry = @entries.value_at(at)
   entry.observer.acknowledge(message_id, now)
-  @timers.set(id, entry.observer.due_at(readings.shown(entry.name)))
+  @turns.set(at, on_time(entry.observer, readings.shown(entry.name)))
 }
 
 // A client resets a notice to say that it's no longer interested.
@@ -342,7 +378,7 @@ pub fn Roster.reset(edit self, client: Peer, message_id: u16, now: MonotonicTime
   if still_has_id and now - entry.observer.last.sent_at < reset_window { @remove(id) }
 }
 
-pub fn Roster.next_deadline(self) -> MonotonicTime? { @timers.next_deadline() }
+pub fn Roster.next_deadline(self) -> MonotonicTime? { @turns.next_deadline() }
 
 // The observer's last notice, which has to be sent.
 pub data Delivery { to: ObserverId, observer: Observer, message_id: u16 }
@@ -416,13 +452,17 @@ pub fn Roster.wake_next(
 
   claim @spares_all_but(result?.to, old self, now)
 
-  id = try @timers.first_due(now)
+  at = try @turns.first_due(now)
+  id = copy @entries.key_at(at)
+  prove every other: ObserverId { (@entries.position(other) == at) == (other == id) }
+  prove @deadline_of(id) == @next_deadline()
   edit entry = @entries.get(id) else never
   current = readings.shown(entry.name)
   fresh_id = some(ids.next_for(id.client, now, @count_by_client)) catch exhausted {
     // A check can't wait, since by then its own id could have gone to another notice.
     if not entry.observer.is_being_checked() {
-      @timers.set(id, exhausted.until, put_off_from: entry.observer.due_at(current))
+      @turns.set(at, Turn { deadline: exhausted.until, due: entry.observer.due_at(current) })
+      prove @deadline_of(id) == exhausted.until and @keeps_deadlines_but(id, old self)
       note_shortage(edit @short_until, id.client, exhausted.until, now)
       @shortages = proof_only(@shortages + [Shortage { client: id.client, until: exhausted.until }])
       return none
@@ -434,7 +474,8 @@ pub fn Roster.wake_next(
   unindex_messages(edit @by_message, id, entry.observer.messages)
   action = entry.observer.wake(current, now, fresh_id, random_ack_timeout())
   index_messages(edit @by_message, id, entry.observer.messages)
-  @timers.set(id, entry.observer.due_at(current))
+  @turns.set(at, on_time(entry.observer, current))
+  prove @deadline_of(id) == entry.observer.due_at(current) and @keeps_deadlines_but(id, old self)
   match action {
     :wait => none
     :notify | :repeat => {

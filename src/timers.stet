@@ -1,9 +1,9 @@
-// At most one deadline for each key. Of keys with the same deadline, the one that was due soonest
-// comes out first, and then the one that was set first.
+// At most one deadline for each key. Of keys with the same deadline, the one that was set first
+// comes out first.
 import sorted { SortedMap }
 
-// The deadline, when the key was due, and a number that breaks ties.
-type Place = (MonotonicTime, MonotonicTime, Int)
+// The deadline, and a number that breaks ties.
+type Place = (MonotonicTime, Int)
 
 pub type Timers<K: Key + Copy + Owned> {
   places: Map<K, Place> = Map(),
@@ -12,7 +12,7 @@ pub type Timers<K: Key + Copy + Owned> {
 }
   // The queue has each key at its place, and nothing else.
   claim @queue.is_valid()
-  claim every key, place in @places { @queue.get(place) == key and place.2 <= @times_set }
+  claim every key, place in @places { @queue.get(place) == key and place.1 <= @times_set }
   claim every entry in @queue.entries() { @places.get(entry.value) == entry.key }
 
 pub fn Timers.has(self, key: K) -> Bool { @places.has(key) }
@@ -31,15 +31,13 @@ pub fn Timers.new<K: Key + Copy + Owned>() -> Timers<K> {
   Timers {}
 }
 
-// `put_off_from` is when the key was due, if that's before its deadline.
-pub fn Timers.set(edit self, key: K, deadline: MonotonicTime, put_off_from: MonotonicTime? = none) {
+pub fn Timers.set(edit self, key: K, deadline: MonotonicTime) {
   claim @deadline_of(key) == deadline
   claim @differ_only_in(key, old self)
 
-  due = put_off_from else deadline
-  if @places.get(key) is some(place) and place.0 == deadline and place.1 == due { return }
+  if @places.get(key) is some(place) and place.0 == deadline { return }
   @times_set += 1
-  place = (deadline, due, @times_set)
+  place = (deadline, @times_set)
   if @places.put(key, place) is some(earlier) { _ = @queue.remove(earlier) }
   _ = @queue.put(place, key)
 }

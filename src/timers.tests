@@ -24,14 +24,3 @@ test "timers agree with a plain list" (steps: List<Step>, now: Seconds) {
       == if first is some(timer) and timer.1 <= now { timer.0 } else { none }
   }
 }
-
-test "of keys that are put off to the same time, the one that was due soonest is first" {
-  start = Clock.monotonic()
-  var timers = Timers<Name>()
-  timers.set(:a, start + 3s)
-  timers.set(:b, start + 3s, put_off_from: start + 2s)
-  timers.set(:c, start + 3s, put_off_from: start + 1s)
-  expect timers.first_due(start + 2s) is none and timers.first_due(start + 3s) == Name.c
-  timers.set(:a, start + 3s, put_off_from: start)
-  expect timers.first_due(start + 3s) == Name.a
-}
