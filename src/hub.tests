@@ -1188,6 +1188,12 @@ test "a value that starts past a limit is no crossing, and words are as before" 
   expect gadget.log == ["2 fault?", "3 26?", "5 offline?"]
 }
 
+test "a value that's too large to compare is taken, and counts as words" {
+  values = "20 9.9E37 9.9E37 20.1 4e51234 20270108134911 9000000000000 9000000000001"
+  expect notices_of("st=2&gt=25", values)
+    == "1 9.9E37?, 3 20.1?, 4 4e51234?, 5 20270108134911?, 6 9000000000000?"
+}
+
 test "a late answer doesn't stand for the crossing that a retry carried" {
   var gadget = temp_display("20", "st=2&gt=25")
   gadget.write_at(1, "24", answers: false)
@@ -1232,7 +1238,7 @@ test "a registration with a bad limit is refused, and leaves no observer" {
   var bench = Bench()
   _ = bench.write("red/temp", "5")
   if each(false, true) { _ = bench.ask(0, observe("red/temp?gt=6", "d", 0)) }
-  query = each("gt=x", "gt", "lt=1.0000001", "gt=1&c.gt=2", "lt=5&gt=4")
+  query = each("gt=x", "gt", "lt=1.0000001", "gt=1&c.gt=2", "lt=5&gt=4", "gt=9.9E37")
   expect summary(bench.ask(0, observe("red/temp?{query}", "d", 0))).starts_with("4.00")
   expect bench.hub.next_deadline() is none
 }
