@@ -36,9 +36,10 @@ pub type BadValue = too_long | not_text | empty | number_too_large
 
 pub fn Value.read(payload: [u8]) -> Value fails BadValue {
   claim if succeeds { result.text == payload.utf8()?.trim() }
-  claim if payload.size <= 256 and payload.utf8() is some(given) and not given.trim().is_empty() {
-    succeeds or (decimal.split(given.trim()) is not none and Number.read(given.trim()) is none)
-  }
+
+  // No value is refused for what it says, since that would leave the one before it on show.
+  claim succeeds
+    == (payload.size <= 256 and payload.utf8() is some(given) and not given.trim().is_empty())
 
   if payload.size > max_value_size { fail :too_long }
   text = (payload.utf8() else fail :not_text).trim()
