@@ -57,7 +57,7 @@ The rest:
 - A request that names the server's host or port gets the same answer as one that doesn't.
 - A value has 1 to 256 bytes of UTF-8, and whitespace around it is dropped.
 - Numbers are compared to the nearest millionth, with ties to even, so `20` and `20.0` are the same,
-  but are sent as the machine wrote them. One beyond about ±9.2e12 is refused with 4.00.
+  but are sent as the machine wrote them. One beyond about ±9.2e12 counts as words in every rule.
 - An observer gets the value that's current at its turn. One that was replaced sooner is skipped,
   even if it was past a limit.
 - Writes take effect in the order that they arrive.

@@ -499,7 +499,6 @@ fn Hub.write(edit self, asked: Request, now: MonotonicTime) -> Response fails Re
       :too_long => Refusal.value_too_long
       :not_text => Refusal.not_text
       :empty => Refusal.empty_value
-      :number_too_large => Refusal.number_too_large
     }
   }
 

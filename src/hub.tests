@@ -102,6 +102,9 @@ table Sample | text: Str            | number: Int? {
   five       | "5"                  | 5_000_000
   highest    | "9e12"               | 9_000_000_000_000_000_000
   lowest     | "-9e12"              | -9_000_000_000_000_000_000
+  over_range | "9.9E37"             | none
+  same_range | "99e36"              | none
+  too_low    | "-9300000000000"     | none
   idle       | "idle"               | none
   jobs       | "2 jobs"             | none
   offline    | "offline"            | none

@@ -53,7 +53,6 @@ test "a request that's refused says why, and changes nothing" {
   with_server(() => {
     expect ask("cutter", put("red/temp", red_key, "20", 1)) == "2.01"
     expect ask("cutter", put("red/temp", red_key, "", 2)) == "4.00 the value is empty"
-    expect ask("cutter", put("red/temp", red_key, "1e99", 3)) == "4.00 the number is too large"
     expect ask("cutter", put("red/temp", red_key, "x".repeat(257), 4)).starts_with("4.13")
     expect ask("cutter", with_option(put("red/temp", red_key, "1", 5), 12, [50]))
       .starts_with("4.15")

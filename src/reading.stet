@@ -10,16 +10,18 @@ pub data Name { machine: Text, reading: Text }
 pub type Number = Decimal(6)
 pub type Step = Number where it >= 0
 
-// `text` is what the machine wrote. It's either a number, or words such as "cutting".
+// `text` is what the machine wrote. It's either a number, or words such as "cutting". A number
+// that's too large to compare counts as words.
 pub type Value { pub readonly text: Text, pub readonly number: Number? }
   // The number is the one that the text spells, exactly or else to the nearest millionth.
   claim if decimal.split(@text) is some(written) {
-    @number is some(number)
-      and if Number.read(@text) is some(exact) {
-        number == exact
-      } else {
-        is_nearest(number, written)
-      }
+    if Number.read(@text) is some(exact) {
+      @number == exact
+    } else if @number is some(number) {
+      is_nearest(number, written)
+    } else {
+      is_too_large(written)
+    }
   } else {
     @number is none
   }
@@ -29,10 +31,14 @@ spec fn is_nearest(number: Number, written: Written) -> Bool {
   rounding.is_nearest(size, written.whole.bytes + written.fraction.bytes, written.scale() + 6)
 }
 
+spec fn is_too_large(written: Written) -> Bool {
+  rounding.is_too_large(written.whole.bytes + written.fraction.bytes, written.scale() + 6)
+}
+
 // What stands in for a value that its machine isn't there to give.
 pub const offline = Value { text: "offline", number: none }
 
-pub type BadValue = too_long | not_text | empty | number_too_large
+pub type BadValue = too_long | not_text | empty
 
 pub fn Value.read(payload: [u8]) -> Value fails BadValue {
   claim if succeeds { result.text == payload.utf8()?.trim() }
@@ -45,15 +51,13 @@ pub fn Value.read(payload: [u8]) -> Value fails BadValue {
   text = (payload.utf8() else fail :not_text).trim()
   if text.is_empty() { fail :empty }
   written = decimal.split(text) else return Value { text, number: none }
-
-  // A number that doesn't fit is refused. As words, it would slip past every observer's step.
-  number = Number.read(text) else rounded(written) else fail :number_too_large
-  Value { text, number }
+  Value { text, number: Number.read(text) else rounded(written) }
 }
 
 // Machines often print floats in full, as in 21.299999999999997.
 fn rounded(written: Written) -> Number? {
-  claim if result is some(number) { is_nearest(number, written) }
+  proved require rounding.are_digits(written.whole.bytes + written.fraction.bytes)
+  claim if result is some(number) { is_nearest(number, written) } else { is_too_large(written) }
 
   size = try rounding.nearest(written.digits(), written.scale() + 6)
   Number.units(if written.is_negative { -size } else { size })

@@ -10,6 +10,8 @@ test number_in {
   "cutting"            => none
   "3 jobs"             => none
   "nan"                => none
+  "1e13"               => none
+  "-1e9999"            => none
 }
 
 test "a number is rounded from all of its digits, and not by way of a float" {
@@ -17,7 +19,7 @@ test "a number is rounded from all of its digits, and not by way of a float" {
   expect number_in("-9000000000000.0000011") == -9_000_000_000_000.000001
   expect number_in("0.00000050000000000000000001") == 0.000001
   expect number_in("9223372036854.7758074") == 9_223_372_036_854.775807
-  expect Value.read("9223372036854.7758075") fails :number_too_large
+  expect number_in("9223372036854.7758075") is none
   expect has_moved("9000000000000.0000001", "9000000000000.0005001", 0.0005)
 }
 
@@ -25,7 +27,13 @@ test "a tie goes to the even millionth, and any exponent is read" {
   expect number_in(each("0.0000015", "0.000002500", "25e-7", "2e-0006")) == 0.000002
   expect number_in(each("5e-7", "-.0000005", "9e-8", "0e99999999999999999999")) == 0
   expect number_in("6e-7") == 0.000001 and number_in("-1e0001") == -10
-  expect Value.read("1e99999999999999999999") fails :number_too_large
+  expect number_in("1e99999999999999999999") is none
+}
+
+test "a number counts as words only once it's too large, whatever its exponent" {
+  expect number_in(each("9e0012", "0.0009e0016", "9000000e0006")) == 9e12
+  expect number_in("1e0012") == 1e12
+  expect number_in(each("1e0013", "93e0011", "-1e0013", "99999999999999999999e-0001")) is none
 }
 
 test "a number with nine places is within half a millionth" (millionths: Int, more: u16) {
@@ -39,8 +47,6 @@ expect Value.read("x".repeat(256)) succeeds
 expect Value.read("x".repeat(257)) fails :too_long
 expect Value.read([0xff]) fails :not_text
 expect Value.read(" ") fails :empty
-expect Value.read("1e13") fails :number_too_large
-expect Value.read("-1e9999") fails :number_too_large
 
 fn has_moved(from: Str, to: Str, step: Step) -> Bool {
   Value.read(to).has_moved_from(Value.read(from), step)
@@ -58,6 +64,8 @@ test has_moved {
   "idle", "idle", 0      => false
   "20", "fault", 100     => true
   "fault", "20", 100     => true
+  "1e13", "10e12", 100   => true
+  "1.1", "1.10", 0       => false
 }
 
 fn has_crossed(from: Str, to: Str, lower: Number?, upper: Number?) -> Bool {

@@ -42,7 +42,6 @@ pub table Success | code: u8 {
 pub table Refusal   | code: u8 | reason: Str {
   not_text          | 0x80     | "text has to be UTF-8"
   empty_value       | 0x80     | "the value is empty"
-  number_too_large  | 0x80     | "the number is too large"
   unknown_condition | 0x80     | "give each of st, gt, lt, pmin and pmax at most once, and no others"
   bad_step          | 0x80     | "st has to be 0 or more, with at most 6 decimal places"
   bad_limit         | 0x80     | "lt <= gt, and each is a number with at most 6 decimal places"
