@@ -596,6 +596,7 @@ type Display {
   bench: Bench,
   start: MonotonicTime,
   path: Text,
+  query: Text = "",
   log: List<Text> = [],
   notices: List<Message> = [],
 }
@@ -609,7 +610,15 @@ fn Display.new(target: Str) -> Display {
 
 fn observing(take bench: Bench, target: Str) -> Display {
   _ = bench.ask(0, observe("red/{target}", "d", 0))
-  Display { start: bench.now, bench, path: "red/{target.cut('?').0}" }
+  (reading, query) = target.cut('?')
+  Display { start: bench.now, bench, path: "red/{reading}", query: query else "" }
+}
+
+fn Display.hear(edit self, to: Peer, notice: Message, answers: Bool) {
+  mark = if notice.kind is :confirmable { "?" } else { "" }
+  @log.push("{(@bench.now - @start).float_seconds()} {notice.payload.utf8_lossy()}{mark}")
+  @notices.push(notice)
+  if answers and notice.kind is :confirmable { @bench.answer(to, :acknowledgment, notice.id) }
 }
 
 // Gives every turn on time, up to and including `second`.
@@ -618,10 +627,7 @@ fn Display.wait_until(edit self, second: Int, answers: Bool = true) {
   while @bench.hub.next_deadline() is some(due) and due <= end {
     @bench.now = max(@bench.now, due)
     (to, notice) = @bench.hub.wake_next(@bench.now) else continue
-    mark = if notice.kind is :confirmable { "?" } else { "" }
-    @log.push("{(@bench.now - @start).float_seconds()} {notice.payload.utf8_lossy()}{mark}")
-    @notices.push(notice)
-    if answers and notice.kind is :confirmable { @bench.answer(to, :acknowledgment, notice.id) }
+    @hear(to, notice, answers)
   }
 
   @bench.now = end
@@ -831,6 +837,59 @@ test "a long check doesn't take the answer to another observer that has been giv
   expect door.bench.hub.wake_next(door.bench.now)?.1.token == ['d']
   door.bench.answer(peer(0), :acknowledgment, door.notices[0].id)
   expect door.bench.due_notices().is_empty()
+}
+
+// Registers with the same token and query, and logs the response as a notice.
+fn Display.register_at(edit self, second: Int, kind: Kind, answers: Bool = true) {
+  @wait_until(second, answers)
+  target = if @query.is_empty() { @path } else { "{@path}?{@query}" }
+  response = @bench.ask(0, Message { ..observe(target, "d", 0), kind })
+  @hear(peer(0), response, answers)
+}
+
+// It has missed "1 cutting?", and the response "2 cutting?" to registering again.
+fn unlucky_display() -> Display {
+  var door = Display("state")
+  door.write_at(1, "cutting", answers: false)
+  door.register_at(2, :non_confirmable, answers: false)
+  door
+}
+
+test "the response to registering again non-confirmably is sent until it's answered" {
+  var door = unlucky_display()
+  door.wait_until(60)
+  expect door.log == ["1 cutting?", "2 cutting?", "4 cutting?"]
+  expect door.notices[2] == door.notices[1] and number_option(door.notices[1], 6) is not none
+}
+
+test "that response has five attempts of its own, which an answer to the old check doesn't end" {
+  var door = unlucky_display()
+  if each(false, true) { door.answer_at(3, 0) }
+  door.write_at(100, "idle", answers: false)
+  door.wait_until(500, answers: false)
+  expect door.log == [1, 2, 4, 8, 16, 32].map(second => "{second} cutting?")
+}
+
+test "a late answer to that response doesn't stand for the change of state that a retry carried" {
+  var door = unlucky_display()
+  door.write_at(3, "paused", answers: false)
+  door.answer_at(5, 1)
+  door.wait_until(300)
+  expect door.log[1..] == ["2 cutting?", "4 paused?", "7 paused?"]
+}
+
+test "only a non-confirmable registration that replaces an observation gets a check" {
+  var bench = Bench()
+  _ = bench.write("red/temp", "20")
+  var gadget = Display { start: bench.now, bench, path: "red/temp", query: "st=1" }
+  gadget.register_at(0, :non_confirmable)
+  gadget.register_at(1, :non_confirmable)
+  gadget.write_at(2, "21")
+  gadget.register_at(3, :confirmable)
+  gadget.write_at(4, "22")
+  gadget.wait_until(300)
+  expect gadget.log == ["0 20", "1 20?", "2 21", "3 21", "4 22?"]
+  expect gadget.notices[0].kind == :non_confirmable and gadget.notices[3].kind == :acknowledgment
 }
 
 // A notice or its answer only arrives when a step says so, which may be late, twice or never.
