@@ -217,6 +217,19 @@ pub fn Hub.receive(edit self, sender: Peer, bytes: [u8], now: MonotonicTime) -> 
     }
   }
 
+  // A reply that replaces an observation can't just be lost. Either it's an acknowledgment, without
+  // which the gadget asks again, or it's the first attempt of a new check.
+  claim if result is some(reply) and has_observe(reply.options) {
+    id = ObserverId { client: sender, token: reply.token }
+    (message.decode(bytes) returns decoded
+        and decoded.kind is :confirmable
+        and reply.kind is :acknowledgment)
+      or (old @roster).entry(id) is none
+      or (reply.kind is :confirmable
+        and @roster.entry(id) is some(entry)
+        and entry.observer.has_begun_check(reply.id, now))
+  }
+
   // A request leaves the observations with other tokens alone.
   claim if message.decode(bytes) returns decoded and decoded.code != 0 {
     @roster.differs_only_in(ObserverId { client: sender, token: decoded.token }, old @roster)

@@ -893,7 +893,13 @@ test "only a non-confirmable registration that replaces an observation gets a ch
 }
 
 // A notice or its answer only arrives when a step says so, which may be late, twice or never.
-type Event = write(choice: Back) | wait(seconds: Back) | deliver_notice(Back) | deliver_answer(Back)
+// That includes the response to a non-confirmable registration.
+type Event =
+  | write(choice: Back)
+  | wait(seconds: Back)
+  | register_again
+  | deliver_notice(Back)
+  | deliver_answer(Back)
 
 // The display has been told the first of `values`, which the writes choose from. Returns what it
 // ends up showing and what was last written, or none if it has been forgotten.
@@ -907,6 +913,9 @@ fn Display.live_through(edit self, events: [Event], values: [Str]) -> (Text, Tex
         @write_at(second, written, answers: false)
       }
       :wait(seconds) => second += seconds
+      :register_again => if @bench.hub.next_deadline() is not none {
+        @register_at(second, :non_confirmable, answers: false)
+      }
       :deliver_notice(back) => if not @notices.is_empty() {
         delivered.push(max(0, @notices.size - 1 - back))
       }

@@ -152,6 +152,13 @@ spec fn Observer.attempts(self) -> Int {
   if @contact is :checking(attempts, _, _) { attempts } else { 0 }
 }
 
+// The first attempt of a check has just been sent, and no answer to an earlier message can end it.
+pub spec fn Observer.has_begun_check(self, message_id: u16, now: MonotonicTime) -> Bool {
+  @contact is :checking(1, timeout, retry_at)
+    and retry_at == now + timeout
+    and @messages == [Sent { id: message_id, at: now }]
+}
+
 // Whether the fifth attempt of a check has had its time, with no answer to any of them.
 pub spec fn Observer.has_run_out(self, now: MonotonicTime) -> Bool {
   @contact is :checking(5, _, retry_at) and now >= retry_at
