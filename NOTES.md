@@ -33,6 +33,8 @@
 13. My limits make no difference to any other observer. Observations from one address and port still
     share its message ids, as below, and a crossing uses one as any notice does.
 14. A write that's accepted has no parameter whose name the server doesn't know.
+15. Registering again non-confirmably never leaves me on the wrong state because its response was
+    lost, while my observation lasts.
 
 ## Other rules
 The owner has decided these:
@@ -62,7 +64,8 @@ The rest:
   even if it was past a limit.
 - Writes take effect in the order that they arrive.
 - The response to a registration counts as a notice: it starts a quiet period, and changes are
-  measured from it. Registering again also ends an unanswered check.
+  measured from it. Registering again also ends an unanswered check, whose ids no longer count. A
+  non-confirmable registration that takes over a token gets a check even if it's for another reading.
 - Observe numbers follow the clock, at one for each 50 µs, and run ahead of it if an observer's
   notices come faster. Once an observation has ended, the next with its token starts from the clock.
 - An acknowledgment or a reset counts only if it's for the observer's last notice, or for an earlier

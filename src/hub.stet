@@ -253,33 +253,39 @@ pub fn Hub.receive(edit self, sender: Peer, bytes: [u8], now: MonotonicTime) -> 
     return @reply_to_copy(sender, received, earlier)
   }
 
-  reply_id = if received.kind is :confirmable {
-    some(received.id)
-  } else {
-    some(@ids.next_for(sender, now, @roster.count_by_client)) catch _ { none }
+  // A confirmable request is answered in its acknowledgment, and any other needs a new id.
+  is_registration = request.observe_in(received) == register
+  var response_id: u16? = none
+  if received.kind is :non_confirmable {
+    response_id = some(@ids.next_for(sender, now, @roster.count_by_client)) catch _ { none }
+
+    // A registration's response counts as a notice, so it can't take effect unanswered.
+    if response_id is none and is_registration { return none }
   }
 
-  // A registration's response counts as a notice, so it can't take effect unanswered.
-  if reply_id is none and request.observe_in(received) == register { return none }
   asker = ObserverId { client: sender, token: received.token }
-  (outcome, response) = @carry_out(asker, received, now)
+  (outcome, response) = @carry_out(asker, received, response_id, now)
   @replies.keep(fingerprint, outcome, now)
-  reply_to(received, response, try reply_id)
-}
-
-fn reply_to(received: Message, take response: Response, id: u16) -> Message {
-  if received.kind is :confirmable {
-    return response.in_message(:acknowledgment, id, received.token)
-  }
+  if received.kind is :confirmable { return acknowledgment(received, response) }
+  id = try response_id
 
   // RFC 7252, section 5.4.1, has such a request rejected, and not answered.
   if response.code == Refusal.bad_option.code { return Message { kind: :reset, id: received.id } }
-  response.in_message(:non_confirmable, id, received.token)
+  is_check = is_registration and @roster.is_being_checked(asker)
+  response.in_message(if is_check { :confirmable } else { :non_confirmable }, id, received.token)
+}
+
+fn acknowledgment(received: Message, take response: Response) -> Message {
+  response.in_message(:acknowledgment, received.id, received.token)
 }
 
 // A copy has no effect. But it may be from a gadget that has restarted, and will believe the reply.
 fn Hub.reply_to_copy(self, sender: Peer, received: Message, earlier: Outcome) -> Message? {
   claim if result is some(reply) { @is_truthful_reply(sender, reply) }
+  claim if result is some(reply) {
+    received.kind is :confirmable and reply.kind is :acknowledgment
+  }
+
   claim if result is some(reply) {
     @is_current_reply(received, response_in(reply)) or has_observe(reply.options)
   }
@@ -292,7 +298,7 @@ fn Hub.reply_to_copy(self, sender: Peer, received: Message, earlier: Outcome) ->
     :refused(refusal) => refusal.response()
   }
 
-  reply_to(received, response, received.id)
+  acknowledgment(received, response)
 }
 
 fn Hub.read_again(self, asker: ObserverId, asked: Request) -> Response fails Refusal {
@@ -312,6 +318,7 @@ fn Hub.carry_out(
   edit self,
   asker: ObserverId,
   received: Message,
+  response_id: u16?,
   now: MonotonicTime,
 ) -> (Outcome, Response) {
   proved require @machines.is_up_to_date(now)
@@ -323,6 +330,11 @@ fn Hub.carry_out(
   }
 
   claim @is_truthful(asker, result.1)
+  claim if has_observe(result.1.options) {
+    request.observe_in(received) == 0
+      and @roster.has_responded(asker, response_id, old @roster, now)
+  }
+
   claim @roster.has_kept_or_ended(asker, old @roster)
     or (request.observe_in(received) == 0 and has_observe(result.1.options))
   claim result.0 is :written(_)
@@ -333,7 +345,7 @@ fn Hub.carry_out(
 
   claim identical(@replies, old @replies) and @roster.differs_only_in(asker, old @roster)
 
-  response = @respond(asker, Request.read(received), now) catch refusal {
+  response = @respond(asker, Request.read(received), response_id, now) catch refusal {
     // A client takes an error for the end of that token's observation.
     if request.observe_in(received) is some(hub.register | hub.deregister) { @roster.remove(asker) }
     return (:refused(refusal), refusal.response())
@@ -342,12 +354,21 @@ fn Hub.carry_out(
   (if received.code == request.get { :fetched } else { :written(response.code) }, response)
 }
 
-fn Hub.respond(edit self, asker: ObserverId, asked: Request, now: MonotonicTime) -> Response
-    fails Refusal {
+fn Hub.respond(
+  edit self,
+  asker: ObserverId,
+  asked: Request,
+  response_id: u16?,
+  now: MonotonicTime,
+) -> Response fails Refusal {
   proved require @machines.is_up_to_date(now)
   claim @holds_nothing_lapsed(now) and is_fair_change(asked, old @machines, @machines, now)
   claim (succeeds and asked.method is 3 | 4) or @machines.reads_like(old @machines)
   claim if succeeds { @is_truthful(asker, result) and @is_current(asked, result) }
+  claim if succeeds and has_observe(result.options) {
+    asked.observe == 0 and @roster.has_responded(asker, response_id, old @roster, now)
+  }
+
   claim if succeeds and asked.method == 1 { result.code == 0x45 }
   claim if succeeds and result.code is 0x41 | 0x44 { has_only_known_names(asked) }
   claim @roster.has_kept_or_ended(asker, old @roster)
@@ -359,7 +380,7 @@ fn Hub.respond(edit self, asker: ObserverId, asked: Request, now: MonotonicTime)
   if asked.method != request.get { fail :bad_method }
   if asked.observe == deregister { @roster.remove(asker) }
   if asked.observe != register { return content(@read(asked), 0s) }
-  @observe(asker, asked, now)
+  @observe(asker, asked, response_id, now)
 }
 
 fn Hub.read(self, asked: Request) -> Value fails Refusal {
@@ -377,8 +398,13 @@ fn Hub.read(self, asked: Request) -> Value fails Refusal {
   @machines.shown(name)
 }
 
-fn Hub.observe(edit self, asker: ObserverId, asked: Request, now: MonotonicTime) -> Response
-    fails Refusal {
+fn Hub.observe(
+  edit self,
+  asker: ObserverId,
+  asked: Request,
+  response_id: u16?,
+  now: MonotonicTime,
+) -> Response fails Refusal {
   proved require asked.observe == register
 
   // The response is the observer's first notice, and follows the last of the one that it replaces.
@@ -394,6 +420,10 @@ fn Hub.observe(edit self, asker: ObserverId, asked: Request, now: MonotonicTime)
     has_observe(result.options) == (@roster.entry(asker) is not none)
   }
 
+  claim if succeeds and has_observe(result.options) {
+    @roster.has_responded(asker, response_id, old @roster, now)
+  }
+
   claim if succeeds and (old @roster).entry(asker) is some(was) {
     @roster.entry(asker) is some(entry) and entry.observer.last.follows(was.observer.last)
   }
@@ -407,7 +437,8 @@ fn Hub.observe(edit self, asker: ObserverId, asked: Request, now: MonotonicTime)
   }
 
   current = @read(asked)
-  added = @roster.register(asker, asked.name(), Conditions.read(asked.query), current, now)
+  added =
+    @roster.register(asker, asked.name(), Conditions.read(asked.query), current, response_id, now)
 
   // With no room, the client gets a plain response, as RFC 7641 asks in section 4.1.
   @notice_for(added else return content(current, 0s))

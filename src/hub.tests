@@ -187,7 +187,7 @@ type Back = Int where 0 <= it <= 7
 type Step =
   | write(reading: Two, value: Sample)
   | write_for(reading: Two, value: Sample, ttl: Span)
-  | register(Who, Asked)
+  | register(Who, Asked, is_confirmable: Bool)
   | call(Call, is_confirmable: Bool)
   | repeat_call(Back)
   | acknowledge(Who)
@@ -420,17 +420,27 @@ fn Call.datagram(self, id: u16, own_key: Str = red_key) -> (Int, Message) {
   }
 }
 
-fn World.register(edit self, who: Who, asked: Asked, response: Message) {
+fn World.register(edit self, who: Who, asked: Asked, kind: Kind, response: Message) {
+  is_renewal = @watches.any(watch => watch.who == who)
+  is_check = kind is :non_confirmable and is_renewal and asked.is_valid()
+  expect (response.kind is :confirmable) == is_check
   if not asked.is_valid() {
     expect summary(response).starts_with("4.00") and number_option(response, 6) is none
     return @watches.retain(watch => watch.who != who)
   }
 
-  added = Watch { who, asked, sent: @values[asked.reading], sent_at: @now }
+  var added = Watch { who, asked, sent: @values[asked.reading], sent_at: @now }
   added.check_contents(response)
+  if is_check {
+    added.answerable_since[response.id] = @now
+    added.ids_with_state.push(response.id)
+    added.tries = 1
+    added.retry_at = @now + 2000
+    @last_ids[who] = response.id
+    @notice_ids.push(response.id)
+  }
 
   // Once an observation has ended, the next one's numbers start from the clock.
-  is_renewal = @watches.any(watch => watch.who == who)
   if not is_renewal and @seen.get(who) is some(last) and @now < last.at + 50 {
     @seen.swap_remove(who)
   }
@@ -438,6 +448,7 @@ fn World.register(edit self, who: Who, asked: Asked, response: Message) {
   @check_observe_number(who, response, is_repeat: false)
   @watches.retain(watch => watch.who != who)
   @watches.push(added)
+  if is_check and @is_answering[who.port] { @answer(who.port, :acknowledgment, response.id) }
 }
 
 fn World.write(edit self, number: Two, value: Sample, lapses_at: Int?, reply: Message) {
@@ -474,7 +485,7 @@ fn World.exchange(edit self, call: Call, kind: Kind, id: u16) {
     :forge(..) | :forge_sign_off(_) => {
       expect summary(reply) == "4.01 that isn't this machine's key"
     }
-    :register(who, wanted) => @register(who, wanted, reply)
+    :register(who, wanted) => @register(who, wanted, kind, reply)
     :register_badly(who) | :deregister(who) => {
       expect number_option(reply, 6) is none
       @watches.retain(watch => watch.who != who)
@@ -535,7 +546,7 @@ fn World.apply(edit self, step: Step) {
   match step {
     :write(number, value) => @call(:write(number, value))
     :write_for(number, value, ttl) => @call(:write_for(number, value, ttl))
-    :register(who, asked) => @call(:register(who, asked))
+    :register(who, asked, is_confirmable) => @call(:register(who, asked), is_confirmable)
     :call(call, is_confirmable) => @call(call, is_confirmable)
     :repeat_call(back) => @repeat_call(back)
     :acknowledge(who) => @answer(who.port, :acknowledgment, @last_ids.get(who) else return)
@@ -560,7 +571,7 @@ type Pace = none_between | one_between | all_between
 type Steps = List<Step> where it.size <= 30
 
 test "the hub sends just what a plain model does" (
-  first: [Asked; 4],
+  first: [(Asked, Bool); 4],
   steps: Steps,
   pace: Pace,
   starts_written: [Bool; 2],
@@ -571,8 +582,8 @@ test "the hub sends just what a plain model does" (
     if starts_written[number] { world.apply(:write(number, :zero)) }
   }
 
-  for n, asked in first {
-    world.apply(:register(Who { port: n / 2, token: n % 2 }, asked))
+  for n, (asked, is_confirmable) in first {
+    world.apply(:register(Who { port: n / 2, token: n % 2 }, asked, is_confirmable))
   }
 
   // Going round several times reaches the tenth notice and the last attempt.

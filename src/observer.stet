@@ -47,9 +47,10 @@ pub proof fn observe_numbers_rise(earlier: Notice, later: Notice, epoch: Monoton
   claim later.looks_newer_than(earlier, epoch)
 }
 
-// A check is a notice that has to be acknowledged. The first notice after a registration is one, so
-// that a forged registration can't start a stream to someone else without forged answers too.
-// So is every change of state, which a display mustn't miss. A crossing of a limit counts as one.
+// A check is a notice that has to be acknowledged. The first notice after a registration is one,
+// unless the response was, so that a forged registration can't start a stream to someone else
+// without forged answers too. So is every change of state, which a display mustn't miss. A crossing
+// of a limit counts as one.
 const notices_per_check = 10
 const check_interval = 1m
 
@@ -73,6 +74,10 @@ type Contact =
   | checking(attempts: Attempts, timeout: Duration, retry_at: MonotonicTime)
   | behind(retry_at: MonotonicTime)
   | answered(at: MonotonicTime, unchecked: Unchecked)
+
+fn first_attempt(ack_timeout: AckTimeout, now: MonotonicTime) -> Contact {
+  :checking(1, ack_timeout, now + ack_timeout)
+}
 
 // The message that carried a notice. It's outdated once a later one has carried a change of state.
 pub data Sent { id: u16, at: MonotonicTime, is_outdated: Bool = false }
@@ -98,6 +103,9 @@ pub type Observer {
     @messages.last() is some(latest) and latest.at == @last.sent_at and not latest.is_outdated
   }
 
+// What the response to a registration is sent in.
+pub type Carrier = unanswerable | check(id: u16, ack_timeout: AckTimeout)
+
 // The response to a registration is the observer's first notice. `last_stamp` is from the
 // observer that this one replaces.
 pub fn Observer.new(
@@ -105,13 +113,24 @@ pub fn Observer.new(
   current: Value,
   now: MonotonicTime,
   last_stamp: MonotonicTime? = none,
+  carrier: Carrier = :unanswerable,
 ) -> Observer {
   claim result.conditions == conditions
     and result.last.value == current
     and result.last.sent_at == now
-  claim result.contact is :registered
+  claim match carrier {
+    :unanswerable => result.contact is :registered and result.messages.is_empty()
+    :check(id, _) => result.has_begun_check(id, now)
+  }
 
-  Observer { conditions, last: notice_of(current, now, last_stamp) }
+  last = notice_of(current, now, last_stamp)
+  match carrier {
+    :unanswerable => Observer { conditions, last }
+    :check(id, ack_timeout) => {
+      contact = first_attempt(ack_timeout, now)
+      Observer { conditions, last, contact, messages: [Sent { id, at: now }] }
+    }
+  }
 }
 
 pub fn Observer.is_being_checked(self) -> Bool { @contact is :checking(..) | :behind(_) }
@@ -280,7 +299,7 @@ pub fn Observer.wake(
     }
     :answered(at, unchecked) if not changes_state and not is_check_due(now - at, unchecked) =>
       :answered(at, unchecked + 1)
-    :registered | :behind(_) | :answered(..) => :checking(1, ack_timeout, now + ack_timeout)
+    :registered | :behind(_) | :answered(..) => first_attempt(ack_timeout, now)
   }
 
   // Late answers can keep a check going until its first ids belong to other messages.

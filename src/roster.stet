@@ -5,7 +5,7 @@ import ./conditions { Conditions }
 import ./machines { Machines }
 import ./message { Token }
 import ./message_ids { MessageIds, exchange_lifetime }
-import ./observer { AckTimeout, Observer, Sent, has_id }
+import ./observer { AckTimeout, Carrier, Observer, Sent, has_id }
 import ./reading { Name, Value }
 import ./turns { Turn, Turns }
 
@@ -187,13 +187,36 @@ pub fn Roster.observer_of(self, id: ObserverId, name: Name) -> Observer? {
   if entry.name == name { entry.observer } else { none }
 }
 
+pub fn Roster.is_being_checked(self, id: ObserverId) -> Bool {
+  @entries.get(id) is some(entry) and entry.observer.is_being_checked()
+}
+
+// The response to a registration is a check just if it replaces an observation, and isn't in an
+// acknowledgment.
+pub spec fn Roster.has_responded(
+  self,
+  id: ObserverId,
+  response_id: u16?,
+  earlier: Roster,
+  now: MonotonicTime,
+) -> Bool {
+  entry = @entry(id) else return false
+  if response_id is some(message_id) and earlier.entry(id) is not none {
+    entry.observer.has_begun_check(message_id, now) and @addressee(id.client, message_id) == id
+  } else {
+    not entry.observer.is_being_checked()
+  }
+}
+
 // Replaces any observer with the same id, and returns the new one, or none if there's no room.
+// `response_id` is none if the response goes in an acknowledgment.
 pub fn Roster.register(
   edit self,
   id: ObserverId,
   name: Name,
   conditions: Conditions,
   current: Value,
+  response_id: u16?,
   now: MonotonicTime,
 ) -> Observer? {
   claim if result is some(added) {
@@ -207,9 +230,9 @@ pub fn Roster.register(
   }
 
   // The observer starts afresh, with what it has just asked for.
-  claim if result is some(added) {
-    added.conditions == conditions and added.last.sent_at == now and not added.is_being_checked()
-  }
+  claim if result is some(added) { added.conditions == conditions and added.last.sent_at == now }
+
+  claim if result is not none { @has_responded(id, response_id, old self, now) }
 
   claim if result is some(added) and (old self).entry(id) is some(was) {
     added.last.follows(was.observer.last)
@@ -230,7 +253,15 @@ pub fn Roster.register(
   host_count = @count_by_host.get(host_of(id)) else 0
   if @entries.size >= max_observers or host_count >= max_observers_per_host { return none }
 
-  added = Observer(conditions, current, now, replaced?.last.stamp)
+  // A replacement ends any check, and nothing else would make up for a lost response.
+  carrier: Carrier = if response_id is some(message_id) and replaced is not none {
+    :check(message_id, random_ack_timeout())
+  } else {
+    :unanswerable
+  }
+
+  added = Observer(conditions, current, now, replaced?.last.stamp, carrier)
+  index_messages(edit @by_message, id, added.messages)
   @by_reading.get_or_insert(name, Set()).add(@entries.size)
   @entries[id] = Entry { name, observer: added }
   @count_by_host[host_of(id)] = host_count + 1

@@ -7,7 +7,7 @@ fn gadget(host: Int, number: Int) -> ObserverId {
 }
 
 fn Roster.admits(edit self, id: ObserverId) -> Bool {
-  @register(id, temp, Conditions.read([]), Value.read("20"), Clock.monotonic()) is not none
+  @register(id, temp, Conditions.read([]), Value.read("20"), none, Clock.monotonic()) is not none
 }
 
 test "one host can't take every place, and registering again needs no new one" {
