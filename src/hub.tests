@@ -903,6 +903,56 @@ test "only a non-confirmable registration that replaces an observation gets a ch
   expect gadget.notices[0].kind == :non_confirmable and gadget.notices[3].kind == :acknowledgment
 }
 
+// Registers for red's state from port 0, and returns the id of the response.
+fn Bench.register(edit self, token: Str, kind: Kind) -> u16 {
+  @ask(0, Message { ..observe("red/state", token, 0), kind }).id
+}
+
+// Writes red's state a second later, and returns who is told of it.
+fn Bench.notices_of_state(edit self, state: Str) -> List<Text> {
+  @now += 1s
+  _ = @write("red/state", state)
+  @answered_notices()
+}
+
+test "a reset to the response to a registration ends that observation, if it's the last notice" {
+  var bench = Bench()
+  _ = bench.write("red/state", "idle")
+  for_a = bench.register("a", :non_confirmable)
+  for_b = bench.register("b", :non_confirmable)
+  bench.answer(peer(0), :reset, for_a)
+  expect bench.notices_of_state("cutting") == ["b cutting"]
+
+  bench.now += 1s
+  bench.answer(peer(0), :reset, for_b)
+  expect bench.notices_of_state("idle") == ["b idle"]
+
+  bench.now += 1s
+  again = bench.register("b", :non_confirmable)
+  bench.answer(peer(0), :reset, again)
+  expect bench.notices_of_state("paused").is_empty() and bench.hub.next_deadline() is none
+}
+
+test "that reset has three minutes, and a response in an acknowledgment can't be reset" {
+  var bench = Bench()
+  (kind, wait) = (each(Kind.confirmable, Kind.non_confirmable), each(179_999ms, 3m))
+  id = bench.register("a", kind)
+  bench.now += wait
+  bench.answer(peer(0), :reset, id)
+  expect (bench.hub.next_deadline() is none) == (kind is :non_confirmable and wait < 3m)
+}
+
+test "an acknowledgment of a response that wasn't a check doesn't stand for the first check" {
+  var gadget = Display("temp")
+  _ = gadget.bench.ask(0, client.stop_observing("red/temp", "d", 0))
+  gadget.register_at(0, :non_confirmable)
+  gadget.answer_at(0, 0)
+  gadget.write_at(1, "21", answers: false)
+  gadget.answer_at(2, 0)
+  gadget.wait_until(300)
+  expect gadget.log == ["0 20", "1 21?", "3 21?"]
+}
+
 // A notice or its answer only arrives when a step says so, which may be late, twice or never.
 // That includes the response to a non-confirmable registration.
 type Event =
