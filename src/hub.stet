@@ -93,7 +93,7 @@ pub fn Hub.wake_next(edit self, now: MonotonicTime) -> (Peer, Message)? {
       and @is_notice_for(entry.observer, response_in(sent))
       and sent.kind
         == if entry.observer.is_being_checked() { Kind.confirmable } else { Kind.non_confirmable }
-      and @roster.addressee(client, sent.id) == id
+      and @roster.is_last_notice(id, sent.id)
   }
 
   claim if result is some((client, sent)) {
@@ -228,6 +228,24 @@ pub fn Hub.receive(edit self, sender: Peer, bytes: [u8], now: MonotonicTime) -> 
       or (reply.kind is :confirmable
         and @roster.entry(id) is some(entry)
         and entry.observer.has_begun_check(reply.id, now))
+  }
+
+  // A reply that counts as a notice can be answered like any other, unless it's an acknowledgment.
+  claim if result is some(reply) and has_observe(reply.options) {
+    reply.kind is :acknowledgment
+      or @roster.is_last_notice(ObserverId { client: sender, token: reply.token }, reply.id)
+  }
+
+  // A prompt reset to an observer's last notice ends that observation, and no other.
+  claim if message.decode(bytes) returns decoded and decoded.kind is :reset and decoded.code == 0 {
+    every id: ObserverId {
+      if id.client == sender
+          and (old @roster).is_last_notice(id, decoded.id)
+          and (old @roster).entry(id) is some(was)
+          and now - was.observer.last.sent_at < 3m {
+        @roster.entry(id) is none and @roster.differs_only_in(id, old @roster)
+      }
+    }
   }
 
   // A request leaves the observations with other tokens alone.

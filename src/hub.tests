@@ -431,13 +431,16 @@ fn World.register(edit self, who: Who, asked: Asked, kind: Kind, response: Messa
 
   var added = Watch { who, asked, sent: @values[asked.reading], sent_at: @now }
   added.check_contents(response)
-  if is_check {
+  if kind is :non_confirmable {
     added.answerable_since[response.id] = @now
     added.ids_with_state.push(response.id)
-    added.tries = 1
-    added.retry_at = @now + 2000
     @last_ids[who] = response.id
     @notice_ids.push(response.id)
+  }
+
+  if is_check {
+    added.tries = 1
+    added.retry_at = @now + 2000
   }
 
   // Once an observation has ended, the next one's numbers start from the clock.

@@ -270,7 +270,7 @@ pub fn Observer.wake(
   }
 
   claim if result is :notify {
-    @messages.last()?.id == message_id
+    @messages.last() is some(latest) and latest.id == message_id and latest.at == now
   } else {
     @messages.last() == (old @messages).last()
       and every sent in @messages { (old @messages).has(sent) }

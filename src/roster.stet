@@ -169,6 +169,15 @@ pub spec fn Roster.addressee(self, client: Peer, message_id: u16) -> ObserverId?
   @by_message.get((client, message_id))
 }
 
+// The observer's last notice had this id, and an answer with it would be taken for that observer's.
+pub spec fn Roster.is_last_notice(self, id: ObserverId, message_id: u16) -> Bool {
+  @addressee(id.client, message_id) == id
+    and @entry(id) is some(entry)
+    and entry.observer.messages.last() is some(latest)
+    and latest.id == message_id
+    and latest.at == entry.observer.last.sent_at
+}
+
 spec fn Roster.is_answered_by(self, id: ObserverId, client: Peer, message_id: u16) -> Bool {
   id.client == client and @entry(id) is some(entry) and has_id(entry.observer.messages, message_id)
 }
@@ -394,7 +403,7 @@ pub fn Roster.reset(edit self, client: Peer, message_id: u16, now: MonotonicTime
   }
 
   claim every id: ObserverId {
-    (old self).is_answered_by(id, client, message_id) or @entry(id) == (old self).entry(id)
+    (old self).addressee(client, message_id) == id or @entry(id) == (old self).entry(id)
   }
 
   // An id may be reused after 247 s, and a check's first can be 45 s older than its last notice.
@@ -468,8 +477,7 @@ pub fn Roster.wake_next(
     }
 
   claim if result is some(sent) {
-    @entry(sent.to)?.observer == sent.observer
-      and @addressee(sent.to.client, sent.message_id) == sent.to
+    @entry(sent.to)?.observer == sent.observer and @is_last_notice(sent.to, sent.message_id)
   }
 
   claim if result is some(sent) { @has_had_turn(sent.to, old self, readings, now) }
