@@ -35,6 +35,7 @@
 14. A write that's accepted has no parameter whose name the server doesn't know.
 15. Registering again non-confirmably never leaves me on the wrong state because its response was
     lost, while my observation lasts.
+16. A prompt reset to the last notice that I was sent ends my observation, and no other.
 
 ## Other rules
 The owner has decided these:

@@ -30,7 +30,7 @@ pub data Exhausted { until: MonotonicTime }
 
 // The clock stops at its end, which is 18,000 years away.
 spec fn is_within_a_second(until: MonotonicTime, now: MonotonicTime) -> Bool {
-  now < until <= now + 1s or now == MonotonicTime.distant_future()
+  now < until <= now + 1s or (now == MonotonicTime.distant_future() and until == now)
 }
 
 fn Sequence.next_id(edit self, now: MonotonicTime) -> u16 fails Exhausted {

@@ -103,8 +103,11 @@ pub type Observer {
     @messages.last() is some(latest) and latest.at == @last.sent_at and not latest.is_outdated
   }
 
-// What the response to a registration is sent in.
-pub type Carrier = unanswerable | check(id: u16, ack_timeout: AckTimeout)
+// What the response to a registration is sent in. An acknowledgment can't be answered.
+pub type Carrier =
+  | acknowledgment
+  | non_confirmable(id: u16)
+  | check(id: u16, ack_timeout: AckTimeout)
 
 // The response to a registration is the observer's first notice. `last_stamp` is from the
 // observer that this one replaces.
@@ -113,19 +116,22 @@ pub fn Observer.new(
   current: Value,
   now: MonotonicTime,
   last_stamp: MonotonicTime? = none,
-  carrier: Carrier = :unanswerable,
+  carrier: Carrier = :acknowledgment,
 ) -> Observer {
   claim result.conditions == conditions
     and result.last.value == current
     and result.last.sent_at == now
   claim match carrier {
-    :unanswerable => result.contact is :registered and result.messages.is_empty()
+    :acknowledgment => result.contact is :registered and result.messages.is_empty()
+    :non_confirmable(id) =>
+      result.contact is :registered and result.messages == [Sent { id, at: now }]
     :check(id, _) => result.has_begun_check(id, now)
   }
 
   last = notice_of(current, now, last_stamp)
   match carrier {
-    :unanswerable => Observer { conditions, last }
+    :acknowledgment => Observer { conditions, last }
+    :non_confirmable(id) => Observer { conditions, last, messages: [Sent { id, at: now }] }
     :check(id, ack_timeout) => {
       contact = first_attempt(ack_timeout, now)
       Observer { conditions, last, contact, messages: [Sent { id, at: now }] }
@@ -270,7 +276,7 @@ pub fn Observer.wake(
   }
 
   claim if result is :notify {
-    @messages.last() is some(latest) and latest.id == message_id and latest.at == now
+    @messages.last()?.id == message_id
   } else {
     @messages.last() == (old @messages).last()
       and every sent in @messages { (old @messages).has(sent) }
@@ -282,6 +288,11 @@ pub fn Observer.wake(
 
   claim if result is :repeat {
     (old self).is_being_checked() and (message_id is none or not @is_owed_notice(current, now))
+  }
+
+  claim if result is :forget { @messages == old @messages }
+  claim if result is :notify | :repeat {
+    @messages.last() is some(latest) and latest.at == @last.sent_at
   }
 
   // An observer is forgotten when its fifth attempt runs out, and only then.

@@ -25,6 +25,8 @@ pub type Value { pub readonly text: Text, pub readonly number: Number? }
   } else {
     @number is none
   }
+  // The same text never counts as a number one time and as words another.
+  claim @number == number_of(@text)
 
 spec fn is_nearest(number: Number, written: Written) -> Bool {
   size = if written.is_negative { -number.units } else { number.units }
@@ -50,8 +52,12 @@ pub fn Value.read(payload: [u8]) -> Value fails BadValue {
   if payload.size > max_value_size { fail :too_long }
   text = (payload.utf8() else fail :not_text).trim()
   if text.is_empty() { fail :empty }
-  written = decimal.split(text) else return Value { text, number: none }
-  Value { text, number: Number.read(text) else rounded(written) }
+  Value { text, number: number_of(text) }
+}
+
+fn number_of(text: Str) -> Number? {
+  written = try decimal.split(text)
+  Number.read(text) else rounded(written)
 }
 
 // Machines often print floats in full, as in 21.299999999999997.

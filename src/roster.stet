@@ -111,6 +111,7 @@ pub type Roster {
   claim every method except [wake_next] { @shortages == old @shortages }
 
 spec fn Roster.deadline_of(self, id: ObserverId) -> MonotonicTime? {
+  opaque
   @turns.deadline_at(try @entries.position(id))
 }
 
@@ -200,8 +201,8 @@ pub fn Roster.is_being_checked(self, id: ObserverId) -> Bool {
   @entries.get(id) is some(entry) and entry.observer.is_being_checked()
 }
 
-// The response to a registration is a check just if it replaces an observation, and isn't in an
-// acknowledgment.
+// Unless it's in an acknowledgment, the response to a registration can be answered, and is a check
+// just if it replaces an observation.
 pub spec fn Roster.has_responded(
   self,
   id: ObserverId,
@@ -210,11 +211,13 @@ pub spec fn Roster.has_responded(
   now: MonotonicTime,
 ) -> Bool {
   entry = @entry(id) else return false
-  if response_id is some(message_id) and earlier.entry(id) is not none {
-    entry.observer.has_begun_check(message_id, now) and @addressee(id.client, message_id) == id
-  } else {
-    not entry.observer.is_being_checked()
-  }
+  message_id = response_id else return not entry.observer.is_being_checked()
+  @is_last_notice(id, message_id)
+    and if earlier.entry(id) is none {
+      not entry.observer.is_being_checked()
+    } else {
+      entry.observer.has_begun_check(message_id, now)
+    }
 }
 
 // Replaces any observer with the same id, and returns the new one, or none if there's no room.
@@ -263,10 +266,10 @@ pub fn Roster.register(
   if @entries.size >= max_observers or host_count >= max_observers_per_host { return none }
 
   // A replacement ends any check, and nothing else would make up for a lost response.
-  carrier: Carrier = if response_id is some(message_id) and replaced is not none {
-    :check(message_id, random_ack_timeout())
-  } else {
-    :unanswerable
+  carrier: Carrier = match response_id {
+    some(message_id) if replaced is not none => :check(message_id, random_ack_timeout())
+    some(message_id) => :non_confirmable(message_id)
+    none => :acknowledgment
   }
 
   added = Observer(conditions, current, now, replaced?.last.stamp, carrier)
@@ -314,6 +317,13 @@ pub fn Roster.remove(edit self, id: ObserverId) -> ignorable Observer? {
   edit client_count = @count_by_client.get(id.client) else never
   if client_count > 1 { client_count -= 1 } else { @count_by_client.swap_remove(id.client) }
   entry.observer
+}
+
+fn Roster.set_turn(edit self, id: ObserverId, turn: Turn) {
+  proved require @entries.has(id)
+  claim @deadline_of(id) == turn.deadline and @keeps_deadlines_but(id, old self)
+
+  @turns.set(@entries.position(id) else never, turn)
 }
 
 fn on_time(waiting: Observer, current: Value) -> Turn {
@@ -388,10 +398,9 @@ pub fn Roster.acknowledge(
   }
 
   id = @by_message.get((client, message_id)) else return
-  at = @entries.position(id) else never
-  edit entry = @entries.value_at(at)
+  edit entry = @entries.get(id) else never
   entry.observer.acknowledge(message_id, now)
-  @turns.set(at, on_time(entry.observer, readings.shown(entry.name)))
+  @set_turn(id, on_time(entry.observer, readings.shown(entry.name)))
 }
 
 // A client resets a notice to say that it's no longer interested.
@@ -419,6 +428,13 @@ pub fn Roster.reset(edit self, client: Peer, message_id: u16, now: MonotonicTime
 }
 
 pub fn Roster.next_deadline(self) -> MonotonicTime? { @turns.next_deadline() }
+
+fn Roster.first_due(self, now: MonotonicTime) -> ObserverId? {
+  claim (result is not none) == (@next_deadline() is some(next) and next <= now)
+  claim if result is some(id) { @entries.has(id) and @deadline_of(id) == @next_deadline() }
+
+  @entries.key_at(try @turns.first_due(now))
+}
 
 // The observer's last notice, which has to be sent.
 pub data Delivery { to: ObserverId, observer: Observer, message_id: u16 }
@@ -491,17 +507,14 @@ pub fn Roster.wake_next(
 
   claim @spares_all_but(result?.to, old self, now)
 
-  at = try @turns.first_due(now)
-  id = copy @entries.key_at(at)
-  prove every other: ObserverId { (@entries.position(other) == at) == (other == id) }
-  prove @deadline_of(id) == @next_deadline()
+  id = try @first_due(now)
   edit entry = @entries.get(id) else never
   current = readings.shown(entry.name)
   fresh_id = some(ids.next_for(id.client, now, @count_by_client)) catch exhausted {
     // A check can't wait, since by then its own id could have gone to another notice.
     if not entry.observer.is_being_checked() {
-      @turns.set(at, Turn { deadline: exhausted.until, due: entry.observer.due_at(current) })
-      prove @deadline_of(id) == exhausted.until and @keeps_deadlines_but(id, old self)
+      prove entry.observer.due_at(current) <= now <= exhausted.until
+      @set_turn(id, Turn { deadline: exhausted.until, due: entry.observer.due_at(current) })
       note_shortage(edit @short_until, id.client, exhausted.until, now)
       @shortages = proof_only(@shortages + [Shortage { client: id.client, until: exhausted.until }])
       return none
@@ -513,16 +526,32 @@ pub fn Roster.wake_next(
   unindex_messages(edit @by_message, id, entry.observer.messages)
   action = entry.observer.wake(current, now, fresh_id, random_ack_timeout())
   index_messages(edit @by_message, id, entry.observer.messages)
-  @turns.set(at, on_time(entry.observer, current))
-  prove @deadline_of(id) == entry.observer.due_at(current) and @keeps_deadlines_but(id, old self)
+  woken = copy entry.observer
+  @set_turn(id, on_time(woken, current))
+  prove @keeps_deadlines_but(id, old self) and @differs_only_in(id, old self)
+  prove @is_on_schedule(readings)
+  prove every key, owner in old @by_message {
+    if @is_answered_by(id, key.0, key.1) {
+      @by_message.get(key) == id
+    } else {
+      owner == id or @by_message.get(key) == owner
+    }
+  }
+
+  prove if action is :forget { woken.messages == (old self).entry(id)?.observer.messages }
   match action {
     :wait => none
     :notify | :repeat => {
-      message_id = entry.observer.messages.last()?.id else never
-      Delivery { to: id, observer: entry.observer, message_id }
+      message_id = woken.messages.last()?.id else never
+      Delivery { to: id, observer: woken, message_id }
     }
     :forget => {
+      spec before = self
       @remove(id)
+      prove every other, kept in @entries {
+        before.entry(other) == kept and @deadline_of(other) == before.deadline_of(other)
+      }
+
       none
     }
   }
