@@ -1274,6 +1274,19 @@ test "a DELETE that isn't a machine's own sign-off is refused, and changes nothi
   expect bench.hub.next_deadline() == bench.now + 60s
 }
 
+test "a sign-off with the wrong method or path is told how to sign off" {
+  var bench = Bench()
+  _ = bench.write_for("60", "red/state", "cutting")
+  for wrong in [Message { ..sign_off("red", red_key, 0), code: 2 }, sign_off("red/", red_key, 0)] {
+    expect summary(bench.ask(99, wrong))
+      == "4.05 use GET or PUT on a reading, or DELETE /machines/NAME?key=KEY to sign off"
+  }
+
+  expect bench.read("red/state") == "2.05 cutting"
+  expect summary(bench.ask(99, sign_off("red", "{red_key}&x=1", 0))) == "2.02"
+  expect bench.read("red/state") == "2.05 offline"
+}
+
 // The temperature is written with `first`, and then observed.
 fn temp_display(first: Str, query: Str) -> Display {
   var bench = Bench()
