@@ -1287,6 +1287,27 @@ test "a sign-off with the wrong method or path is told how to sign off" {
   expect bench.read("red/state") == "2.05 offline"
 }
 
+// The methods in the order of their codes, from RFC 7252 and RFC 8132.
+const methods: [Str; 7] = ["GET", "POST", "PUT", "DELETE", "FETCH", "PATCH", "iPATCH"]
+
+test "a 4.05 names just the methods that work on some path" {
+  var bench = Bench(), working = Set<Text>(), reasons = Set<Text>()
+  _ = bench.write("red/state", "idle")
+  for at, method in methods {
+    for path in ["", "red", "red/", "red/state", "red/state/x"] {
+      asked = Message { ..put(path, red_key, "idle", 0), code: u8(at + 1) }
+      told = summary(bench.ask(99, asked))
+      if told.starts_with("2.") { working.add(method) }
+      if told.starts_with("4.05") { reasons.add(told) }
+    }
+  }
+
+  expect not reasons.is_empty()
+  for reason in reasons {
+    for method in methods { expect reason.contains(method) == working.has(method) }
+  }
+}
+
 // The temperature is written with `first`, and then observed.
 fn temp_display(first: Str, query: Str) -> Display {
   var bench = Bench()
