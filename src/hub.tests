@@ -1279,7 +1279,7 @@ test "a sign-off with the wrong method or path is told how to sign off" {
   _ = bench.write_for("60", "red/state", "cutting")
   for wrong in [Message { ..sign_off("red", red_key, 0), code: 2 }, sign_off("red/", red_key, 0)] {
     expect summary(bench.ask(99, wrong))
-      == "4.05 use GET or PUT on a reading, or DELETE /machines/NAME?key=KEY to sign off"
+      == "4.05 use GET or PUT on a reading, or DELETE /machines/NAME to sign off"
   }
 
   expect bench.read("red/state") == "2.05 cutting"

@@ -58,7 +58,8 @@ test "a request that's refused says why, and changes nothing" {
       .starts_with("4.15")
     expect ask("cutter", Message { ..put("red/temp", red_key, "", 7), payload: [0xff] })
       == "4.00 text has to be UTF-8"
-    expect ask("cutter", client.request(4, "red/temp", 6)) == "4.05 use GET or PUT"
+    expect ask("cutter", client.request(4, "red/temp", 6))
+      == "4.05 use GET or PUT on a reading, or DELETE /machines/NAME to sign off"
     expect ask("door", with_option(get("red/temp", 1), 17, [50])).starts_with("4.06")
     expect ask("door", with_option(get("red/temp", 2), 1, "tag")).starts_with("4.02")
     expect ask("door", get("red/temp", 3)) == "2.05 20"

@@ -52,7 +52,7 @@ pub table Refusal   | code: u8 | reason: Str {
   bad_option        | 0x82     | "an option isn't supported"
   too_many_readings | 0x83     | "this machine has too many readings"
   not_found         | 0x84     | "there's no such reading"
-  bad_method        | 0x85     | "use GET or PUT"
+  bad_method        | 0x85     | "use GET or PUT on a reading, or DELETE /machines/NAME to sign off"
   not_acceptable    | 0x86     | "readings are text/plain"
   value_too_long    | 0x8d     | "the value is too long"
   bad_format        | 0x8f     | "readings are text/plain"
