@@ -1,11 +1,10 @@
 # Notes
 
 ## Open questions
-- **Should a crossing cut a quiet period short?** The ticket on limits says that a crossing "goes out
-  at once", and lifts the step for it, but doesn't name the quiet period, which rule 2 protects. So
-  here a crossing waits for the end of `pmin`, as any change of state does, and isn't sent if the
-  value is back in its old range by then. With no `pmin` it goes at once. It could instead ignore
-  `pmin`, but then a value that hovers at a limit would send that observer a check at every write.
+- **Should readings take turns?** Observers go in the order that they're due, so the one that has gone
+  longest without a notice is usually first. A door that was notified more recently than a crowd of
+  49,000 waits until they've all been sent a change, which has taken up to 0.6 s at 100 writes a
+  second. Taking readings in turn would spare the door, but the longest wait would no longer go first.
 
 ## Rules that must always hold
 1. I never miss a slow drift. A change is measured from the last value that was sent to me, and one
@@ -55,6 +54,12 @@ The owner has decided these:
 - A registration that leaves no observer, for a reading that has never been written, gets 2.05 with
   `offline` and no Observe option. That's one over a quota, or a copy of one whose observation has
   ended.
+- A crossing doesn't cut a quiet period short.
+- A change of state doesn't bring a check's next attempt forward, and gets only the attempts that are
+  left. A forgotten door can be wrong until its Max-Age runs out, so doors should ask for a short
+  `pmax`.
+- A request that's the same as a recent one is a copy, even from a gadget that has restarted, or a
+  machine whose ids have come round.
 
 The rest:
 - A request that names the server's host or port gets the same answer as one that doesn't.

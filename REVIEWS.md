@@ -1,4 +1,6 @@
 # Reviews
+Both bugs below have since been mended, and the owner has settled every gap. README.md and NOTES.md
+say what holds today.
 
 ## 2027-01-08, at 1c10ecc
 One small bug. I found no panic, and nothing lost or wrong beyond the gaps below.

@@ -1,6 +1,6 @@
 #!/usr/bin/env python3
-"""Runs test/pace.py at full length, which takes about six minutes. With `table`, it measures
-README.md's table of paces instead, which takes about twelve.
+"""Runs test/pace.py at full length, which takes about five minutes. With `table`, it measures
+README.md's table of paces instead, which takes about ten.
 
     stet build && PROGRAM=tmp/main PORT=5683 slow/paces.py"""
 import pathlib
