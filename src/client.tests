@@ -8,18 +8,20 @@ pub const keys_setting = "red:{red_key},blue:{blue_key}"
 // `target` is a path under /machines/, and may have a query, as in "red/temp?st=2&pmin=5".
 pub fn request(method: u8, target: Str, id: u16, token: Str = "") -> Message {
   (path, query) = target.cut('?')
-  var options = "machines/{path}".split('/').map(part => option(11, part))
-  if query is some(parameters) {
-    options += parameters.split('&').map(part => option(15, part))
-  }
-
-  Message { kind: :confirmable, id, code: method, token: copy token.bytes, options }
+  options = "machines/{path}".split('/').map(part => option(11, part))
+  asked = Message { kind: :confirmable, id, code: method, token: copy token.bytes, options }
+  with_query(asked, query else return asked)
 }
 
 pub fn option(number: u16, value: [u8]) -> Option { Option { number, value: copy value } }
 
 pub fn with_option(base: Message, number: u16, value: [u8]) -> Message {
   Message { ..base, options: base.options + [option(number, value)] }
+}
+
+// Adds parameters after any that it has, as in "ttl=60&x".
+pub fn with_query(base: Message, query: Str) -> Message {
+  Message { ..base, options: base.options + query.split('&').map(part => option(15, part)) }
 }
 
 // Adds Uri-Host and Uri-Port.
@@ -42,7 +44,7 @@ pub fn put(path: Str, key: Str, value: Str, id: u16) -> Message {
 }
 
 pub fn put_for(ttl: Str, path: Str, key: Str, value: Str, id: u16) -> Message {
-  with_option(put(path, key, value, id), 15, "ttl={ttl}")
+  with_query(put(path, key, value, id), "ttl={ttl}")
 }
 
 pub fn sign_off(machine: Str, key: Str, id: u16) -> Message {

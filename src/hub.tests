@@ -1,67 +1,7 @@
 // These tests give the hub real datagrams, and choose the time themselves.
 import net { fake_sender }
-import system { FakeEnv }
-import server/config
-import ./client { number_option, observe, put, put_for, red_key, sign_off, summary }
-
-// With this, a check's first timeout is always 2 s.
-data NoJitter {}
-
-NoJitter is Random {
-  fn below(self, _n: Int) -> Int { 0 }
-  fn bytes(self, n: Int) -> List<u8> { List.filled(n, u8(0)) }
-}
-
-fn env_with_keys() -> FakeEnv {
-  var env = FakeEnv.new()
-  env.vars["MACHINE_KEYS"] = client.keys_setting
-  env
-}
-
-with Random = NoJitter {}, Env = env_with_keys()
-
-const not_found = "4.04 there's no such reading"
-
-// A hub, its clock, and a counter for the ids of requests.
-type Bench { hub: Hub, now: MonotonicTime, request_id: u16 = 0 }
-
-// Observe numbers wrap after 838.9 s, which is a few seconds into each test.
-fn Bench.new() -> Bench {
-  now = Clock.monotonic()
-  Bench { hub: Hub(config.tokens_from_env("MACHINE_KEYS"), now - 835s), now }
-}
-
-fn peer(port: Int) -> Peer { fake_sender([10, 0, 0, 1], u16(port)) }
-
-fn Bench.ask(edit self, port: Int, asked: Message) -> Message {
-  @request_id +%= 1
-
-  bytes = Message { ..asked, id: @request_id }.encode()
-  @hub.receive(peer(port), bytes, @now) else panic("no reply")
-}
-
-fn Bench.write(edit self, path: Str, value: Str) -> Text {
-  summary(@ask(99, put(path, red_key, value, 0)))
-}
-
-fn Bench.write_for(edit self, ttl: Str, path: Str, value: Str) -> Text {
-  summary(@ask(99, put_for(ttl, path, red_key, value, 0)))
-}
-
-fn Bench.read(edit self, path: Str) -> Text { summary(@ask(98, client.get(path, 0))) }
-
-fn Bench.answer(edit self, to: Peer, kind: Kind, id: u16) {
-  expect @hub.receive(to, Message { kind, id }.encode(), @now) is none
-}
-
-fn Bench.due_notices(edit self) -> List<(Peer, Message)> {
-  var notices = List<(Peer, Message)>()
-  while @hub.next_deadline() is some(due) and due <= @now {
-    if @hub.wake_next(@now) is some(notice) { notices.push(notice) }
-  }
-
-  notices
-}
+import ./client { number_option, observe, put, put_for, red_key, sign_off, summary, with_query }
+import ./hub_tests/bench { Bench, marked, not_found, peer }
 
 // The model is written from SPEC.md and README.md, and calls none of the server. Its times are in
 // milliseconds.
@@ -369,7 +309,7 @@ fn World.give_one_turn(edit self) {
   _ = @checked_deadline()
   @lapse()
   first_due = @due_by(min(@now, @first_turn_at() else @now))
-  (to, notice) = @bench.hub.wake_next(@bench.now) else {
+  (to, notice) = @bench.give_turn() else {
     if first_due.is_empty() { return }
     gone = first_due.first_where(watch => watch.tries == 5) else panic("a notice was due")
     return @watches.retain(watch => watch.who != gone.who)
@@ -408,7 +348,7 @@ fn Call.datagram(self, id: u16, own_key: Str = red_key) -> (Int, Message) {
     :write_for(number, value, ttl) =>
       (99, put_for(in_seconds(ttl.ms), "red/{number}", own_key, value.text, id))
     :write_misspelled(number, value, query) =>
-      (99, put("red/{number}", "{own_key}&{query.text}", value.text, id))
+      (99, with_query(put("red/{number}", own_key, value.text, id), query.text))
     :forge(number, value, key) => (99, put("red/{number}", key.text, value.text, id))
     :sign_off => (99, sign_off("red", own_key, id))
     :forge_sign_off(key) => (99, sign_off("red", key.text, id))
@@ -466,7 +406,7 @@ fn World.exchange(edit self, call: Call, kind: Kind, id: u16) {
   @lapse()
   (port, asked) = call.datagram(id)
   sent = Message { ..asked, kind }
-  reply = @bench.hub.receive(peer(port), sent.encode(), @bench.now) else panic("no reply")
+  reply = @bench.send(port, sent) else panic("no reply")
   @exchanges.push(Exchange { call, sent, reply, at: @now })
   match call {
     :write(number, value) => @write(number, value, none, reply)
@@ -507,8 +447,8 @@ fn World.check_plain_read(self, number: Two, reply: Message) {
 }
 
 fn World.call(edit self, call: Call, is_confirmable: Bool = true) {
-  @bench.request_id +%= 1
-  @exchange(call, if is_confirmable { :confirmable } else { :non_confirmable }, @bench.request_id)
+  id = @bench.next_request_id()
+  @exchange(call, if is_confirmable { :confirmable } else { :non_confirmable }, id)
 }
 
 // The copy may be from a gadget that has restarted, so what it's told has to be true now.
@@ -536,7 +476,7 @@ fn World.repeat_call(edit self, back: Back) {
   Exchange { call, sent, reply, at } = copy @exchanges.get(place) else return
   if @now < at + 247_000 {
     @lapse()
-    again = @bench.hub.receive(peer(call.datagram(0).0), sent.encode(), @bench.now)
+    again = @bench.send(call.datagram(0).0, sent)
     expect (again is not none) == (sent.kind is :confirmable)
     @check_reply_to_copy(call, reply, again else return)
   } else {
@@ -629,10 +569,9 @@ fn observing(take bench: Bench, target: Str) -> Display {
 }
 
 fn Display.hear(edit self, to: Peer, notice: Message, answers: Bool) {
-  mark = if notice.kind is :confirmable { "?" } else { "" }
-  @log.push("{(@bench.now - @start).float_seconds()} {notice.payload.utf8_lossy()}{mark}")
+  @log.push("{(@bench.now - @start).float_seconds()} {marked(notice)}")
   @notices.push(notice)
-  if answers and notice.kind is :confirmable { @bench.answer(to, :acknowledgment, notice.id) }
+  if answers { @bench.answer_if_check(to, notice) }
 }
 
 // Gives every turn on time, up to and including `second`.
@@ -640,7 +579,7 @@ fn Display.wait_until(edit self, second: Int, answers: Bool = true) {
   end = @start + 1s * second
   while @bench.hub.next_deadline() is some(due) and due <= end {
     @bench.now = max(@bench.now, due)
-    (to, notice) = @bench.hub.wake_next(@bench.now) else continue
+    (to, notice) = @bench.give_turn() else continue
     @hear(to, notice, answers)
   }
 
@@ -848,7 +787,7 @@ test "a long check doesn't take the answer to another observer that has been giv
 
   // The state's retry goes just before the answer arrives, and the fault's would be next.
   door.bench.now += 2s
-  expect door.bench.hub.wake_next(door.bench.now)?.1.token == ['d']
+  expect door.bench.give_turn()?.1.token == ['d']
   door.bench.answer(peer(0), :acknowledgment, door.notices[0].id)
   expect door.bench.due_notices().is_empty()
 }
@@ -915,7 +854,7 @@ fn Bench.register(edit self, token: Str, kind: Kind) -> u16 {
 fn Bench.notices_of_state(edit self, state: Str) -> List<Text> {
   @now += 1s
   _ = @write("red/state", state)
-  @answered_notices()
+  @heard()
 }
 
 test "a reset to the response to a registration ends that observation, if it's the last notice" {
@@ -924,11 +863,11 @@ test "a reset to the response to a registration ends that observation, if it's t
   for_a = bench.register("a", :non_confirmable)
   for_b = bench.register("b", :non_confirmable)
   bench.answer(peer(0), :reset, for_a)
-  expect bench.notices_of_state("cutting") == ["b cutting"]
+  expect bench.notices_of_state("cutting") == ["b cutting?"]
 
   bench.now += 1s
   bench.answer(peer(0), :reset, for_b)
-  expect bench.notices_of_state("idle") == ["b idle"]
+  expect bench.notices_of_state("idle") == ["b idle?"]
 
   bench.now += 1s
   again = bench.register("b", :non_confirmable)
@@ -1061,11 +1000,6 @@ test "before the first write, a cancellation or a bad renewal is refused and end
   expect bench.hub.next_deadline() is none
 }
 
-// Sends a request with the id that it has, so that it can be sent again as a copy.
-fn Bench.send(edit self, port: Int, sent: Message) -> Message? {
-  @hub.receive(peer(port), sent.encode(), @now)
-}
-
 test "before the first write, a copy of a registration keeps its status" {
   var bench = Bench()
   registration = observe("red/state", "d", 100)
@@ -1135,7 +1069,7 @@ test "a copy or a refused write neither renews a lifetime nor brings back a laps
     forged = put_for("x", "red/state", client.blue_key, "cutting", 0)
     expect summary(bench.ask(99, forged)).starts_with("4.01")
     for query in ["ttl=0.999", "ttl=86400.001", "ttl=1.0005", "ttl=x", "ttl", "ttl=5&ttl=5"] {
-      bad = put("red/state", "{red_key}&{query}", "cutting", 0)
+      bad = with_query(put("red/state", red_key, "cutting", 0), query)
       expect summary(bench.ask(99, bad)).starts_with("4.00 give ttl")
     }
 
@@ -1151,16 +1085,16 @@ test "a write with a misspelled lifetime is refused, and changes nothing" {
   var door = display_of("state", "idle", ttl: 3)
   door.wait_until(1)
   for query in ["c.ttl=1", "TTL=1", "tll=1", "ttl=60&x"] {
-    misspelled = put("red/state", "{red_key}&{query}", "cutting", 0)
+    misspelled = with_query(put("red/state", red_key, "cutting", 0), query)
     expect summary(door.bench.ask(99, misspelled)) == "4.00 a write takes only key and ttl"
   }
 
-  forged = put("red/state", "{client.blue_key}&tll=1", "cutting", 0)
+  forged = with_query(put("red/state", client.blue_key, "cutting", 0), "tll=1")
   expect summary(door.bench.ask(99, forged)).starts_with("4.01")
   door.wait_until(300)
   expect door.log == ["3 offline?"]
 
-  first = put("red/hours", "{red_key}&tll=1", "412", 0)
+  first = with_query(put("red/hours", red_key, "412", 0), "tll=1")
   expect summary(door.bench.ask(99, first)).starts_with("4.00")
   expect door.bench.read("red/hours") == not_found
 }
@@ -1200,17 +1134,6 @@ test "a server that has fallen behind gives no value that has lapsed" {
   expect bench.due_notices().is_empty()
 }
 
-// Answers the notices that are due, and returns their tokens and values in alphabetical order.
-fn Bench.answered_notices(edit self) -> List<Text> {
-  var heard = List<Text>()
-  for (to, notice) in @due_notices() {
-    heard.push("{notice.token.utf8_lossy()} {notice.payload.utf8_lossy()}")
-    if notice.kind is :confirmable { @answer(to, :acknowledgment, notice.id) }
-  }
-
-  heard.sorted()
-}
-
 test "a sign-off lapses its own machine's readings that have a lifetime, and its copy doesn't" {
   var bench = Bench()
   _ = bench.write_for("60", "red/state", "cutting")
@@ -1223,12 +1146,12 @@ test "a sign-off lapses its own machine's readings that have a lifetime, and its
 
   bench.now += 1s
   expect summary(bench.ask(99, sign_off("red", client.blue_key, 0))).starts_with("4.01")
-  expect bench.answered_notices().is_empty()
+  expect bench.heard().is_empty()
 
   bench.now += 1s
   goodbye = sign_off("red", red_key, 100)
   expect bench.send(99, goodbye).map(reply => summary(reply)) == "2.02"
-  expect bench.answered_notices() == ["0 offline", "1 offline"]
+  expect bench.heard() == ["0 offline?", "1 offline?"]
 
   bench.now += 1s
   expect bench.write_for("60", "red/state", "idle") == "2.04"
@@ -1283,7 +1206,7 @@ test "a sign-off with the wrong method or path is told how to sign off" {
   }
 
   expect bench.read("red/state") == "2.05 cutting"
-  expect summary(bench.ask(99, sign_off("red", "{red_key}&x=1", 0))) == "2.02"
+  expect summary(bench.ask(99, with_query(sign_off("red", red_key, 0), "x=1"))) == "2.02"
   expect bench.read("red/state") == "2.05 offline"
 }
 
@@ -1388,19 +1311,19 @@ test "each observer has its own limits, and registering again replaces them" {
   _ = bench.ask(1, observe("red/temp?st=5", "b", 0))
   bench.now += 1s
   _ = bench.write("red/temp", "26")
-  expect bench.answered_notices() == ["a 26"]
+  expect bench.heard() == ["a 26?"]
 
   bench.now += 500ms
   expect summary(bench.ask(0, observe("red/temp?st=5&gt=30", "a", 0))) == "2.05 26"
   bench.now += 500ms
   _ = bench.write("red/temp", "24")
-  expect bench.answered_notices().is_empty()
+  expect bench.heard().is_empty()
 
   bench.now += 1s
   _ = bench.write("red/temp", "30.5")
-  expect bench.answered_notices() == ["a 30.5", "b 30.5"]
+  expect bench.heard() == ["a 30.5?", "b 30.5?"]
   bench.now += 299s
-  expect bench.answered_notices().is_empty()
+  expect bench.heard().is_empty()
 }
 
 test "a registration with a bad limit is refused, and leaves no observer" {
@@ -1425,8 +1348,7 @@ fn sent_to_others(mine: Str, theirs: Asked, values: [Sample]) -> List<List<Messa
     bench.now += 1s
     _ = bench.write("red/temp", value.text)
     var sent = List<Message>()
-    for (to, notice) in bench.due_notices() {
-      if notice.kind is :confirmable { bench.answer(to, :acknowledgment, notice.id) }
+    for (_, notice) in bench.answered_notices() {
       if notice.token == ['0'] { sent.insert(0, Message { ..notice, id: 0 }) }
       if notice.token == ['1'] { sent.push(notice) }
     }
@@ -1449,8 +1371,7 @@ test "my limits make no difference to what any other observer is sent" (
 
 // All that the hub sends, if the red machine's key is `key` and only its own calls have that.
 fn replies_and_notices(key: Str, calls: [Call]) -> List<Message> {
-  Env.vars["MACHINE_KEYS"] = "red:{key},blue:{client.blue_key}"
-  var bench = Bench(), sent = List<Message>()
+  var bench = Bench("red:{key},blue:{client.blue_key}"), sent = List<Message>()
   for call in calls {
     (port, asked) = call.datagram(0, key)
     sent.push(bench.ask(port, asked))
@@ -1484,17 +1405,14 @@ test "a client that has used up its message ids gets the latest value once some 
   for token in 0..256 { _ = bench.ask(0, observe("red/temp", "{token}", 0)) }
   for value in 0..260 {
     _ = bench.write("red/temp", "{value}")
-    for (to, notice) in bench.due_notices() {
-      expect seen.add(notice.id)
-      if notice.kind is :confirmable { bench.answer(to, :acknowledgment, notice.id) }
-    }
+    for (_, notice) in bench.answered_notices() { expect seen.add(notice.id) }
   }
 
   expect seen.size == 3000
 
   // A registration that would need an id for its response is dropped, and has no effect.
   late = Message { ..observe("red/temp", "late", 0), kind: :non_confirmable }
-  expect bench.hub.receive(peer(0), late.encode(), bench.now) is none
+  expect bench.send(0, late) is none
 
   bench.now += 999ms
   expect bench.due_notices().is_empty()
@@ -1516,9 +1434,8 @@ test "a display that follows fast readings still hears of a slow one" {
   for n in 0..10_000 {
     bench.now += 10ms
     _ = bench.write("red/x", "{n}")
-    for (to, notice) in bench.due_notices() {
+    for (_, notice) in bench.answered_notices() {
       if notice.token == ['s'] { heard_at = bench.now }
-      if notice.kind is :confirmable { bench.answer(to, :acknowledgment, notice.id) }
     }
 
     expect bench.now - heard_at < 3s
@@ -1557,11 +1474,11 @@ test "however a client's other readings change, an observer waits at most 4 s fo
   var due_at = bench.now + 1s
   for n in 0..40 {
     bench.now += 250ms
-    early = List.filled_by(turns_before_write, _ => bench.hub.wake_next(bench.now))
+    early = List.filled_by(turns_before_write, _ => bench.give_turn())
     _ = bench.write("red/x", cycle[n % 8].text)
     for (to, notice) in early.filter_map(sent => sent) + bench.due_notices() {
       if notice.token == ['s'] { due_at = bench.now + 1s }
-      if notice.kind is :confirmable { bench.answer(to, :acknowledgment, notice.id) }
+      bench.answer_if_check(to, notice)
     }
 
     expect bench.now < due_at + 4s
@@ -1597,7 +1514,7 @@ test "a fast machine's last write isn't lost for want of an id to answer it with
   var bench = Bench()
   for n in 0..=66_000 {
     write = Message { ..put("red/x", red_key, "{n}", u16.wrap(n)), kind: :non_confirmable }
-    _ = bench.hub.receive(peer(99), write.encode(), bench.now)
+    _ = bench.send(99, write)
     bench.now += 3ms
   }
 
@@ -1618,7 +1535,7 @@ fn effect_of(call: Call, has_ids: Bool) -> (Text, MonotonicTime?) {
   (port, asked) = call.datagram(100)
   if not has_ids { bench.use_up_ids(port) }
   sent = Message { ..asked, kind: :non_confirmable }
-  expect (bench.hub.receive(peer(port), sent.encode(), bench.now) is not none) == has_ids
+  expect (bench.send(port, sent) is not none) == has_ids
   (summary(bench.ask(1, client.get("red/0", 0))), bench.hub.next_deadline())
 }
 
@@ -1639,8 +1556,7 @@ test "a reset of some other response doesn't end an observation whose notice onc
   _ = bench.write("red/temp", "20")
   _ = bench.ask(0, observe("red/temp?pmax=3600", "t", 0))
   _ = bench.write("red/temp", "21")
-  (to, notice) = bench.due_notices()[0]
-  bench.answer(to, :acknowledgment, notice.id)
+  (to, notice) = bench.answered_notices()[0]
   bench.go_round_ids(to)
 
   unwanted = bench.ask(0, Message { ..client.get("red/temp", 0), kind: :non_confirmable })
@@ -1658,8 +1574,7 @@ test "when an id comes round again, an answer is for the observer that had it la
   }
 
   _ = bench.write("red/a", "1")
-  (to, first) = bench.due_notices()[0]
-  bench.answer(to, :acknowledgment, first.id)
+  (to, first) = bench.answered_notices()[0]
   bench.go_round_ids(to)
 
   _ = bench.write("red/b", "1")
@@ -1673,10 +1588,9 @@ test "when an id comes round again, an answer is for the observer that had it la
 
 // A non-confirmable request, whose response takes an id.
 fn Bench.hear_from_stranger(edit self, number: Int) {
-  @request_id +%= 1
   stranger = fake_sender([10, 0, 1, u8(number / 50_000)], u16(number % 50_000 + 1))
-  asked = Message { ..client.get("red/temp", @request_id), kind: :non_confirmable }
-  expect @hub.receive(stranger, asked.encode(), @now) is not none
+  asked = Message { ..client.get("red/temp", @next_request_id()), kind: :non_confirmable }
+  expect @send_from(stranger, asked) is not none
 }
 
 test "a flood from strangers doesn't start an observer's ids again" {
@@ -1685,8 +1599,7 @@ test "a flood from strangers doesn't start an observer's ids again" {
   _ = bench.write("red/temp", "20")
   _ = bench.ask(0, observe("red/temp", "t", 0))
   _ = bench.write("red/temp", "21")
-  (to, first) = bench.due_notices()[0]
-  bench.answer(to, :acknowledgment, first.id)
+  (_, first) = bench.answered_notices()[0]
 
   for number in 0..100_000 { bench.hear_from_stranger(number) }
   _ = bench.write("red/temp", "22")
@@ -1716,10 +1629,7 @@ test "whoever else comes and goes, a client's ids don't repeat while it's observ
       :write => _ = bench.write("red/temp", "{n}")
     }
 
-    for (to, notice) in bench.due_notices() {
-      expect seen.add((to, notice.id))
-      if notice.kind is :confirmable { bench.answer(to, :acknowledgment, notice.id) }
-    }
+    for (to, notice) in bench.answered_notices() { expect seen.add((to, notice.id)) }
   }
 }
 
