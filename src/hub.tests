@@ -1,7 +1,8 @@
 // These tests give the hub real datagrams, and choose the time themselves.
 import net { fake_sender }
 import ./client { number_option, observe, put, put_for, red_key, sign_off, summary, with_query }
-import ./hub_tests/bench { Bench, marked, not_found, peer }
+import ./hub_tests/bench { Bench, not_found, peer }
+import ./hub_tests/display { Display }
 
 // The model is written from SPEC.md and README.md, and calls none of the server. Its times are in
 // milliseconds.
@@ -544,69 +545,15 @@ test "the hub sends just what a plain model does" (
   world.pass(190_000)
 }
 
-// One observer, which registers at 0 s. `log` has the second and the value of each notice that it
-// has been sent since, with a question mark for a check, as in "1 cutting?".
-type Display {
-  bench: Bench,
-  start: MonotonicTime,
-  path: Text,
-  query: Text = "",
-  log: List<Text> = [],
-  notices: List<Message> = [],
-}
-
-fn Display.new(target: Str) -> Display {
-  var bench = Bench()
-  _ = bench.write("red/state", "idle")
-  _ = bench.write("red/temp", "20")
-  observing(bench, target)
-}
-
-fn observing(take bench: Bench, target: Str) -> Display {
-  _ = bench.ask(0, observe("red/{target}", "d", 0))
-  (reading, query) = target.cut('?')
-  Display { start: bench.now, bench, path: "red/{reading}", query: query else "" }
-}
-
-fn Display.hear(edit self, to: Peer, notice: Message, answers: Bool) {
-  @log.push("{(@bench.now - @start).float_seconds()} {marked(notice)}")
-  @notices.push(notice)
-  if answers { @bench.answer_if_check(to, notice) }
-}
-
-// Gives every turn on time, up to and including `second`.
-fn Display.wait_until(edit self, second: Int, answers: Bool = true) {
-  end = @start + 1s * second
-  while @bench.hub.next_deadline() is some(due) and due <= end {
-    @bench.now = max(@bench.now, due)
-    (to, notice) = @bench.give_turn() else continue
-    @hear(to, notice, answers)
-  }
-
-  @bench.now = end
-}
-
-fn Display.write_at(edit self, second: Int, value: Str, answers: Bool = true, ttl: Int? = none) {
-  @wait_until(second, answers)
-  status = if ttl is some(seconds) {
-    @bench.write_for("{seconds}", @path, value)
-  } else {
-    @bench.write(@path, value)
-  }
-
-  expect status == "2.04"
-  @wait_until(second, answers)
-}
-
 test "every change of state is a check" {
-  var door = Display("state")
+  var door = Display("state", "idle")
   for n, state in ["cutting", "paused", "cutting", "idle"] { door.write_at(n + 1, state) }
   door.wait_until(300)
   expect door.log == ["1 cutting?", "2 paused?", "3 cutting?", "4 idle?"]
 }
 
 test "a change of state that's lost is sent again, which doesn't put off the longest silence" {
-  var door = Display("state")
+  var door = Display("state", "idle")
   door.write_at(1, "cutting")
   door.write_at(2, "paused", answers: false)
   door.wait_until(302)
@@ -615,7 +562,7 @@ test "a change of state that's lost is sent again, which doesn't put off the lon
 }
 
 test "a change to words or from them is a check, and later checks are counted from it" {
-  var door = Display("temp?st=1")
+  var door = Display("temp?st=1", "20")
   for second in 1..=12 { door.write_at(second, "{20 + second}") }
   door.write_at(13, "fault")
   for second in 14..=24 { door.write_at(second, "{19 + second}") }
@@ -625,13 +572,13 @@ test "a change to words or from them is a check, and later checks are counted fr
 }
 
 test "the same words again aren't a change of state" {
-  var door = Display("state?pmax=2")
+  var door = Display("state?pmax=2", "idle")
   door.wait_until(6)
   expect door.log == ["2 idle?", "4 idle", "6 idle"]
 }
 
 test "sending a change of state again neither waits for a quiet period nor starts one" {
-  var door = Display("state?pmin=5")
+  var door = Display("state?pmin=5", "idle")
   door.write_at(1, "cutting")
   door.write_at(6, "paused")
   door.write_at(7, "cutting")
@@ -641,15 +588,9 @@ test "sending a change of state again neither waits for a quiet period nor start
   expect door.log == ["5 cutting?", "11 paused?", "13 paused?", "16 idle?"]
 }
 
-// Acknowledges the notice at `place` in the log, and none of those that come meanwhile.
-fn Display.answer_at(edit self, second: Int, place: Int) {
-  @wait_until(second, answers: false)
-  @bench.answer(peer(0), :acknowledgment, @notices[place].id)
-}
-
 // It has yet to answer "1 cutting?", and the retry will be "3 paused?".
 fn slow_display() -> Display {
-  var door = Display("state")
+  var door = Display("state", "idle")
   door.write_at(1, "cutting", answers: false)
   door.write_at(2, "paused", answers: false)
   door
@@ -699,7 +640,7 @@ test "an answer is late even if the state has since changed back" {
 }
 
 test "an answer to a change of state or to a later number ends the check, but no earlier one does" {
-  var door = Display("temp")
+  var door = Display("temp", "20")
   for (second, value) in [(1, "fault"), (2, "21"), (4, "22")] {
     door.write_at(second, value, answers: false)
   }
@@ -712,7 +653,7 @@ test "an answer to a change of state or to a later number ends the check, but no
 }
 
 test "the repeat after a late answer neither waits for a quiet period nor starts one" {
-  var door = Display("state?pmin=10")
+  var door = Display("state?pmin=10", "idle")
   door.write_at(10, "cutting", answers: false)
   door.write_at(11, "paused", answers: false)
   door.answer_at(25, 0)
@@ -780,6 +721,7 @@ test "a long check doesn't take the answer to another observer that has been giv
 
   // With no jitter, a new sequence gives the first id again, as one that had come round would.
   door.bench.hub.ids = MessageIds()
+  _ = door.bench.write("red/temp", "20")
   _ = door.bench.ask(0, observe("red/temp", "t", 0))
   _ = door.bench.write("red/temp", "fault")
   door.wait_until(249, answers: false)
@@ -792,17 +734,9 @@ test "a long check doesn't take the answer to another observer that has been giv
   expect door.bench.due_notices().is_empty()
 }
 
-// Registers with the same token and query, and logs the response as a notice.
-fn Display.register_at(edit self, second: Int, kind: Kind, answers: Bool = true) {
-  @wait_until(second, answers)
-  target = if @query.is_empty() { @path } else { "{@path}?{@query}" }
-  response = @bench.ask(0, Message { ..observe(target, "d", 0), kind })
-  @hear(peer(0), response, answers)
-}
-
 // It has missed "1 cutting?", and the response "2 cutting?" to registering again.
 fn unlucky_display() -> Display {
-  var door = Display("state")
+  var door = Display("state", "idle")
   door.write_at(1, "cutting", answers: false)
   door.register_at(2, :non_confirmable, answers: false)
   door
@@ -832,17 +766,16 @@ test "a late answer to that response doesn't stand for the change of state that 
 }
 
 test "only a non-confirmable registration that replaces an observation gets a check" {
-  var bench = Bench()
-  _ = bench.write("red/temp", "20")
-  var gadget = Display { start: bench.now, bench, path: "red/temp", query: "st=1" }
-  gadget.register_at(0, :non_confirmable)
+  var gadget = Display("temp?st=1", "20", kind: :non_confirmable)
+  expect summary(gadget.first_response) == "2.05 20"
   gadget.register_at(1, :non_confirmable)
   gadget.write_at(2, "21")
   gadget.register_at(3, :confirmable)
   gadget.write_at(4, "22")
   gadget.wait_until(300)
-  expect gadget.log == ["0 20", "1 20?", "2 21", "3 21", "4 22?"]
-  expect gadget.notices[0].kind == :non_confirmable and gadget.notices[3].kind == :acknowledgment
+  expect gadget.log == ["1 20?", "2 21", "3 21", "4 22?"]
+  expect gadget.first_response.kind == :non_confirmable
+    and gadget.notices[2].kind == :acknowledgment
 }
 
 // Registers for red's state from port 0, and returns the id of the response.
@@ -885,7 +818,7 @@ test "that reset has three minutes, and a response in an acknowledgment can't be
 }
 
 test "an acknowledgment of a response that wasn't a check doesn't stand for the first check" {
-  var gadget = Display("temp")
+  var gadget = Display("temp", "20")
   _ = gadget.bench.ask(0, client.stop_observing("red/temp", "d", 0))
   gadget.register_at(0, :non_confirmable)
   gadget.answer_at(0, 0)
@@ -942,7 +875,7 @@ fn Display.live_through(edit self, events: [Event], values: [Str]) -> (Text, Tex
 test "whatever is lost or late, a display that's still observing ends up with the state" (
   events: List<Event>,
 ) {
-  var door = Display("state?pmax=86400")
+  var door = Display("state?pmax=86400", "idle")
   (shown, written) = door.live_through(events, ["idle", "cutting", "paused"]) else return
   expect shown == written
 }
@@ -951,18 +884,17 @@ test "whatever is lost or late, a gadget that's still observing ends up in the r
   events: List<Event>,
 ) {
   ranges: [[Str]; 3] = [["20", "10", "25"], ["25.1", "30"], ["9.9", "5"]]
-  var gadget = Display("temp?st={each(0, 2, 100)}&lt=10&gt=25&pmax=86400")
+  var gadget = Display("temp?st={each(0, 2, 100)}&lt=10&gt=25&pmax=86400", "20")
   (shown, written) = gadget.live_through(events, ranges[0] + ranges[1] + ranges[2]) else return
   expect ranges.any(range => range.has(shown) and range.has(written))
 }
 
 test "a display that starts before its cutter is told offline, and then hears the first write" {
-  var bench = Bench()
-  first = bench.ask(0, observe("red/state?pmax=2", "d", 0))
+  var door = Display("state?pmax=2", none)
+  first = door.first_response
   expect summary(first) == "2.05 offline"
   expect number_option(first, 6) is not none and number_option(first, 14) == 7
 
-  var door = Display { start: bench.now, bench, path: "red/state" }
   door.wait_until(3)
   expect door.bench.read("red/state") == not_found
   expect summary(door.bench.ask(1, observe("green/state", "e", 0))) == not_found
@@ -1011,15 +943,8 @@ test "before the first write, a copy of a registration keeps its status" {
   expect summary(again) == "2.05 offline" and number_option(again, 6) is none
 }
 
-// Only the reading that `target` names has been written, with a lifetime.
-fn display_of(target: Str, value: Str, ttl: Int) -> Display {
-  var bench = Bench()
-  expect bench.write_for("{ttl}", "red/{target.cut('?').0}", value) == "2.01"
-  observing(bench, target)
-}
-
 test "a cutter that goes quiet shows as offline, and recovers with its next write" {
-  var door = display_of("state", "cutting", ttl: 3)
+  var door = Display("state", "cutting", ttl: 3)
   _ = door.bench.write("red/hours", "412")
   door.write_at(2, "cutting", ttl: 3)
   door.wait_until(4)
@@ -1038,7 +963,7 @@ test "a cutter that goes quiet shows as offline, and recovers with its next writ
 }
 
 test "a shorter lifetime replaces a longer one, and a lapse passes any step" {
-  var door = display_of("temp?st=5", "20", ttl: 60)
+  var door = Display("temp?st=5", "20", ttl: 60)
   door.write_at(1, "20", ttl: 1)
   door.wait_until(2, answers: false)
   for (second, value) in [(6, "20.1"), (7, "25"), (8, "25.1")] {
@@ -1049,7 +974,7 @@ test "a shorter lifetime replaces a longer one, and a lapse passes any step" {
 }
 
 test "a lapse waits for a quiet period, and isn't sent if the machine is back by then" {
-  var door = display_of("temp?st=1&pmin=3", "20", ttl: 2)
+  var door = Display("temp?st=1&pmin=3", "20", ttl: 2)
   _ = door.bench.ask(1, observe("red/temp?st=1&pmin=5", "e", 0))
   door.write_at(4, "20.5", ttl: 60)
   door.wait_until(300)
@@ -1082,7 +1007,7 @@ test "a copy or a refused write neither renews a lifetime nor brings back a laps
 }
 
 test "a write with a misspelled lifetime is refused, and changes nothing" {
-  var door = display_of("state", "idle", ttl: 3)
+  var door = Display("state", "idle", ttl: 3)
   door.wait_until(1)
   for query in ["c.ttl=1", "TTL=1", "tll=1", "ttl=60&x"] {
     misspelled = with_query(put("red/state", red_key, "cutting", 0), query)
@@ -1100,7 +1025,7 @@ test "a write with a misspelled lifetime is refused, and changes nothing" {
 }
 
 test "a late answer doesn't stand for the lapse that a retry carried" {
-  var door = Display("state")
+  var door = Display("state", "idle")
   door.write_at(1, "cutting", answers: false, ttl: 1)
   door.answer_at(5, 0)
   door.wait_until(300)
@@ -1108,13 +1033,13 @@ test "a late answer doesn't stand for the lapse that a retry carried" {
 }
 
 test "a lapse of a machine's own offline is no change" {
-  var door = display_of("state", "offline", ttl: 1)
+  var door = Display("state", "offline", ttl: 1)
   door.wait_until(299)
   expect door.log.is_empty()
 }
 
 test "a notice is sent again as it was, even if its value has lapsed in the quiet period" {
-  var door = Display("state?pmin=5")
+  var door = Display("state?pmin=5", "idle")
   door.write_at(5, "cutting", answers: false, ttl: 1)
   door.wait_until(300)
   expect door.log == ["5 cutting?", "7 cutting?", "10 offline?"]
@@ -1231,17 +1156,10 @@ test "a 4.05 names just the methods that work on some path" {
   }
 }
 
-// The temperature is written with `first`, and then observed.
-fn temp_display(first: Str, query: Str) -> Display {
-  var bench = Bench()
-  _ = bench.write("red/temp", first)
-  observing(bench, "temp?{query}")
-}
-
 // The first of `values` is there when the display registers, and the rest come a second apart.
 fn notices_of(query: Str, values: Str) -> Text {
   written = values.words().list()
-  var gadget = temp_display(written[0], query)
+  var gadget = Display("temp?{query}", written[0])
   for second in 1..written.size { gadget.write_at(second, written[second]) }
   gadget.wait_until(299)
   gadget.log.join(", ")
@@ -1268,12 +1186,10 @@ test "with no step, every change is sent, but only a crossing has to be a check"
   expect notices_of("gt=25", "24 24.1 24.2 25.1 25.2") == "1 24.1?, 2 24.2, 3 25.1?, 4 25.2"
 }
 
-test "a value that starts past a limit is no crossing, and words are as before" {
-  var bench = Bench()
-  _ = bench.write("red/temp", "30")
-  expect summary(bench.ask(0, observe("red/temp?st=5&gt=25", "d", 0))) == "2.05 30"
+test "a value that starts past a limit is no crossing, and words are sent whatever the limits" {
+  var gadget = Display("temp?st=5&gt=25", "30")
+  expect summary(gadget.first_response) == "2.05 30"
 
-  var gadget = Display { start: bench.now, bench, path: "red/temp" }
   for n, value in ["31", "fault", "26"] { gadget.write_at(n + 1, value) }
   gadget.write_at(4, "26.5", ttl: 1)
   gadget.wait_until(299)
@@ -1287,7 +1203,7 @@ test "a value that's too large to compare is taken, and counts as words" {
 }
 
 test "a late answer doesn't stand for the crossing that a retry carried" {
-  var gadget = temp_display("20", "st=2&gt=25")
+  var gadget = Display("temp?st=2&gt=25", "20")
   gadget.write_at(1, "24", answers: false)
   gadget.write_at(2, "25.1", answers: false)
   gadget.answer_at(5, 0)
@@ -1296,7 +1212,7 @@ test "a late answer doesn't stand for the crossing that a retry carried" {
 }
 
 test "a crossing waits for a quiet period, but sending it again doesn't" {
-  var gadget = temp_display("24", "st=2&gt=25&pmin=5")
+  var gadget = Display("temp?st=2&gt=25&pmin=5", "24")
   gadget.write_at(1, "25.1")
   gadget.write_at(6, "24.9")
   gadget.wait_until(10, answers: false)
