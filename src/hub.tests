@@ -1,45 +1,44 @@
-// These tests give the hub real datagrams, and choose the time themselves.
+// How the hub runs short of message ids and uses them again. These tests are here because they
+// reach its private fields. The rest of its tests, and their helpers, are in hub_tests/.
 import net { fake_sender }
-import ./client { number_option, observe, put, put_for, red_key, sign_off, summary, with_query }
-import ./hub_tests/bench { Bench, not_found, peer }
-import ./hub_tests/calls { Asked, Call, Sample, Who }
+import ./client { observe, put, red_key, summary }
+import ./hub_tests/bench { Bench, peer }
+import ./hub_tests/calls { Call, Sample, Who }
 import ./hub_tests/checks { lagging_display, slow_display }
 
-test "the repeat after a late answer doesn't wait for an id" {
-  var door = slow_display()
-  door.answer_at(5, 0)
-  door.write_at(6, each("paused", "idle"))
-  door.bench.now += 1s
-  door.bench.use_up_ids(0)
-  expect door.bench.due_notices() == [(peer(0), door.notices[1])]
+fn Bench.use_up_ids(edit self, port: Int) {
+  loop {
+    _ = @hub.ids.next_for(peer(port), @now, Map()) catch _ { return }
+  }
 }
 
-test "a display that's always one answer behind is kept, but its old messages aren't" {
-  var door = lagging_display(1001)
-  id = ObserverId { client: peer(0), token: ['d'] }
-  kept = door.bench.hub.roster.observer_of(id, Name { machine: "red", reading: "state" })
-  expect kept?.messages.size == 124
-  door.wait_until(1100)
-  expect door.log.size == 502 and door.log.last() == "1003 job 1001?"
+fn Bench.go_round_ids(edit self, to: Peer) {
+  for _ in 1..65_536 {
+    @now += 4ms
+    _ = @hub.ids.next_for(to, @now, Map())
+  }
 }
 
-test "a long check doesn't take the answer to another observer that has been given its first id" {
-  var door = lagging_display(249)
-
-  // With no jitter, a new sequence gives the first id again, as one that had come round would.
-  door.bench.hub.ids = MessageIds()
-  _ = door.bench.write("red/temp", "20")
-  _ = door.bench.ask(0, observe("red/temp", "t", 0))
-  _ = door.bench.write("red/temp", "fault")
-  door.wait_until(249, answers: false)
-  expect door.notices.last()?.id == door.notices[0].id
-
-  // The state's retry goes just before the answer arrives, and the fault's would be next.
-  door.bench.now += 2s
-  expect door.bench.give_turn()?.1.token == ['d']
-  door.bench.answer(peer(0), :acknowledgment, door.notices[0].id)
-  expect door.bench.due_notices().is_empty()
+// A non-confirmable request, whose response takes an id.
+fn Bench.hear_from_stranger(edit self, number: Int) {
+  stranger = fake_sender([10, 0, 1, u8(number / 50_000)], u16(number % 50_000 + 1))
+  asked = Message { ..client.get("red/temp", @next_request_id()), kind: :non_confirmable }
+  expect @send_from(stranger, asked) is not none
 }
+
+// A reading, and when its observer is due, after a non-confirmable call.
+fn effect_of(call: Call, has_ids: Bool) -> (Text, MonotonicTime?) {
+  var bench = Bench()
+  _ = bench.write_for("86400", "red/0", "start")
+  _ = bench.ask(0, observe("red/0", "0", 0))
+  (port, asked) = call.datagram(100)
+  if not has_ids { bench.use_up_ids(port) }
+  sent = Message { ..asked, kind: :non_confirmable }
+  expect (bench.send(port, sent) is not none) == has_ids
+  (summary(bench.ask(1, client.get("red/0", 0))), bench.hub.next_deadline())
+}
+
+type Traffic = stranger(u8) | register(Who) | deregister(Who) | write
 
 test "a client that has used up its message ids gets the latest value once some are free" {
   set_time_limit(120s)
@@ -152,6 +151,15 @@ test "a check is retried and runs out on time, even if its client has no ids lef
   expect retried_at == [2, 6, 14, 30]
 }
 
+test "the repeat after a late answer doesn't wait for an id" {
+  var door = slow_display()
+  door.answer_at(5, 0)
+  door.write_at(6, each("paused", "idle"))
+  door.bench.now += 1s
+  door.bench.use_up_ids(0)
+  expect door.bench.due_notices() == [(peer(0), door.notices[1])]
+}
+
 test "a fast machine's last write isn't lost for want of an id to answer it with" {
   set_time_limit(120s)
   var bench = Bench()
@@ -164,34 +172,9 @@ test "a fast machine's last write isn't lost for want of an id to answer it with
   expect summary(bench.ask(0, client.get("red/x", 0))) == "2.05 66000"
 }
 
-fn Bench.use_up_ids(edit self, port: Int) {
-  loop {
-    _ = @hub.ids.next_for(peer(port), @now, Map()) catch _ { return }
-  }
-}
-
-// A reading, and when its observer is due, after a non-confirmable call.
-fn effect_of(call: Call, has_ids: Bool) -> (Text, MonotonicTime?) {
-  var bench = Bench()
-  _ = bench.write_for("86400", "red/0", "start")
-  _ = bench.ask(0, observe("red/0", "0", 0))
-  (port, asked) = call.datagram(100)
-  if not has_ids { bench.use_up_ids(port) }
-  sent = Message { ..asked, kind: :non_confirmable }
-  expect (bench.send(port, sent) is not none) == has_ids
-  (summary(bench.ask(1, client.get("red/0", 0))), bench.hub.next_deadline())
-}
-
 test "a shortage of ids stops no request from taking effect, but a registration" (call: Call) {
   same = if call is :register(who, _) | :register_badly(who) { Call.read(who, 0) } else { call }
   expect effect_of(call, has_ids: false) == effect_of(same, has_ids: true)
-}
-
-fn Bench.go_round_ids(edit self, to: Peer) {
-  for _ in 1..65_536 {
-    @now += 4ms
-    _ = @hub.ids.next_for(to, @now, Map())
-  }
 }
 
 test "a reset of some other response doesn't end an observation whose notice once had its id" {
@@ -229,11 +212,31 @@ test "when an id comes round again, an answer is for the observer that had it la
   expect bench.due_notices().map(((_, notice)) => notice.token.utf8_lossy()) == ["a"]
 }
 
-// A non-confirmable request, whose response takes an id.
-fn Bench.hear_from_stranger(edit self, number: Int) {
-  stranger = fake_sender([10, 0, 1, u8(number / 50_000)], u16(number % 50_000 + 1))
-  asked = Message { ..client.get("red/temp", @next_request_id()), kind: :non_confirmable }
-  expect @send_from(stranger, asked) is not none
+test "a display that's always one answer behind is kept, but its old messages aren't" {
+  var door = lagging_display(1001)
+  id = ObserverId { client: peer(0), token: ['d'] }
+  kept = door.bench.hub.roster.observer_of(id, Name { machine: "red", reading: "state" })
+  expect kept?.messages.size == 124
+  door.wait_until(1100)
+  expect door.log.size == 502 and door.log.last() == "1003 job 1001?"
+}
+
+test "a long check doesn't take the answer to another observer that has been given its first id" {
+  var door = lagging_display(249)
+
+  // With no jitter, a new sequence gives the first id again, as one that had come round would.
+  door.bench.hub.ids = MessageIds()
+  _ = door.bench.write("red/temp", "20")
+  _ = door.bench.ask(0, observe("red/temp", "t", 0))
+  _ = door.bench.write("red/temp", "fault")
+  door.wait_until(249, answers: false)
+  expect door.notices.last()?.id == door.notices[0].id
+
+  // The state's retry goes just before the answer arrives, and the fault's would be next.
+  door.bench.now += 2s
+  expect door.bench.give_turn()?.1.token == ['d']
+  door.bench.answer(peer(0), :acknowledgment, door.notices[0].id)
+  expect door.bench.due_notices().is_empty()
 }
 
 test "a flood from strangers doesn't start an observer's ids again" {
@@ -248,8 +251,6 @@ test "a flood from strangers doesn't start an observer's ids again" {
   _ = bench.write("red/temp", "22")
   expect bench.due_notices()[0].1.id != first.id
 }
-
-type Traffic = stranger(u8) | register(Who) | deregister(Who) | write
 
 test "whoever else comes and goes, a client's ids don't repeat while it's observing" (
   traffic: [Traffic; 40],
