@@ -39,8 +39,13 @@ pub fn stop_observing(target: Str, token: Str, id: u16) -> Message {
   with_option(request(1, target, id, token), 6, [1])
 }
 
+// The query in `target` is all that it has, so that has to give any key.
+pub fn put_to(target: Str, value: Str, id: u16) -> Message {
+  Message { ..request(3, target, id), payload: copy value.bytes }
+}
+
 pub fn put(path: Str, key: Str, value: Str, id: u16) -> Message {
-  Message { ..request(3, "{path}?key={key}", id), payload: copy value.bytes }
+  put_to("{path}?key={key}", value, id)
 }
 
 pub fn put_for(ttl: Str, path: Str, key: Str, value: Str, id: u16) -> Message {

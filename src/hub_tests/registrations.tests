@@ -12,15 +12,15 @@ fn unlucky_display() -> Display {
   door
 }
 
-// Registers for red's state from port 0, and returns the id of the response.
-fn Bench.register(edit self, token: Str, kind: Kind) -> u16 {
-  @ask(0, Message { ..observe("red/state", token, 0), kind }).id
+// Registers for one of red's readings from port 0, and returns the response.
+fn Bench.register(edit self, target: Str, token: Str, kind: Kind = :confirmable) -> Message {
+  @ask(0, Message { ..observe("red/{target}", token, 0), kind })
 }
 
-// Writes red's state a second later, and returns who is told of it.
-fn Bench.notices_of_state(edit self, state: Str) -> List<Text> {
+// Writes one of red's readings a second later, and returns who is told of it.
+fn Bench.heard_of(edit self, reading: Str, value: Str) -> List<Text> {
   @now += 1s
-  _ = @write("red/state", state)
+  _ = @write("red/{reading}", value)
   @heard()
 }
 
@@ -60,6 +60,53 @@ test "only a non-confirmable registration that replaces an observation gets a ch
     and gadget.notices[2].kind == :acknowledgment
 }
 
+test "taking over a token for another reading gets a check, but a refusal isn't one" {
+  var bench = Bench()
+  _ = bench.write("red/state", "idle")
+  _ = bench.write("red/temp", "20")
+  _ = bench.register("state", "a")
+  response = bench.register("temp", "a", :non_confirmable)
+  expect response.kind == :confirmable
+  expect summary(response) == "2.05 20" and number_option(response, 6) is not none
+  bench.answer(peer(0), :acknowledgment, response.id)
+  expect bench.heard_of("state", "cutting").is_empty()
+  expect bench.heard_of("temp", "21") == ["a 21"]
+
+  refusal = bench.register("temp?st=-1", "a", :non_confirmable)
+  expect refusal.kind == :non_confirmable and summary(refusal).starts_with("4.00")
+  expect bench.heard_of("temp", "22").is_empty()
+}
+
+test "at its quota, a host's renewal gets a check, and a new observer doesn't" {
+  var bench = Bench()
+  _ = bench.write("red/temp", "20")
+  for token in 0..1000 { _ = bench.register("temp", "{token}") }
+  refused = bench.register("temp", "new", :non_confirmable)
+  expect refused.kind == :non_confirmable and summary(refused) == "2.05 20"
+  expect number_option(refused, 14) == 0 and number_option(refused, 6) is none
+
+  renewed = bench.register("temp", "0", :non_confirmable)
+  expect renewed.kind == :confirmable and number_option(renewed, 6) is not none
+  bench.answer(peer(0), :acknowledgment, renewed.id)
+
+  _ = bench.ask(0, client.stop_observing("red/temp", "1", 0))
+  admitted = bench.register("temp", "new", :non_confirmable)
+  expect admitted.kind == :non_confirmable and number_option(admitted, 6) is not none
+}
+
+test "observers still hear of their own readings after others have left or moved" {
+  var bench = Bench()
+  for path in ["red/x", "red/y"] { _ = bench.write(path, "0") }
+  for (token, reading) in [("a", "x"), ("b", "y"), ("c", "x"), ("d", "y")] {
+    _ = bench.register(reading, token)
+  }
+
+  _ = bench.ask(0, client.stop_observing("red/x", "a", 0))
+  _ = bench.register("x", "b")
+  expect bench.heard_of("x", "1") == ["b 1?", "c 1?"]
+  expect bench.heard_of("y", "2") == ["d 2?"]
+}
+
 test "an acknowledgment of a response that wasn't a check doesn't stand for the first check" {
   var gadget = Display("temp", "20")
   _ = gadget.bench.ask(0, client.stop_observing("red/temp", "d", 0))
@@ -74,25 +121,25 @@ test "an acknowledgment of a response that wasn't a check doesn't stand for the 
 test "a reset to the response to a registration ends that observation, if it's the last notice" {
   var bench = Bench()
   _ = bench.write("red/state", "idle")
-  for_a = bench.register("a", :non_confirmable)
-  for_b = bench.register("b", :non_confirmable)
+  for_a = bench.register("state", "a", :non_confirmable).id
+  for_b = bench.register("state", "b", :non_confirmable).id
   bench.answer(peer(0), :reset, for_a)
-  expect bench.notices_of_state("cutting") == ["b cutting?"]
+  expect bench.heard_of("state", "cutting") == ["b cutting?"]
 
   bench.now += 1s
   bench.answer(peer(0), :reset, for_b)
-  expect bench.notices_of_state("idle") == ["b idle?"]
+  expect bench.heard_of("state", "idle") == ["b idle?"]
 
   bench.now += 1s
-  again = bench.register("b", :non_confirmable)
+  again = bench.register("state", "b", :non_confirmable).id
   bench.answer(peer(0), :reset, again)
-  expect bench.notices_of_state("paused").is_empty() and bench.hub.next_deadline() is none
+  expect bench.heard_of("state", "paused").is_empty() and bench.hub.next_deadline() is none
 }
 
 test "that reset has three minutes, and a response in an acknowledgment can't be reset" {
   var bench = Bench()
   (kind, wait) = (each(Kind.confirmable, Kind.non_confirmable), each(179_999ms, 3m))
-  id = bench.register("a", kind)
+  id = bench.register("state", "a", kind).id
   bench.now += wait
   bench.answer(peer(0), :reset, id)
   expect (bench.hub.next_deadline() is none) == (kind is :non_confirmable and wait < 3m)

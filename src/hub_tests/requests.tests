@@ -1,5 +1,5 @@
 // Which requests are taken, what the others are told, and what makes no difference to either.
-import ../client { observe, put, red_key, summary, with_query }
+import ../client { number_option, observe, put, put_to, red_key, summary, with_option, with_query }
 import ../message { Message }
 import ./bench { Bench, not_found }
 import ./calls { Call }
@@ -18,6 +18,48 @@ fn replies_and_notices(key: Str, calls: [Call]) -> List<Message> {
   }
 
   sent
+}
+
+test "the first key that has a value counts, and a bare one gives none" {
+  var bench = Bench()
+  for (query, value, status, shown) in [
+    ("key={red_key}&key=guess", "idle", "2.01", "idle"),
+    ("key=guess&key={red_key}", "cutting", "4.01", "idle"),
+    ("key", "cutting", "4.01", "idle"),
+    ("key&key={red_key}", "paused", "2.04", "paused"),
+  ] {
+    expect summary(bench.ask(99, put_to("red/state?{query}", value, 0))).starts_with(status)
+    expect bench.read("red/state") == "2.05 {shown}"
+  }
+}
+
+test "a write is refused for its key, and then its parameters, ttl, format and value" {
+  var bench = Bench()
+  for (query, is_json, told) in [
+    ("x=1&ttl=0&key=guess", true, "4.01"),
+    ("x=1&ttl=0&key={red_key}", true, "4.00 a write takes only key and ttl"),
+    ("ttl=0&key={red_key}", true, "4.00 give ttl"),
+    ("key={red_key}", true, "4.15"),
+    ("key={red_key}", false, "4.13"),
+  ] {
+    write = put_to("red/temp?{query}", "x".repeat(257), 0)
+    sent = if is_json { with_option(write, 12, [50]) } else { write }
+    expect summary(bench.ask(99, sent)).starts_with(told)
+  }
+
+  expect bench.read("red/temp") == not_found
+}
+
+test "a value's size is in bytes, and includes the whitespace that's dropped" {
+  var door = Display("state", "idle")
+  door.write_at(1, " idle\n")
+  for value in ["x".repeat(256) + "\n", "é".repeat(129)] {
+    expect door.bench.write("red/state", value).starts_with("4.13")
+  }
+
+  door.write_at(2, "é".repeat(128))
+  door.wait_until(300)
+  expect door.log == ["2 {"é".repeat(128)}?"]
 }
 
 test "a write with a misspelled lifetime is refused, and changes nothing" {
@@ -62,6 +104,24 @@ test "a 4.05 names just the methods that work on some path" {
   for reason in reasons {
     for method in methods { expect reason.contains(method) == working.has(method) }
   }
+}
+
+test "only a GET with Observe 0 or 1 affects the observation that has its token" {
+  var bench = Bench()
+  _ = bench.write("red/temp", "20")
+  _ = bench.ask(0, observe("red/temp?st=5", "a", 0))
+  for (asked, told) in [
+    (client.request(1, "red/temp?st=-1&x", 0, "a"), "2.05 20"),
+    (with_option(client.request(1, "red/temp", 0, "a"), 6, [2]), "2.05 20"),
+    (with_option(Message { ..put("red/temp", red_key, "21", 0), token: ['a'] }, 6, [1]), "2.04"),
+  ] {
+    response = bench.ask(0, asked)
+    expect summary(response) == told and number_option(response, 6) is none
+    expect bench.heard().is_empty()
+  }
+
+  _ = bench.write("red/temp", "25")
+  expect bench.heard() == ["a 25?"]
 }
 
 test "whatever a request holds, it's answered with its id and token" (junk: Message, method: u8) {
