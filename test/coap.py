@@ -8,6 +8,7 @@ import subprocess
 
 CON, NON, ACK, RST = range(4)
 GET, PUT, DELETE = 1, 3, 4
+OBSERVE, URI_PATH, URI_QUERY = 6, 11, 15
 CREATED, DELETED, CHANGED, CONTENT, FORBIDDEN = 0x41, 0x42, 0x44, 0x45, 0x83
 KEYS = {"red": "0123456789abcdef0123", "blue": "3210fedcba9876543210"}
 SERVER = ("127.0.0.1", int(os.environ["PORT"]))
@@ -29,13 +30,15 @@ class Received:
         self.id = int.from_bytes(data[2:4], "big")
         at = 4 + (data[0] & 15)
         self.token = data[4:at]
-        self.has_observe = at < len(data) and data[at] >> 4 == 6
+        self.has_observe = at < len(data) and data[at] >> 4 == OBSERVE
         while at < len(data) and data[at] != 0xFF:
             at += 1 + (data[at] & 15)  # The server's options are all short.
         self.payload = data[at + 1 :]
 
 
 class Client:
+    """A port on 127.0.0.`host`, which asks about one machine's readings and has that one's key."""
+
     def __init__(self, host, machine="red"):
         self.machine, self.key = machine, f"key={KEYS[machine]}"
         self.socket = socket.socket(socket.AF_INET, socket.SOCK_DGRAM)
@@ -48,11 +51,11 @@ class Client:
             return Received(self.socket.recv(2048))
 
     def options(self, reading, query):
-        path = [(11, part.encode()) for part in ("machines", self.machine, reading) if part]
-        return path + [(15, part.encode()) for part in query]
+        path = [(URI_PATH, part.encode()) for part in ("machines", self.machine, reading) if part]
+        return path + [(URI_QUERY, part.encode()) for part in query]
 
-    def ask(self, method, reading, query, token=b"", payload=b""):
-        options = ([(6, b"")] if token else []) + self.options(reading, query)
+    def ask(self, method, options, token=b"", payload=b""):
+        """Sends a confirmable request until it's answered. Any notices meanwhile are dropped."""
         self.next_id += 1
         for _ in range(5):
             self.socket.send(encode(CON, method, self.next_id, token, options, payload))
@@ -61,12 +64,18 @@ class Client:
                     return reply
         raise AssertionError("no reply")
 
+    def read(self, reading):
+        return self.ask(GET, self.options(reading, [])).payload
+
+    def observe(self, reading, token, query=()):
+        return self.ask(GET, [(OBSERVE, b"")] + self.options(reading, query), token)
+
     def write(self, reading, value, ttl=None):
         query = [self.key] + ([f"ttl={ttl}"] if ttl else [])
-        return self.ask(PUT, reading, query, payload=value).code
+        return self.ask(PUT, self.options(reading, query), payload=value).code
 
     def sign_off(self):
-        return self.ask(DELETE, "", [self.key]).code
+        return self.ask(DELETE, self.options("", [self.key])).code
 
     def acknowledge(self, notice):
         if notice.kind == CON:

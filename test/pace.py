@@ -2,13 +2,11 @@
 """Times a door's notices while another machine writes fast to a reading that a crowd observes."""
 import multiprocessing
 import random
-import select
-import socket
 import time
 
-from coap import CHANGED, CREATED, GET, NON, PUT, Client, Received, encode, running_server
+from coap import CHANGED, CREATED, NON, PUT, Client, encode, running_server
+from crowd import Crowd
 
-OBSERVERS_PER_HOST = 1000
 LONGEST_WAIT = 10
 processes = multiprocessing.get_context("fork")
 
@@ -30,16 +28,12 @@ def write_at_pace(cutter, value_at, pace, count, start):
 
 def follow(crowd, first, last, has_stopped, patience):
     """Answers every check, until the writes have stopped and every observer has the last value."""
-    by_socket = {client.socket: client for client in crowd}
-    shown = {(each, token): first for each in by_socket for token in range(OBSERVERS_PER_HOST)}
+    shown = dict.fromkeys(crowd.observers, first)
     give_up_at = float("inf")
     while time.monotonic() < give_up_at:
-        ready = select.select(by_socket, [], [], 1.5)[0]
-        for each in ready:
-            notice = Received(each.recv(2048))
-            by_socket[each].acknowledge(notice)
-            shown[each, int.from_bytes(notice.token, "big")] = notice.payload
-        if not ready and has_stopped.is_set() and set(shown.values()) == {last}:
+        heard = crowd.answered_notices(1.5)
+        shown.update((observer, notice.payload) for observer, notice in heard)
+        if not heard and has_stopped.is_set() and set(shown.values()) == {last}:
             return
         if give_up_at == float("inf") and has_stopped.is_set():
             give_up_at = time.monotonic() + patience
@@ -63,13 +57,9 @@ def longest_delay(query_of, value_at, seconds, hosts=49, pace=100, settle=None):
         cutter, blue, door = Client(2), Client(3, "blue"), Client(4, "blue")
         assert cutter.write("temp", value_at(0)) == CREATED
         assert blue.write("state", b"idle") == CREATED
-        crowd = [Client(10 + n) for n in range(hosts)]
-        for n in range(hosts * OBSERVERS_PER_HOST):
-            token = (n // hosts).to_bytes(2, "big")
-            assert crowd[n % hosts].ask(GET, "temp", query_of(n).split(), token).has_observe
-        for client in crowd:
-            client.socket.setsockopt(socket.SOL_SOCKET, socket.SO_RCVBUF, 1 << 20)
-        assert door.ask(GET, "state", [], b"d").has_observe
+        crowd = Crowd(hosts, "red", "temp", lambda n: query_of(n).split())
+        crowd.enlarge_buffers()
+        assert door.observe("state", b"d").has_observe
 
         # An odd count leaves a value that goes back and forth different from how it began.
         count, has_stopped = seconds * pace + 1, processes.Event()
