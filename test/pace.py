@@ -1,5 +1,6 @@
 #!/usr/bin/env python3
 """Times a door's notices while another machine writes fast to a reading that a crowd observes."""
+import contextlib
 import multiprocessing
 import random
 import time
@@ -40,50 +41,80 @@ def follow(crowd, first, last, has_stopped, patience):
     raise AssertionError("some observers never got the last value")
 
 
-def delay_of(state, blue, door):
-    start = time.monotonic()
-    assert blue.write("state", state) == CHANGED
-    while notice := door.receive(LONGEST_WAIT):
-        door.acknowledge(notice)
-        if notice.payload == state:
-            break
-    return time.monotonic() - start
+@contextlib.contextmanager
+def in_background(work, *args):
+    process = processes.Process(target=work, args=args, daemon=True)
+    process.start()
+    try:
+        yield process
+    finally:
+        process.kill()
 
 
-def longest_delay(query_of, value_at, seconds, hosts=49, pace=100, settle=None):
-    """Blue writes a new state every 2 s. Observer `n` of the crowd has the query `query_of(n)`.
-    With `settle`, they all have to have the last value within that many seconds of the end."""
-    with running_server():
-        cutter, blue, door = Client(2), Client(3, "blue"), Client(4, "blue")
-        assert cutter.write("temp", value_at(0)) == CREATED
-        assert blue.write("state", b"idle") == CREATED
-        crowd = Crowd(hosts, "red", "temp", lambda n: query_of(n).split())
-        crowd.enlarge_buffers()
-        assert door.observe("state", b"d").has_observe
-
-        # An odd count leaves a value that goes back and forth different from how it began.
-        count, has_stopped = seconds * pace + 1, processes.Event()
-        following = (crowd, value_at(0), value_at(count), has_stopped, settle)
-        follower = processes.Process(target=follow, args=following, daemon=True)
-        start = time.monotonic() + 0.1
-        writing = (cutter, value_at, pace, count, start)
-        writer = processes.Process(target=write_at_pace, args=writing, daemon=True)
-        follower.start()
-        writer.start()
-
-        # Blue writes just after red, when the whole crowd may be ahead of the door.
-        delays = []
-        time.sleep(time_until(start + 0.005))
-        while writer.is_alive():
-            delays.append(delay_of(b"job %d" % len(delays), blue, door))
-            writer.join(time_until(start + 0.005 + 2 * len(delays)))
-        assert writer.exitcode == 0
+@contextlib.contextmanager
+def following(crowd, first, last, settle):
+    """Has the crowd answer its checks during the block. With `settle`, all of it has to have the
+    last value within that many seconds of the block's end."""
+    has_stopped = processes.Event()
+    with in_background(follow, crowd, first, last, has_stopped, settle) as follower:
+        yield
         if settle:
             has_stopped.set()
             follower.join()
             assert follower.exitcode == 0
-        follower.kill()
-        return max(delays)
+
+
+class Door:
+    """An observer of blue's state, and the machine that writes it."""
+
+    def __init__(self):
+        self.cutter, self.display = Client(3, "blue"), Client(4, "blue")
+        assert self.cutter.write("state", b"idle") == CREATED
+        assert self.display.observe("state", b"d").has_observe
+
+    def delay_of(self, state):
+        start = time.monotonic()
+        assert self.cutter.write("state", state) == CHANGED
+        while notice := self.display.receive(LONGEST_WAIT):
+            self.display.acknowledge(notice)
+            if notice.payload == state:
+                break
+        return time.monotonic() - start
+
+    def delays_during(self, process, start):
+        """Times a new state every 2 s from `start`, until the process has finished."""
+        delays = []
+        time.sleep(time_until(start))
+        while process.is_alive():
+            delays.append(self.delay_of(b"job %d" % len(delays)))
+            process.join(time_until(start + 2 * len(delays)))
+        assert process.exitcode == 0
+        return delays
+
+
+@contextlib.contextmanager
+def crowded_server(query_of, first, hosts):
+    """Starts a server on which red's temp is `first`, and yields red's cutter and a crowd that
+    observes it. Observer `n` has the query `query_of(n)`, with spaces between its parameters."""
+    with running_server():
+        cutter = Client(2)
+        assert cutter.write("temp", first) == CREATED
+        crowd = Crowd(hosts, "red", "temp", lambda n: query_of(n).split())
+        crowd.enlarge_buffers()
+        yield cutter, crowd
+
+
+def longest_delay(query_of, value_at, seconds, hosts=49, pace=100, settle=None):
+    """How long a door waits while red writes `value_at(n)` to a crowd, `pace` times a second."""
+    # An odd count leaves a value that goes back and forth different from how it began.
+    count = seconds * pace + 1
+    with crowded_server(query_of, value_at(0), hosts) as (cutter, crowd):
+        door = Door()
+        with following(crowd, value_at(0), value_at(count), settle):
+            start = time.monotonic() + 0.1
+            with in_background(write_at_pace, cutter, value_at, pace, count, start) as writer:
+                # Blue writes just after red, when the whole crowd may be ahead of the door.
+                return max(door.delays_during(writer, start + 0.005))
 
 
 HOVERING, TWO_STATES = in_turn(b"24.9", b"25.1"), in_turn(b"idle", b"cutting")
