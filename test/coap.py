@@ -12,6 +12,7 @@ OBSERVE, URI_PATH, URI_QUERY = 6, 11, 15
 CREATED, DELETED, CHANGED, CONTENT, FORBIDDEN = 0x41, 0x42, 0x44, 0x45, 0x83
 KEYS = {"red": "0123456789abcdef0123", "blue": "3210fedcba9876543210"}
 SERVER = ("127.0.0.1", int(os.environ["PORT"]))
+LISTEN = ["--listen", "%s:%d" % SERVER]
 
 
 def encode(kind, code, message_id, token=b"", options=(), payload=b""):
@@ -82,13 +83,18 @@ class Client:
             self.socket.send(encode(ACK, 0, notice.id))
 
 
+def start_server(keys, arguments, stderr=None):
+    """`keys` is the value of MACHINE_KEYS, or None to leave that unset."""
+    env = {name: value for name, value in os.environ.items() if name != "MACHINE_KEYS"}
+    if keys is not None:
+        env["MACHINE_KEYS"] = keys
+    command = [os.environ["PROGRAM"], *arguments]
+    return subprocess.Popen(command, env=env, stdout=subprocess.PIPE, stderr=stderr)
+
+
 @contextlib.contextmanager
 def running_server():
-    server = subprocess.Popen(
-        [os.environ["PROGRAM"], "--listen", "%s:%d" % SERVER],
-        env={**os.environ, "MACHINE_KEYS": ",".join(":".join(pair) for pair in KEYS.items())},
-        stdout=subprocess.PIPE,
-    )
+    server = start_server(",".join(":".join(pair) for pair in KEYS.items()), LISTEN)
     try:
         assert server.stdout.readline().startswith(b"listening on")
         yield server
