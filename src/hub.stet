@@ -9,7 +9,7 @@ import ./message_ids { MessageIds }
 import ./observer { Observer }
 import ./reading { Name, Value, offline }
 import ./replies { Arrival, Fingerprint, Outcome, Replies }
-import ./request { OptionName, Refusal, Request, Response, Success }
+import ./request { OptionName, Refusal, Request, Response, Success, has_only_known_names }
 import ./roster { ObserverId, Roster }
 
 // The values of the Observe option in a request.
@@ -123,7 +123,7 @@ spec fn is_fair_change(asked: Request, was: Machines, after: Machines, now: Mono
   every name: Name {
     held = after.held(name)
     if held != was.held(name).at(now) {
-      asked.key() is some(key)
+      asked.machine_query().key is some(key)
         and was.has_verified(key, name.machine)
         and if asked.method == 4 {
           asked.machine() == name.machine and held == was.held(name).lapsed()
@@ -140,16 +140,9 @@ spec fn is_fair_change(asked: Request, was: Machines, after: Machines, now: Mono
 spec fn is_as_written(held: Held, asked: Request, now: MonotonicTime) -> Bool {
   has_only_known_names(asked)
     and Value.read(asked.payload) returns written
-    and asked.lifetime() returns lifetime
+    and asked.machine_query().lifetime() returns lifetime
     and held.value == written
     and if lifetime is some(span) { held.lapses_at == now + span } else { held.lapses_at is none }
-}
-
-// A write has no parameter that its machine could be counting on, and that the server would ignore.
-spec fn has_only_known_names(asked: Request) -> Bool {
-  every parameter in asked.query {
-    parameter is "key" | "ttl" or parameter.starts_with("key=") or parameter.starts_with("ttl=")
-  }
 }
 
 // A lifetime can't reach past the end of the clock, which is 18,000 years away.
@@ -531,18 +524,19 @@ fn Hub.write(edit self, asked: Request, now: MonotonicTime) -> Response fails Re
   claim @holds_nothing_lapsed(now) and is_fair_change(asked, old @machines, @machines, now)
   claim (succeeds and result.code is 0x41 | 0x44) or @machines.reads_like(old @machines)
   claim if succeeds { result.options.is_empty() and has_only_known_names(asked) }
-  claim if asked.name() succeeds and asked.key() is some(given) {
+  claim if asked.name() succeeds and asked.machine_query().key is some(given) {
     auth.verify_token_text(text: given) called
   }
 
   // Without the key, the refusal is always the same. With it, a valid write is taken.
   claim if asked.name() returns named {
-    if asked.key() is some(given) and (old @machines).has_verified(given, named.machine) {
+    if asked.machine_query().key is some(given)
+        and (old @machines).has_verified(given, named.machine) {
       if not has_only_known_names(asked) {
         fails Refusal(refusal) and refusal.code == 0x80
       } else if asked.content_format == 0
           and Value.read(asked.payload) succeeds
-          and asked.lifetime() succeeds {
+          and asked.machine_query().lifetime() succeeds {
         fails :too_many_readings or (succeeds and is_as_written(@machines.held(named), asked, now))
       }
     } else {
@@ -551,10 +545,10 @@ fn Hub.write(edit self, asked: Request, now: MonotonicTime) -> Response fails Re
   }
 
   name = asked.name()
-  key = asked.key() else fail :wrong_key
+  query = asked.machine_query()
+  key = query.key else fail :wrong_key
   allowed = @machines.check_key(name.machine, key) else fail :wrong_key
-  if not asked.has_only_key_and_ttl() { fail :unknown_parameter }
-  lapses_at = asked.lifetime().map(lifetime => now + lifetime)
+  lapses_at = query.lifetime().map(lifetime => now + lifetime)
   if asked.content_format != request.plain_text { fail :bad_format }
   value = Value.read(asked.payload) catch e {
     fail match e {
@@ -575,13 +569,13 @@ fn Hub.sign_off(edit self, asked: Request, now: MonotonicTime) -> Response fails
   claim if fails { identical(@machines, old @machines) }
   claim if succeeds { result == Response { code: 0x42 } }
   claim @roster.has_same_observers(old @roster) and identical(@replies, old @replies)
-  claim if asked.machine() is not none and asked.key() is some(given) {
+  claim if asked.machine() is not none and asked.machine_query().key is some(given) {
     auth.verify_token_text(text: given) called
   }
 
   // Without the key, the refusal is always the same. With it, every lifetime of that machine ends.
   claim if asked.machine() is some(named) {
-    if asked.key() is some(given) and (old @machines).has_verified(given, named) {
+    if asked.machine_query().key is some(given) and (old @machines).has_verified(given, named) {
       succeeds and every name: Name {
         if name.machine == named { @machines.held(name) == (old @machines).held(name).lapsed() }
       }
@@ -591,7 +585,7 @@ fn Hub.sign_off(edit self, asked: Request, now: MonotonicTime) -> Response fails
   }
 
   machine = asked.machine() else fail :bad_method
-  key = asked.key() else fail :wrong_key
+  key = asked.machine_query().key else fail :wrong_key
   allowed = @machines.check_key(machine, key) else fail :wrong_key
   @machines.end_lifetimes(allowed, now)
   @lapse_all_due(now)

@@ -154,29 +154,50 @@ pub fn Request.machine(self) -> Str? {
   if machine.is_empty() { none } else { machine }
 }
 
-// A machine gives its key in the query, as in ?key=KEY.
-pub fn Request.key(self) -> Str? {
-  (try @query.first_where(parameter => parameter.starts_with("key="))).strip_prefix("key=")
-}
-
-// Ignoring a write's other parameters would turn a misspelled `ttl` into no lifetime at all.
-pub fn Request.has_only_key_and_ttl(self) -> Bool {
-  @query.all(parameter => parameter.cut('=').0 is "key" | "ttl")
-}
-
 pub type Lifetime = Duration where 1s <= it <= 24h
 
-// A write may give its value a lifetime in seconds, as in ?ttl=30.
-pub fn Request.lifetime(self) -> Lifetime? fails Refusal {
-  var lifetime: Lifetime? = none
+// What a machine gives in the query of a write or a sign-off, as in ?key=KEY&ttl=30.
+pub type MachineQuery {
+  pub readonly key: Str? = none,
+  ttl: Ttl = :absent,
+  has_other_names: Bool = false,
+}
+
+type Ttl = absent | given(Str) | bad
+
+// A write has no parameter that its machine could be counting on, and that the server would ignore.
+pub spec fn has_only_known_names(asked: Request) -> Bool {
+  every parameter in asked.query {
+    parameter is "key" | "ttl" or parameter.starts_with("key=") or parameter.starts_with("ttl=")
+  }
+}
+
+pub fn Request.machine_query(self) -> MachineQuery {
+  claim result.has_other_names == not has_only_known_names(self)
+
+  var query = MachineQuery {}
   for parameter in @query {
     (name, given) = parameter.cut('=')
-    if name != "ttl" { continue }
-    if lifetime is not none { fail :bad_lifetime }
-    lifetime = read_lifetime(given else fail :bad_lifetime) else fail :bad_lifetime
+    match name {
+      // The first key counts. A bare `key` gives none, and leaves that to a later one.
+      "key" => query.key = query.key else given
+      "ttl" if query.ttl is :absent and given is some(text) => query.ttl = :given(text)
+      "ttl" => query.ttl = :bad  // It's bare, or a second one.
+      else => query.has_other_names = true
+    }
   }
 
-  lifetime
+  query
+}
+
+// A write's lifetime. Ignoring its other parameters would turn a misspelled `ttl` into none at all.
+pub fn MachineQuery.lifetime(self) -> Lifetime? fails Refusal {
+  if @has_other_names { fail :unknown_parameter }
+  match @ttl {
+    :absent => none
+    :given(text) => read_lifetime(text) else fail :bad_lifetime
+    :bad => fail :bad_lifetime
+  }
 }
 
 fn read_lifetime(text: Str) -> Lifetime? { Lifetime.of(try read_seconds(text)) }

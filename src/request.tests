@@ -38,22 +38,40 @@ test "only a path of the right shape names a reading" {
   }.name() fails :not_found
 }
 
-fn lifetime_in(query: Str) -> Duration? {
-  Request { method: put, query: query.split('&').map(part => copy part) }.lifetime()
+fn write_with(query: Str) -> Request {
+  Request { method: put, query: query.split('&').map(part => copy part) }
 }
 
+fn key_in(query: Str) -> Text? { write_with(query).machine_query().key }
+
+test key_in {
+  "ttl=1&key=k"      => "k"
+  "key=a=b"          => "a=b"
+  "key=a&key=b"      => "a"
+  "key=&key=b"       => ""
+  "key&key=b"        => "b"
+  "key&keys=a&KEY=b" => none
+}
+
+fn lifetime_in(query: Str) -> Duration? { write_with(query).machine_query().lifetime() }
+
 test lifetime_in {
-  "key=k"                 => none
-  "key=k&ttl=1"           => 1s
-  "ttl=86400&key=k"       => 24h
-  "ttl=1.001"             => 1001ms
-  "ttl=1e3"               => 1000s
-  "key=ttl=5&ttls=5&TTL=" => none
+  "key=k"           => none
+  "key=k&ttl=1"     => 1s
+  "ttl=86400&key=k" => 24h
+  "ttl=1.001"       => 1001ms
+  "ttl=1e3"         => 1000s
+  "key=ttl=5"       => none
 }
 
 test "a lifetime that's bad or repeated is refused" {
   query = each("ttl=0", "ttl=-5", "ttl=", "ttl=9e15", "ttl=1e99", "ttl=5=5", "ttl=5&key=k&ttl")
   expect lifetime_in(query) fails :bad_lifetime
+}
+
+test "a misspelled lifetime is refused, and not taken for none" {
+  query = each("ttls=5", "TTL=", "key=ttl=5&ttls=5&TTL=", "ttl=0&x", "key=k&")
+  expect lifetime_in(query) fails :unknown_parameter
 }
 
 fn bytes_for(number: u32) -> List<u8> { OptionName.max_age.holding(number).value }
