@@ -2,12 +2,12 @@
 import addr { Addr }
 import net { Peer }
 import ./conditions { Conditions }
+import ./deadlines { Deadline, Deadlines }
 import ./machines { Machines }
 import ./message { Token }
 import ./message_ids { MessageIds, exchange_lifetime }
 import ./observer { AckTimeout, Carrier, Observer, Sent, has_id }
 import ./reading { Name, Value }
-import ./turns { Turn, Turns }
 
 pub const max_observers = 50_000
 pub const max_observers_per_host = 1000
@@ -70,7 +70,7 @@ pub type Roster {
   by_message: MessageIndex = Map(),
   count_by_host: Map<Addr?, Int> = Map(),
   pub readonly count_by_client: Map<Peer, Int> = Map(),
-  turns: Turns = Turns(),
+  turns: Deadlines = Deadlines(),
   short_until: Map<Peer, MonotonicTime> = Map(),
   shortages: ProofOnly<List<Shortage>> = proof_only([]),
 }
@@ -112,7 +112,7 @@ pub type Roster {
 
 spec fn Roster.deadline_of(self, id: ObserverId) -> MonotonicTime? {
   opaque
-  @turns.deadline_at(try @entries.position(id))
+  @turns.time_of(try @entries.position(id))
 }
 
 spec fn Roster.keeps_deadlines_but(self, id: ObserverId, earlier: Roster) -> Bool {
@@ -319,29 +319,29 @@ pub fn Roster.remove(edit self, id: ObserverId) -> ignorable Observer? {
   entry.observer
 }
 
-fn Roster.set_turn(edit self, id: ObserverId, turn: Turn) {
+fn Roster.set_turn(edit self, id: ObserverId, turn: Deadline) {
   proved require @entries.has(id)
-  claim @deadline_of(id) == turn.deadline and @keeps_deadlines_but(id, old self)
+  claim @deadline_of(id) == turn.at and @keeps_deadlines_but(id, old self)
 
   @turns.set(@entries.position(id) else never, turn)
 }
 
-fn on_time(waiting: Observer, current: Value) -> Turn {
+fn on_time(waiting: Observer, current: Value) -> Deadline {
   due = waiting.due_at(current)
-  Turn { deadline: due, due }
+  Deadline { at: due, due }
 }
 
 // A change doesn't put an observer ahead of those that are already waiting for its client's ids.
-fn turn_of(waiting: Observer, current: Value, short_until: MonotonicTime?) -> Turn {
+fn turn_of(waiting: Observer, current: Value, short_until: MonotonicTime?) -> Deadline {
   due = waiting.due_at(current)
   if short_until is some(until) and not waiting.is_being_checked() {
-    Turn { deadline: max(due, until), due }
+    Deadline { at: max(due, until), due }
   } else {
-    Turn { deadline: due, due }
+    Deadline { at: due, due }
   }
 }
 
-fn Roster.turn_at(self, at: Int, current: Value) -> Turn {
+fn Roster.turn_at(self, at: Int, current: Value) -> Deadline {
   proved require 0 <= at < @entries.size
 
   turn_of(@entries.value_at(at).observer, current, @short_until.get(@entries.key_at(at).client))
@@ -352,7 +352,7 @@ pub fn Roster.reading_changed(edit self, name: Name, current: Value) {
   claim every id, entry in @entries {
     @deadline_of(id)
       == if entry.name == name {
-        turn_of(entry.observer, current, @short_until.get(id.client)).deadline
+        turn_of(entry.observer, current, @short_until.get(id.client)).at
       } else {
         (old self).deadline_of(id)
       }
@@ -369,9 +369,7 @@ pub fn Roster.reading_changed(edit self, name: Name, current: Value) {
   }
 
   @turns.set_all(turns)
-  prove every at in positions {
-    @turns.deadline_at(at) == (old self).turn_at(at, current).deadline
-  }
+  prove every at in positions { @turns.time_of(at) == (old self).turn_at(at, current).at }
 }
 
 pub fn Roster.acknowledge(
@@ -514,7 +512,7 @@ pub fn Roster.wake_next(
     // A check can't wait, since by then its own id could have gone to another notice.
     if not entry.observer.is_being_checked() {
       prove entry.observer.due_at(current) <= now <= exhausted.until
-      @set_turn(id, Turn { deadline: exhausted.until, due: entry.observer.due_at(current) })
+      @set_turn(id, Deadline { at: exhausted.until, due: entry.observer.due_at(current) })
       note_shortage(edit @short_until, id.client, exhausted.until, now)
       @shortages = proof_only(@shortages + [Shortage { client: id.client, until: exhausted.until }])
       return none
