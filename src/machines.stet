@@ -1,16 +1,16 @@
 // The machines, the latest value of each of their readings, and when it lapses.
 import server/auth
 import server/config { Tokens }
+import ./lapses { Lapses }
 import ./reading { Name, Value, offline }
 import ./request { Refusal, Success }
-import ./timers { Timers }
 
 pub const max_readings_per_machine = 1000
 
 pub type Machines {
   keys: Tokens,
   readings: Map<Text, Map<Text, Value>> = Map(),
-  lapses: Timers<Name> = Timers(),
+  lapses: Lapses = Lapses(),
 }
   claim every name: Name {
     @lapses.deadline_of(name) is none or @value(name) is not none
