@@ -122,9 +122,9 @@ spec fn Roster.keeps_deadlines_but(self, id: ObserverId, earlier: Roster) -> Boo
 }
 
 // Every observer has a timer at its due time, or else at the end of its client's shortage of ids.
-pub spec fn Roster.is_on_schedule(self, readings: Machines) -> Bool {
+pub spec fn Roster.is_on_schedule(self, machines: Machines) -> Bool {
   every id, entry in @entries {
-    current = readings.shown(entry.name)
+    current = machines.shown(entry.name)
     @deadline_of(id) is some(deadline)
       and if deadline > entry.observer.due_at(current) and not entry.observer.is_being_checked() {
         @shortages.has(Shortage { client: id.client, until: deadline })
@@ -374,13 +374,13 @@ pub fn Roster.reading_changed(edit self, name: Name, current: Value) {
 
 pub fn Roster.acknowledge(
   edit self,
-  readings: Machines,
+  machines: Machines,
   client: Peer,
   message_id: u16,
   now: MonotonicTime,
 ) {
-  proved require @is_on_schedule(readings)
-  claim @is_on_schedule(readings)
+  proved require @is_on_schedule(machines)
+  claim @is_on_schedule(machines)
   claim if (old self).addressee(client, message_id) is some(id) {
     @entry(id) is some(entry)
       and (old self).entry(id) is some(was)
@@ -398,7 +398,7 @@ pub fn Roster.acknowledge(
   id = @by_message.get((client, message_id)) else return
   edit entry = @entries.get(id) else never
   entry.observer.acknowledge(message_id, now)
-  @set_turn(id, on_time(entry.observer, readings.shown(entry.name)))
+  @set_turn(id, on_time(entry.observer, machines.shown(entry.name)))
 }
 
 // A client resets a notice to say that it's no longer interested.
@@ -413,10 +413,8 @@ pub fn Roster.reset(edit self, client: Peer, message_id: u16, now: MonotonicTime
     (old self).addressee(client, message_id) == id or @entry(id) == (old self).entry(id)
   }
 
-  // An id may be reused after 247 s, and a check's first can be 45 s older than its last notice.
-  claim every id, was in old @entries {
-    if now - was.observer.last.sent_at >= 247s - 45s { @entry(id) == was }
-  }
+  // A reset that doesn't end an observation leaves it as it was.
+  claim every id: ObserverId { @has_kept_or_ended(id, old self) }
 
   id = @by_message.get((client, message_id)) else return
   entry = @entries.get(id) else never
@@ -442,12 +440,12 @@ pub spec fn Roster.has_had_turn(
   self,
   id: ObserverId,
   earlier: Roster,
-  readings: Machines,
+  machines: Machines,
   now: MonotonicTime,
 ) -> Bool {
   was = earlier.entry(id) else return false
   entry = @entry(id) else return false
-  current = readings.shown(was.name)
+  current = machines.shown(was.name)
   last = entry.observer.last
   is_new = was.observer.is_owed_notice(current, now)
     and last.value == current
@@ -479,12 +477,12 @@ pub spec fn Roster.has_forgotten_or_put_off(self, earlier: Roster) -> Bool {
 // Gives a turn to the observer that has been due for longest, if any is due.
 pub fn Roster.wake_next(
   edit self,
-  readings: Machines,
+  machines: Machines,
   edit ids: MessageIds,
   now: MonotonicTime,
 ) -> Delivery? {
-  proved require @is_on_schedule(readings)
-  claim @is_on_schedule(readings)
+  proved require @is_on_schedule(machines)
+  claim @is_on_schedule(machines)
   claim @shortages == old @shortages
     or any MessageIds.next_for(client: asker) failed exhausted {
       @shortages == old @shortages + [Shortage { client: asker, until: exhausted.until }]
@@ -494,7 +492,7 @@ pub fn Roster.wake_next(
     @entry(sent.to)?.observer == sent.observer and @is_last_notice(sent.to, sent.message_id)
   }
 
-  claim if result is some(sent) { @has_had_turn(sent.to, old self, readings, now) }
+  claim if result is some(sent) { @has_had_turn(sent.to, old self, machines, now) }
 
   // A turn that's due is never wasted, and nothing changes if none is.
   claim if (old self).next_deadline() is some(deadline) and deadline <= now {
@@ -507,7 +505,7 @@ pub fn Roster.wake_next(
 
   id = try @first_due(now)
   edit entry = @entries.get(id) else never
-  current = readings.shown(entry.name)
+  current = machines.shown(entry.name)
   fresh_id = some(ids.next_for(id.client, now, @count_by_client)) catch exhausted {
     // A check can't wait, since by then its own id could have gone to another notice.
     if not entry.observer.is_being_checked() {
@@ -527,7 +525,7 @@ pub fn Roster.wake_next(
   woken = copy entry.observer
   @set_turn(id, on_time(woken, current))
   prove @keeps_deadlines_but(id, old self) and @differs_only_in(id, old self)
-  prove @is_on_schedule(readings)
+  prove @is_on_schedule(machines)
   prove every key, owner in old @by_message {
     if @is_answered_by(id, key.0, key.1) {
       @by_message.get(key) == id
