@@ -8,6 +8,7 @@ import ./message { Token }
 import ./message_ids { MessageIds, exchange_lifetime }
 import ./observer { AckTimeout, Carrier, Observer, Sent, has_id }
 import ./reading { Name, Value }
+import ./shortages { Shortage, Shortages }
 
 pub const max_observers = 50_000
 pub const max_observers_per_host = 1000
@@ -44,25 +45,7 @@ fn unindex_messages(edit index: MessageIndex, id: ObserverId, messages: [Sent]) 
   }
 }
 
-// A client had used up its message ids, and had to wait for more.
-data Shortage { client: Peer, until: MonotonicTime }
-
-// A shortage is kept for a second after it ends, while those who waited have their turns.
-fn note_shortage(
-  edit short_until: Map<Peer, MonotonicTime>,
-  client: Peer,
-  until: MonotonicTime,
-  now: MonotonicTime,
-) {
-  claim every other, end in short_until {
-    if other == client { end == until } else { (old short_until).get(other) == end }
-  }
-
-  if not short_until.has(client) { short_until.retain((_, end) => now < end + 1s) }
-  short_until[client] = until
-}
-
-// `short_until` has the end of each recent shortage. The other maps and `turns` index `entries`.
+// The other maps and `turns` index `entries`.
 // `by_reading` and `turns` go by position in it, so that a write needn't look up each observer.
 pub type Roster {
   entries: Map<ObserverId, Entry> = Map(),
@@ -71,8 +54,7 @@ pub type Roster {
   count_by_host: Map<Addr?, Int> = Map(),
   pub readonly count_by_client: Map<Peer, Int> = Map(),
   turns: Deadlines = Deadlines(),
-  short_until: Map<Peer, MonotonicTime> = Map(),
-  shortages: ProofOnly<List<Shortage>> = proof_only([]),
+  shortages: Shortages = Shortages(),
 }
   // The indexes agree with `entries`.
   claim every name: Name {
@@ -107,8 +89,7 @@ pub type Roster {
       }
     }
   }
-  claim every client, until in @short_until { @shortages.has(Shortage { client, until }) }
-  claim every method except [wake_next] { @shortages == old @shortages }
+  claim every method except [wake_next] { @shortages.history == old @shortages.history }
 
 spec fn Roster.deadline_of(self, id: ObserverId) -> MonotonicTime? {
   opaque
@@ -127,7 +108,7 @@ pub spec fn Roster.is_on_schedule(self, machines: Machines) -> Bool {
     current = machines.shown(entry.name)
     @deadline_of(id) is some(deadline)
       and if deadline > entry.observer.due_at(current) and not entry.observer.is_being_checked() {
-        @shortages.has(Shortage { client: id.client, until: deadline })
+        @shortages.history.has(Shortage { client: id.client, until: deadline })
       } else {
         deadline == entry.observer.due_at(current)
       }
@@ -135,13 +116,13 @@ pub spec fn Roster.is_on_schedule(self, machines: Machines) -> Bool {
 }
 
 pub spec fn Roster.is_short_of_ids(self, client: Peer, now: MonotonicTime) -> Bool {
-  any shortage in @shortages { shortage.client == client and now < shortage.until }
+  any shortage in @shortages.history { shortage.client == client and now < shortage.until }
 }
 
 pub spec fn Roster.entry(self, id: ObserverId) -> Entry? { @entries.get(id) }
 
 pub spec fn Roster.has_same_observers(self, earlier: Roster) -> Bool {
-  identical(@entries, earlier.entries) and @shortages == earlier.shortages
+  identical(@entries, earlier.entries) and @shortages.history == earlier.shortages.history
 }
 
 pub spec fn Roster.differs_only_for(self, client: Peer, earlier: Roster) -> Bool {
@@ -344,7 +325,7 @@ fn turn_of(waiting: Observer, current: Value, short_until: MonotonicTime?) -> De
 fn Roster.turn_at(self, at: Int, current: Value) -> Deadline {
   proved require 0 <= at < @entries.size
 
-  turn_of(@entries.value_at(at).observer, current, @short_until.get(@entries.key_at(at).client))
+  turn_of(@entries.value_at(at).observer, current, @shortages.end_for(@entries.key_at(at).client))
 }
 
 pub fn Roster.reading_changed(edit self, name: Name, current: Value) {
@@ -352,7 +333,7 @@ pub fn Roster.reading_changed(edit self, name: Name, current: Value) {
   claim every id, entry in @entries {
     @deadline_of(id)
       == if entry.name == name {
-        turn_of(entry.observer, current, @short_until.get(id.client)).at
+        turn_of(entry.observer, current, @shortages.end_for(id.client)).at
       } else {
         (old self).deadline_of(id)
       }
@@ -471,7 +452,7 @@ pub spec fn Roster.spares_all_but(
 }
 
 pub spec fn Roster.has_forgotten_or_put_off(self, earlier: Roster) -> Bool {
-  @entries.size < earlier.entries.size or @shortages.size > earlier.shortages.size
+  @entries.size < earlier.entries.size or @shortages.history.size > earlier.shortages.history.size
 }
 
 // Gives a turn to the observer that has been due for longest, if any is due.
@@ -483,9 +464,10 @@ pub fn Roster.wake_next(
 ) -> Delivery? {
   proved require @is_on_schedule(machines)
   claim @is_on_schedule(machines)
-  claim @shortages == old @shortages
+  claim @shortages.history == old @shortages.history
     or any MessageIds.next_for(client: asker) failed exhausted {
-      @shortages == old @shortages + [Shortage { client: asker, until: exhausted.until }]
+      @shortages.history
+        == old @shortages.history + [Shortage { client: asker, until: exhausted.until }]
     }
 
   claim if result is some(sent) {
@@ -511,8 +493,7 @@ pub fn Roster.wake_next(
     if not entry.observer.is_being_checked() {
       prove entry.observer.due_at(current) <= now <= exhausted.until
       @set_turn(id, Deadline { at: exhausted.until, due: entry.observer.due_at(current) })
-      note_shortage(edit @short_until, id.client, exhausted.until, now)
-      @shortages = proof_only(@shortages + [Shortage { client: id.client, until: exhausted.until }])
+      @shortages.note(id.client, exhausted.until, now)
       return none
     }
 
