@@ -3,6 +3,7 @@ import net { Peer }
 import server/auth
 import server/config { Tokens }
 import ./conditions { Conditions }
+import ./lineup { ObserverId }
 import ./machines { Held, Machines }
 import ./message { Kind, Message, Option }
 import ./message_ids { MessageIds }
@@ -10,7 +11,7 @@ import ./observer { Observer }
 import ./reading { Name, Value, offline }
 import ./replies { Arrival, Fingerprint, Outcome, Replies }
 import ./request { OptionName, Refusal, Request, Response, Success, has_only_known_names }
-import ./roster { ObserverId, Roster }
+import ./roster { Roster }
 
 // The values of the Observe option in a request.
 const register = 0

@@ -2,9 +2,8 @@
 import addr { Addr }
 import net { Peer }
 import ./conditions { Conditions }
-import ./deadlines { Deadline, Deadlines }
+import ./lineup { Entry, Lineup, ObserverId, turn_of }
 import ./machines { Machines }
-import ./message { Token }
 import ./message_ids { MessageIds, exchange_lifetime }
 import ./observer { AckTimeout, Carrier, Observer, Sent, has_id }
 import ./reading { Name, Value }
@@ -15,11 +14,6 @@ pub const max_observers_per_host = 1000
 
 // Any later, a reset may be for another message that has since been given the notice's id.
 const reset_window = 3m
-
-// A client tells its observations apart only by their tokens, so it has one for each token.
-pub data ObserverId { client: Peer, token: Token }
-
-pub data Entry { name: Name, observer: Observer }
 
 // An acknowledgment or a reset has no token, only the id of the message that it answers.
 type MessageIndex = Map<(Peer, u16), ObserverId>
@@ -45,39 +39,29 @@ fn unindex_messages(edit index: MessageIndex, id: ObserverId, messages: [Sent]) 
   }
 }
 
-// The other maps and `turns` index `entries`.
-// `by_reading` and `turns` go by position in it, so that a write needn't look up each observer.
+// The maps index the observers in `lineup`.
 pub type Roster {
-  entries: Map<ObserverId, Entry> = Map(),
-  by_reading: Map<Name, Set<Int>> = Map(),
+  lineup: Lineup = Lineup(),
   by_message: MessageIndex = Map(),
   count_by_host: Map<Addr?, Int> = Map(),
   pub readonly count_by_client: Map<Peer, Int> = Map(),
-  turns: Deadlines = Deadlines(),
   shortages: Shortages = Shortages(),
 }
-  // The indexes agree with `entries`.
-  claim every name: Name {
-    every at: Int {
-      (@by_reading.get(name) is some(positions) and positions.has(at))
-        == (0 <= at < @entries.size and @entries.value_at(at).name == name)
-    }
-  }
+  // The indexes agree with `lineup`.
   claim every key, id in @by_message {
     key.0 == id.client
-      and @entries.get(id) is some(entry)
+      and @lineup.entries.get(id) is some(entry)
       and has_id(entry.observer.messages, key.1)
   }
   claim every host: Addr? {
-    (@count_by_host.get(host) else 0) == count_from(host, @entries)
+    (@count_by_host.get(host) else 0) == count_from(host, @lineup.entries)
   }
   claim every client: Peer {
     (@count_by_client.get(client) else 0)
-      == @entries.entry_list().count(pair => pair.key.client == client)
+      == @lineup.entries.entry_list().count(pair => pair.key.client == client)
   }
   claim every _, count in @count_by_client { 1 <= count }
-  claim @turns.size() == @entries.size
-  claim @entries.size <= 50_000 and every _, count in @count_by_host { 1 <= count <= 1000 }
+  claim @lineup.entries.size <= 50_000 and every _, count in @count_by_host { 1 <= count <= 1000 }
   // A message's id leads to its observer for as long as it can be answered, unless another of the
   // client's observers has the same id.
   claim every method {
@@ -91,22 +75,11 @@ pub type Roster {
   }
   claim every method except [wake_next] { @shortages.history == old @shortages.history }
 
-spec fn Roster.deadline_of(self, id: ObserverId) -> MonotonicTime? {
-  opaque
-  @turns.time_of(try @entries.position(id))
-}
-
-spec fn Roster.keeps_deadlines_but(self, id: ObserverId, earlier: Roster) -> Bool {
-  every other: ObserverId {
-    other == id or @deadline_of(other) == earlier.deadline_of(other)
-  }
-}
-
 // Every observer has a timer at its due time, or else at the end of its client's shortage of ids.
 pub spec fn Roster.is_on_schedule(self, machines: Machines) -> Bool {
-  every id, entry in @entries {
+  every id, entry in @lineup.entries {
     current = machines.shown(entry.name)
-    @deadline_of(id) is some(deadline)
+    @lineup.deadline_of(id) is some(deadline)
       and if deadline > entry.observer.due_at(current) and not entry.observer.is_being_checked() {
         @shortages.history.has(Shortage { client: id.client, until: deadline })
       } else {
@@ -119,10 +92,11 @@ pub spec fn Roster.is_short_of_ids(self, client: Peer, now: MonotonicTime) -> Bo
   any shortage in @shortages.history { shortage.client == client and now < shortage.until }
 }
 
-pub spec fn Roster.entry(self, id: ObserverId) -> Entry? { @entries.get(id) }
+pub spec fn Roster.entry(self, id: ObserverId) -> Entry? { @lineup.entries.get(id) }
 
 pub spec fn Roster.has_same_observers(self, earlier: Roster) -> Bool {
-  identical(@entries, earlier.entries) and @shortages.history == earlier.shortages.history
+  identical(@lineup.entries, earlier.lineup.entries)
+    and @shortages.history == earlier.shortages.history
 }
 
 pub spec fn Roster.differs_only_for(self, client: Peer, earlier: Roster) -> Bool {
@@ -174,12 +148,12 @@ fn host_of(id: ObserverId) -> Addr? { id.client.endpoint()?.address }
 
 // Returns none if it's observing some other reading.
 pub fn Roster.observer_of(self, id: ObserverId, name: Name) -> Observer? {
-  entry = try @entries.get(id)
+  entry = try @lineup.entries.get(id)
   if entry.name == name { entry.observer } else { none }
 }
 
 pub fn Roster.is_being_checked(self, id: ObserverId) -> Bool {
-  @entries.get(id) is some(entry) and entry.observer.is_being_checked()
+  @lineup.entries.get(id) is some(entry) and entry.observer.is_being_checked()
 }
 
 // Unless it's in an acknowledgment, the response to a registration can be answered, and is a check
@@ -213,13 +187,13 @@ pub fn Roster.register(
   now: MonotonicTime,
 ) -> Observer? {
   claim if result is some(added) {
-    @entries.get(id) == Entry { name, observer: added } and added.last.value == current
+    @lineup.entries.get(id) == Entry { name, observer: added } and added.last.value == current
   } else {
-    not @entries.has(id)
+    not @lineup.entries.has(id)
   }
 
   claim every other: ObserverId {
-    other == id or @entries.get(other) == (old @entries).get(other)
+    other == id or @lineup.entries.get(other) == (old @lineup.entries).get(other)
   }
 
   // The observer starts afresh, with what it has just asked for.
@@ -232,19 +206,20 @@ pub fn Roster.register(
   }
 
   // Registering again neither adds an observer nor drops one. A new one is refused just at a quota.
-  claim if (old @entries).has(id) {
-    result is not none and @entries.size == (old @entries).size
+  claim if (old @lineup.entries).has(id) {
+    result is not none and @lineup.entries.size == (old @lineup.entries).size
   } else {
     (result is none)
-      == (old @entries.size == 50_000 or count_from(host_of(id), old @entries) == 1000)
+      == (old @lineup.entries.size == 50_000
+        or count_from(host_of(id), old @lineup.entries) == 1000)
   }
 
-  claim if result is some(added) { @deadline_of(id) == added.due_at(current) }
-  claim @keeps_deadlines_but(id, old self)
+  claim if result is some(added) { @lineup.deadline_of(id) == added.due_at(current) }
+  claim @lineup.keeps_deadlines_but(id, old @lineup)
 
   replaced = @remove(id)
   host_count = @count_by_host.get(host_of(id)) else 0
-  if @entries.size >= max_observers or host_count >= max_observers_per_host { return none }
+  if @lineup.entries.size >= max_observers or host_count >= max_observers_per_host { return none }
 
   // A replacement ends any check, and nothing else would make up for a lost response.
   carrier: Carrier = match response_id {
@@ -255,102 +230,43 @@ pub fn Roster.register(
 
   added = Observer(conditions, current, now, replaced?.last.stamp, carrier)
   index_messages(edit @by_message, id, added.messages)
-  @by_reading.get_or_insert(name, Set()).add(@entries.size)
-  @entries[id] = Entry { name, observer: added }
+  @lineup.add(id, Entry { name, observer: added }, turn_of(added, current, none))
   @count_by_host[host_of(id)] = host_count + 1
   @count_by_client.increment(id.client)
-  @turns.push(on_time(added, current))
   added
 }
 
 pub fn Roster.remove(edit self, id: ObserverId) -> ignorable Observer? {
   claim result == (old self).entry(id)?.observer
   claim if result is none {
-    identical(@entries, old @entries)
+    identical(@lineup.entries, old @lineup.entries)
   } else {
-    @entries.size == old @entries.size - 1
+    @lineup.entries.size == old @lineup.entries.size - 1
   }
 
   claim every other: ObserverId {
     @entry(other) == if other == id { none } else { (old self).entry(other) }
   }
 
-  claim @keeps_deadlines_but(id, old self)
+  claim @lineup.keeps_deadlines_but(id, old @lineup)
 
-  gap = try @entries.position(id)
-  entry = @entries.swap_remove(id) else never
-  @turns.swap_remove(gap)
+  entry = try @lineup.remove(id)
   unindex_messages(edit @by_message, id, entry.observer.messages)
-
-  edit same_reading = @by_reading.get(entry.name) else never
-  same_reading.swap_remove(gap)
-  if same_reading.is_empty() { @by_reading.swap_remove(entry.name) }
-
-  // The last entry has moved into the gap.
-  if gap < @entries.size {
-    edit moved = @by_reading.get(@entries.value_at(gap).name) else never
-    moved.swap_remove(@entries.size)
-    moved.add(gap)
-  }
-
-  edit host_count = @count_by_host.get(host_of(id)) else never
-  if host_count > 1 { host_count -= 1 } else { @count_by_host.swap_remove(host_of(id)) }
-  edit client_count = @count_by_client.get(id.client) else never
-  if client_count > 1 { client_count -= 1 } else { @count_by_client.swap_remove(id.client) }
+  lower_count(edit @count_by_host, host_of(id))
+  lower_count(edit @count_by_client, id.client)
   entry.observer
 }
 
-fn Roster.set_turn(edit self, id: ObserverId, turn: Deadline) {
-  proved require @entries.has(id)
-  claim @deadline_of(id) == turn.at and @keeps_deadlines_but(id, old self)
+// A count of 0 isn't kept.
+fn lower_count<K: Key>(edit counts: Map<K, Int>, key: K) {
+  proved require counts.has(key)
 
-  @turns.set(@entries.position(id) else never, turn)
-}
-
-fn on_time(waiting: Observer, current: Value) -> Deadline {
-  due = waiting.due_at(current)
-  Deadline { at: due, due }
-}
-
-// A change doesn't put an observer ahead of those that are already waiting for its client's ids.
-fn turn_of(waiting: Observer, current: Value, short_until: MonotonicTime?) -> Deadline {
-  due = waiting.due_at(current)
-  if short_until is some(until) and not waiting.is_being_checked() {
-    Deadline { at: max(due, until), due }
-  } else {
-    Deadline { at: due, due }
-  }
-}
-
-fn Roster.turn_at(self, at: Int, current: Value) -> Deadline {
-  proved require 0 <= at < @entries.size
-
-  turn_of(@entries.value_at(at).observer, current, @shortages.end_for(@entries.key_at(at).client))
+  edit count = counts.get(key) else never
+  if count > 1 { count -= 1 } else { counts.swap_remove(key) }
 }
 
 pub fn Roster.reading_changed(edit self, name: Name, current: Value) {
-  claim identical(@entries, old @entries)
-  claim every id, entry in @entries {
-    @deadline_of(id)
-      == if entry.name == name {
-        turn_of(entry.observer, current, @shortages.end_for(id.client)).at
-      } else {
-        (old self).deadline_of(id)
-      }
-  }
-
-  positions = @by_reading.get(name) else return
-  turns = positions.map(at => (at, @turn_at(at, current)))
-  prove every pair in turns {
-    positions.has(pair.0) and pair.1 == @turn_at(pair.0, current)
-  }
-
-  prove every at in positions {
-    any pair in turns { pair.0 == at }
-  }
-
-  @turns.set_all(turns)
-  prove every at in positions { @turns.time_of(at) == (old self).turn_at(at, current).at }
+  @lineup.set_turns_for(name, current, @shortages)
 }
 
 pub fn Roster.acknowledge(
@@ -369,7 +285,7 @@ pub fn Roster.acknowledge(
   }
 
   claim every id: ObserverId { @keeps_terms_of(id, old self) }
-  claim @entries.size == old @entries.size
+  claim @lineup.entries.size == old @lineup.entries.size
 
   // An answer keeps nobody else alive.
   claim every id: ObserverId {
@@ -377,9 +293,9 @@ pub fn Roster.acknowledge(
   }
 
   id = @by_message.get((client, message_id)) else return
-  edit entry = @entries.get(id) else never
+  edit entry = @lineup.entry(id) else never
   entry.observer.acknowledge(message_id, now)
-  @set_turn(id, on_time(entry.observer, machines.shown(entry.name)))
+  @lineup.set_turn(id, turn_of(entry.observer, machines.shown(entry.name), none))
 }
 
 // A client resets a notice to say that it's no longer interested.
@@ -398,20 +314,13 @@ pub fn Roster.reset(edit self, client: Peer, message_id: u16, now: MonotonicTime
   claim every id: ObserverId { @has_kept_or_ended(id, old self) }
 
   id = @by_message.get((client, message_id)) else return
-  entry = @entries.get(id) else never
+  entry = @lineup.entries.get(id) else never
   still_has_id =
     entry.observer.messages.any(sent => sent.id == message_id and now - sent.at < exchange_lifetime)
   if still_has_id and now - entry.observer.last.sent_at < reset_window { @remove(id) }
 }
 
-pub fn Roster.next_deadline(self) -> MonotonicTime? { @turns.next_deadline() }
-
-fn Roster.first_due(self, now: MonotonicTime) -> ObserverId? {
-  claim (result is not none) == (@next_deadline() is some(next) and next <= now)
-  claim if result is some(id) { @entries.has(id) and @deadline_of(id) == @next_deadline() }
-
-  @entries.key_at(try @turns.first_due(now))
-}
+pub fn Roster.next_deadline(self) -> MonotonicTime? { @lineup.next_deadline() }
 
 // The observer's last notice, which has to be sent.
 pub data Delivery { to: ObserverId, observer: Observer, message_id: u16 }
@@ -446,13 +355,14 @@ pub spec fn Roster.spares_all_but(
   earlier: Roster,
   now: MonotonicTime,
 ) -> Bool {
-  every id, was in earlier.entries {
+  every id, was in earlier.lineup.entries {
     notified == id or @entry(id) == was or (@entry(id) is none and was.observer.has_run_out(now))
   }
 }
 
 pub spec fn Roster.has_forgotten_or_put_off(self, earlier: Roster) -> Bool {
-  @entries.size < earlier.entries.size or @shortages.history.size > earlier.shortages.history.size
+  @lineup.entries.size < earlier.lineup.entries.size
+    or @shortages.history.size > earlier.shortages.history.size
 }
 
 // Gives a turn to the observer that has been due for longest, if any is due.
@@ -485,14 +395,14 @@ pub fn Roster.wake_next(
 
   claim @spares_all_but(result?.to, old self, now)
 
-  id = try @first_due(now)
-  edit entry = @entries.get(id) else never
+  id = try @lineup.first_due(now)
+  edit entry = @lineup.entry(id) else never
   current = machines.shown(entry.name)
   fresh_id = some(ids.next_for(id.client, now, @count_by_client)) catch exhausted {
     // A check can't wait, since by then its own id could have gone to another notice.
     if not entry.observer.is_being_checked() {
       prove entry.observer.due_at(current) <= now <= exhausted.until
-      @set_turn(id, Deadline { at: exhausted.until, due: entry.observer.due_at(current) })
+      @lineup.set_turn(id, turn_of(entry.observer, current, exhausted.until))
       @shortages.note(id.client, exhausted.until, now)
       return none
     }
@@ -504,8 +414,8 @@ pub fn Roster.wake_next(
   action = entry.observer.wake(current, now, fresh_id, random_ack_timeout())
   index_messages(edit @by_message, id, entry.observer.messages)
   woken = copy entry.observer
-  @set_turn(id, on_time(woken, current))
-  prove @keeps_deadlines_but(id, old self) and @differs_only_in(id, old self)
+  @lineup.set_turn(id, turn_of(woken, current, none))
+  prove @lineup.keeps_deadlines_but(id, old @lineup) and @differs_only_in(id, old self)
   prove @is_on_schedule(machines)
   prove every key, owner in old @by_message {
     if @is_answered_by(id, key.0, key.1) {
@@ -525,8 +435,9 @@ pub fn Roster.wake_next(
     :forget => {
       spec before = self
       @remove(id)
-      prove every other, kept in @entries {
-        before.entry(other) == kept and @deadline_of(other) == before.deadline_of(other)
+      prove every other, kept in @lineup.entries {
+        before.entry(other) == kept
+          and @lineup.deadline_of(other) == before.lineup.deadline_of(other)
       }
 
       none

@@ -26,7 +26,7 @@ test "a full roster keeps those that it has, and an emptied one keeps nothing" {
   expect not roster.admits(gadget(200, 0)) and roster.admits(everyone[0])
 
   for id in everyone { expect roster.remove(id) is not none }
-  expect roster.by_reading.is_empty() and roster.count_by_host.is_empty()
+  expect not lineup.indexes_any_reading(roster.lineup) and roster.count_by_host.is_empty()
   expect roster.next_deadline() is none
 }
 
