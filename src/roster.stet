@@ -5,7 +5,7 @@ import ./conditions { Conditions }
 import ./lineup { Entry, Lineup, ObserverId, turn_of }
 import ./machines { Machines }
 import ./message_ids { MessageIds, exchange_lifetime }
-import ./observer { AckTimeout, Carrier, Observer, Sent, has_id }
+import ./observer { AckTimeout, Action, Carrier, Observer, Sent, has_id }
 import ./reading { Name, Value }
 import ./shortages { Shortage, Shortages }
 
@@ -73,7 +73,7 @@ pub type Roster {
       }
     }
   }
-  claim every method except [wake_next] { @shortages.history == old @shortages.history }
+  claim every method except [wake_next, put_off] { @shortages.history == old @shortages.history }
 
 // Every observer has a timer at its due time, or else at the end of its client's shortage of ids.
 pub spec fn Roster.is_on_schedule(self, machines: Machines) -> Bool {
@@ -396,36 +396,17 @@ pub fn Roster.wake_next(
   claim @spares_all_but(result?.to, old self, now)
 
   id = try @lineup.first_due(now)
-  edit entry = @lineup.entry(id) else never
-  current = machines.shown(entry.name)
   fresh_id = some(ids.next_for(id.client, now, @count_by_client)) catch exhausted {
     // A check can't wait, since by then its own id could have gone to another notice.
-    if not entry.observer.is_being_checked() {
-      prove entry.observer.due_at(current) <= now <= exhausted.until
-      @lineup.set_turn(id, turn_of(entry.observer, current, exhausted.until))
-      @shortages.note(id.client, exhausted.until, now)
+    if not @is_being_checked(id) {
+      @put_off(id, machines, exhausted.until, now)
       return none
     }
 
     none
   }
 
-  unindex_messages(edit @by_message, id, entry.observer.messages)
-  action = entry.observer.wake(current, now, fresh_id, random_ack_timeout())
-  index_messages(edit @by_message, id, entry.observer.messages)
-  woken = copy entry.observer
-  @lineup.set_turn(id, turn_of(woken, current, none))
-  prove @lineup.keeps_deadlines_but(id, old @lineup) and @differs_only_in(id, old self)
-  prove @is_on_schedule(machines)
-  prove every key, owner in old @by_message {
-    if @is_answered_by(id, key.0, key.1) {
-      @by_message.get(key) == id
-    } else {
-      owner == id or @by_message.get(key) == owner
-    }
-  }
-
-  prove if action is :forget { woken.messages == (old self).entry(id)?.observer.messages }
+  (action, woken) = @wake(id, machines, fresh_id, now)
   match action {
     :wait => none
     :notify | :repeat => {
@@ -433,16 +414,49 @@ pub fn Roster.wake_next(
       Delivery { to: id, observer: woken, message_id }
     }
     :forget => {
-      spec before = self
       @remove(id)
-      prove every other, kept in @lineup.entries {
-        before.entry(other) == kept
-          and @lineup.deadline_of(other) == before.lineup.deadline_of(other)
-      }
-
       none
     }
   }
+}
+
+// The observer's client has no ids until `until`, so its turn waits for that.
+fn Roster.put_off(
+  edit self,
+  id: ObserverId,
+  machines: Machines,
+  until: MonotonicTime,
+  now: MonotonicTime,
+) {
+  proved require @entry(id) is not none and @is_on_schedule(machines)
+  claim @is_on_schedule(machines)
+
+  entry = @lineup.entry(id) else never
+  turn = turn_of(entry.observer, machines.shown(entry.name), until)
+  @lineup.set_turn(id, turn)
+  @shortages.note(id.client, until, now)
+}
+
+// Wakes the observer, and brings its messages' ids and its next turn up to date.
+fn Roster.wake(
+  edit self,
+  id: ObserverId,
+  machines: Machines,
+  fresh_id: u16?,
+  now: MonotonicTime,
+) -> (Action, Observer) {
+  proved require @entry(id) is not none and (fresh_id is not none or @is_being_checked(id))
+  proved require @is_on_schedule(machines)
+  claim @is_on_schedule(machines) and @differs_only_in(id, old self)
+
+  edit entry = @lineup.entry(id) else never
+  current = machines.shown(entry.name)
+  unindex_messages(edit @by_message, id, entry.observer.messages)
+  action = entry.observer.wake(current, now, fresh_id, random_ack_timeout())
+  index_messages(edit @by_message, id, entry.observer.messages)
+  woken = copy entry.observer
+  @lineup.set_turn(id, turn_of(woken, current, none))
+  (action, woken)
 }
 
 // This spreads out the retries of checks that began together.
