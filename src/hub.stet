@@ -2,6 +2,7 @@
 import net { Peer }
 import server/auth
 import server/config { Tokens }
+import ./carrier { Carrier, random_ack_timeout }
 import ./conditions { Conditions }
 import ./lineup { ObserverId }
 import ./machines { Held, Machines }
@@ -265,30 +266,35 @@ pub fn Hub.receive(edit self, sender: Peer, bytes: [u8], now: MonotonicTime) -> 
     return @reply_to_copy(sender, received, earlier)
   }
 
-  // A confirmable request is answered in its acknowledgment, and any other needs a new id.
-  is_registration = request.observe_in(received) == register
-  var response_id: u16? = none
-  if received.kind is :non_confirmable {
-    response_id = some(@ids.next_for(sender, now, @roster.count_by_client)) catch _ { none }
-
+  asker = ObserverId { client: sender, token: received.token }
+  carrier = @carrier_for(sender, received, now)
+  if request.observe_in(received) == register {
     // A registration's response counts as a notice, so it can't take effect unanswered.
-    if response_id is none and is_registration { return none }
+    (outcome, reply) = @take_registration(asker, received, try carrier, now)
+    @replies.keep(fingerprint, outcome, now)
+    return reply
   }
 
-  asker = ObserverId { client: sender, token: received.token }
-  (outcome, response) = @carry_out(asker, received, response_id, now)
+  (outcome, response) = @carry_out(asker, received, now)
   @replies.keep(fingerprint, outcome, now)
-  if received.kind is :confirmable { return acknowledgment(received, response) }
-  id = try response_id
-
-  // RFC 7252, section 5.4.1, has such a request rejected, and not answered.
-  if response.code == Refusal.bad_option.code { return Message { kind: :reset, id: received.id } }
-  is_check = is_registration and @roster.is_being_checked(asker)
-  response.in_message(if is_check { :confirmable } else { :non_confirmable }, id, received.token)
+  reply_to(received, try carrier, response)
 }
 
-fn acknowledgment(received: Message, take response: Response) -> Message {
-  response.in_message(:acknowledgment, received.id, received.token)
+// A confirmable request is answered in its acknowledgment, and any other needs a new id. Returns
+// none if its client has no id left.
+fn Hub.carrier_for(edit self, sender: Peer, received: Message, now: MonotonicTime) -> Carrier? {
+  if received.kind is :confirmable { return :acknowledgment(received.id) }
+  id = @ids.next_for(sender, now, @roster.count_by_client) catch _ { return none }
+  :non_confirmable(id)
+}
+
+fn reply_to(received: Message, carrier: Carrier, take response: Response) -> Message {
+  // RFC 7252, section 5.4.1, has such a request rejected, and not answered.
+  if received.kind is :non_confirmable and response.code == Refusal.bad_option.code {
+    return Message { kind: :reset, id: received.id }
+  }
+
+  carrier.carrying(response, received.token)
 }
 
 // A copy has no effect. But it may be from a gadget that has restarted, and will believe the reply.
@@ -310,7 +316,7 @@ fn Hub.reply_to_copy(self, sender: Peer, received: Message, earlier: Outcome) ->
     :refused(refusal) => refusal.response()
   }
 
-  acknowledgment(received, response)
+  reply_to(received, :acknowledgment(received.id), response)
 }
 
 fn Hub.read_again(self, asker: ObserverId, asked: Request) -> Response fails Refusal {
@@ -326,11 +332,11 @@ fn rejection(kind: Kind, id: u16) -> Message? {
   if kind is :confirmable { Message { kind: :reset, id } } else { none }
 }
 
+// Carries out any request but a registration.
 fn Hub.carry_out(
   edit self,
   asker: ObserverId,
   received: Message,
-  response_id: u16?,
   now: MonotonicTime,
 ) -> (Outcome, Response) {
   proved require @machines.is_up_to_date(now)
@@ -341,14 +347,7 @@ fn Hub.carry_out(
     identical(@machines, old @machines)
   }
 
-  claim @is_truthful(asker, result.1)
-  claim if has_observe(result.1.options) {
-    request.observe_in(received) == 0
-      and @roster.has_responded(asker, response_id, old @roster, now)
-  }
-
-  claim @roster.has_kept_or_ended(asker, old @roster)
-    or (request.observe_in(received) == 0 and has_observe(result.1.options))
+  claim not has_observe(result.1.options) and @roster.has_kept_or_ended(asker, old @roster)
   claim result.0 is :written(_)
     or (@machines.reads_like(old @machines) and result.1.code is not 0x41 | 0x42 | 0x44)
   claim if result.1.code is 0x41 | 0x44 {
@@ -357,42 +356,31 @@ fn Hub.carry_out(
 
   claim identical(@replies, old @replies) and @roster.differs_only_in(asker, old @roster)
 
-  response = @respond(asker, Request.read(received), response_id, now) catch refusal {
-    // A client takes an error for the end of that token's observation.
-    if request.observe_in(received) is some(hub.register | hub.deregister) { @roster.remove(asker) }
+  // A client takes even an error for the end of the observation that it canceled.
+  if request.observe_in(received) == deregister { @roster.remove(asker) }
+  response = @respond(Request.read(received), now) catch refusal {
     return (:refused(refusal), refusal.response())
   }
 
   (if received.code == request.get { :fetched } else { :written(response.code) }, response)
 }
 
-fn Hub.respond(
-  edit self,
-  asker: ObserverId,
-  asked: Request,
-  response_id: u16?,
-  now: MonotonicTime,
-) -> Response fails Refusal {
+fn Hub.respond(edit self, asked: Request, now: MonotonicTime) -> Response fails Refusal {
   proved require @machines.is_up_to_date(now)
   claim @holds_nothing_lapsed(now) and is_fair_change(asked, old @machines, @machines, now)
   claim (succeeds and asked.method is 3 | 4) or @machines.reads_like(old @machines)
-  claim if succeeds { @is_truthful(asker, result) and @is_current(asked, result) }
-  claim if succeeds and has_observe(result.options) {
-    asked.observe == 0 and @roster.has_responded(asker, response_id, old @roster, now)
+  claim if succeeds {
+    not has_observe(result.options) and @is_current(asked, result)
   }
 
   claim if succeeds and asked.method == 1 { result.code == 0x45 }
   claim if succeeds and result.code is 0x41 | 0x44 { has_only_known_names(asked) }
-  claim @roster.has_kept_or_ended(asker, old @roster)
-    or (asked.observe == 0 and succeeds and has_observe(result.options))
-  claim @roster.differs_only_in(asker, old @roster)
+  claim @roster.has_same_observers(old @roster)
 
   if asked.method == request.put { return @write(asked, now) }
   if asked.method == request.delete { return @sign_off(asked, now) }
   if asked.method != request.get { fail :bad_method }
-  if asked.observe == deregister { @roster.remove(asker) }
-  if asked.observe != register { return content(@read(asked), 0s) }
-  @observe(asker, asked, response_id, now)
+  content(@read(asked), 0s)
 }
 
 fn Hub.read(self, asked: Request) -> Value fails Refusal {
@@ -410,34 +398,67 @@ fn Hub.read(self, asked: Request) -> Value fails Refusal {
   @machines.shown(name)
 }
 
+fn Hub.take_registration(
+  edit self,
+  asker: ObserverId,
+  received: Message,
+  offered: Carrier,
+  now: MonotonicTime,
+) -> (Outcome, Message) {
+  proved require request.observe_in(received) == register and offered is not :check(..)
+  proved require asker.token == received.token
+  claim result.0 is not :written(_) and result.1.code is not 0x41 | 0x42 | 0x44
+  claim @is_current_reply(received, response_in(result.1))
+  claim @is_truthful_reply(asker.client, result.1)
+  claim @roster.differs_only_in(asker, old @roster)
+  claim if has_observe(result.1.options) {
+    result.1.token == asker.token
+      and @is_carried_rightly(asker, offered, result.1, old @roster, now)
+  } else {
+    @roster.entry(asker) is none
+  }
+
+  reply = @observe(asker, Request.read(received), offered, now) catch refusal {
+    // A client takes an error for the end of that token's observation.
+    @roster.remove(asker)
+    return (:refused(refusal), reply_to(received, offered, refusal.response()))
+  }
+
+  (:fetched, reply)
+}
+
+// The response goes in `offered`, unless that has to become a check.
 fn Hub.observe(
   edit self,
   asker: ObserverId,
   asked: Request,
-  response_id: u16?,
+  offered: Carrier,
   now: MonotonicTime,
-) -> Response fails Refusal {
-  proved require asked.observe == register
+) -> Message fails Refusal {
+  proved require asked.observe == register and offered is not :check(..)
 
   // The response is the observer's first notice, and follows the last of the one that it replaces.
   claim if succeeds and @roster.entry(asker) is some(entry) {
     entry.name == asked.name()
       and entry.observer.conditions == Conditions.read(asked.query)
       and entry.observer.last.value == @machines.shown(entry.name)
-      and @is_notice_for(entry.observer, result)
-  }
-
-  claim if succeeds { result.code == 0x45 and @is_current(asked, result) }
-  claim if succeeds {
-    has_observe(result.options) == (@roster.entry(asker) is not none)
-  }
-
-  claim if succeeds and has_observe(result.options) {
-    @roster.has_responded(asker, response_id, old @roster, now)
+      and @is_notice_for(entry.observer, response_in(result))
   }
 
   claim if succeeds and (old @roster).entry(asker) is some(was) {
     @roster.entry(asker) is some(entry) and entry.observer.last.follows(was.observer.last)
+  }
+
+  claim if succeeds {
+    result.code == 0x45 and result.token == asker.token and @is_current(asked, response_in(result))
+  }
+
+  claim if succeeds {
+    has_observe(result.options) == (@roster.entry(asker) is not none)
+  }
+
+  claim if succeeds {
+    @is_carried_rightly(asker, offered, result, old @roster, now)
   }
 
   claim @roster.differs_only_in(asker, old @roster)
@@ -449,11 +470,34 @@ fn Hub.observe(
   }
 
   current = @read(asked)
-  added =
-    @roster.register(asker, asked.name(), Conditions.read(asked.query), current, response_id, now)
+  wanted = Conditions.read(asked.query)
+
+  // A replacement ends any check, and nothing else would make up for a lost response.
+  carrier: Carrier = match offered {
+    :non_confirmable(id) if @roster.has(asker) => :check(id, random_ack_timeout())
+    else => offered
+  }
 
   // With no room, the client gets a plain response, as RFC 7641 asks in section 4.1.
-  @notice_for(added else return content(current, 0s))
+  added = @roster.register(asker, asked.name(), wanted, current, carrier, now)
+  response = if added is some(observing) { @notice_for(observing) } else { content(current, 0s) }
+  carrier.carrying(response, asker.token)
+}
+
+// Unless it's in an acknowledgment, the response to a registration is a check just if it replaces
+// an observation.
+spec fn Hub.is_carried_rightly(
+  self,
+  asker: ObserverId,
+  offered: Carrier,
+  reply: Message,
+  earlier: Roster,
+  now: MonotonicTime,
+) -> Bool {
+  is_check = offered is :non_confirmable(_) and earlier.entry(asker) is not none
+  reply.id == offered.id()
+    and reply.kind == (if is_check { Kind.confirmable } else { offered.kind() })
+    and (not has_observe(reply.options) or @roster.has_responded(asker, reply.kind, reply.id, now))
 }
 
 // The numbers are the RFCs': 2.05 is Content, option 6 is Observe and option 14 is Max-Age.

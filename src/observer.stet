@@ -1,4 +1,5 @@
 // One observer's schedule: when it's sent a notice, and what the notice holds.
+import ./carrier { AckTimeout, Carrier }
 import ./conditions { Conditions }
 import ./message_ids { exchange_lifetime }
 import ./reading { Value, is_change, is_change_of_state, is_crossing }
@@ -54,9 +55,8 @@ pub proof fn observe_numbers_rise(earlier: Notice, later: Notice, epoch: Monoton
 const notices_per_check = 10
 const check_interval = 1m
 
-// These are CoAP's defaults (RFC 7252, section 4.8). The timeout doubles with each attempt.
+// This is CoAP's default (RFC 7252, section 4.8). The timeout doubles with each attempt.
 const max_attempts = 5
-pub type AckTimeout = Duration where 2s <= it <= 3s
 
 // How long a late answer leaves for one to the latest notice, which may be close behind it.
 const resend_delay = 2s
@@ -103,26 +103,20 @@ pub type Observer {
     @messages.last() is some(latest) and latest.at == @last.sent_at and not latest.is_outdated
   }
 
-// What the response to a registration is sent in. An acknowledgment can't be answered.
-pub type Carrier =
-  | acknowledgment
-  | non_confirmable(id: u16)
-  | check(id: u16, ack_timeout: AckTimeout)
-
 // The response to a registration is the observer's first notice. `last_stamp` is from the
 // observer that this one replaces.
 pub fn Observer.new(
   conditions: Conditions,
   current: Value,
   now: MonotonicTime,
-  last_stamp: MonotonicTime? = none,
-  carrier: Carrier = :acknowledgment,
+  last_stamp: MonotonicTime?,
+  carrier: Carrier,
 ) -> Observer {
   claim result.conditions == conditions
     and result.last.value == current
     and result.last.sent_at == now
   claim match carrier {
-    :acknowledgment => result.contact is :registered and result.messages.is_empty()
+    :acknowledgment(_) => result.contact is :registered and result.messages.is_empty()
     :non_confirmable(id) =>
       result.contact is :registered and result.messages == [Sent { id, at: now }]
     :check(id, _) => result.has_begun_check(id, now)
@@ -130,7 +124,7 @@ pub fn Observer.new(
 
   last = notice_of(current, now, last_stamp)
   match carrier {
-    :acknowledgment => Observer { conditions, last }
+    :acknowledgment(_) => Observer { conditions, last }
     :non_confirmable(id) => Observer { conditions, last, messages: [Sent { id, at: now }] }
     :check(id, ack_timeout) => {
       contact = first_attempt(ack_timeout, now)

@@ -2,6 +2,11 @@ fn value(text: Str) -> Value {
   Value.read(text) catch _ { panic("not a value") }
 }
 
+// A new observer, whose registration was confirmable.
+fn registered(conditions: Conditions, current: Value, now: MonotonicTime) -> Observer {
+  Observer(conditions, current, now, none, :acknowledgment(0))
+}
+
 // Each word of `script` is the reading during one second, starting with the registration. The
 // result has the same form, with the value that was sent in each second, or else a dot. The
 // observer answers every check at once.
@@ -9,7 +14,7 @@ fn notices(query: Str, script: Str) -> Text {
   values = script.words().map(word => value(word))
   start = Clock.monotonic()
   asked = Conditions.read(query.words().map(word => copy word))
-  var observer = Observer(asked, values[0], start), sent: List<Text> = [values[0].text]
+  var observer = registered(asked, values[0], start), sent: List<Text> = [values[0].text]
   for second in 1..values.size {
     now = start + 1s * second
     action = observer.wake(values[second], now, 1, 2s)
@@ -54,18 +59,18 @@ test "a crossing waits for the quiet period, and is dropped if the value is back
 test "Observe numbers rise even within one tick, and wrap at 24 bits" {
   now = Clock.monotonic()
   epoch = now - 50us * 0xff_fffe
-  var observer = Observer(Conditions.read([]), value("1"), now)
+  var observer = registered(Conditions.read([]), value("1"), now)
   expect observer.last.observe_number(epoch) == 0xff_fffe
   expect observer.wake(value("2"), now, 1, 2s) is :notify
   expect observer.last.observe_number(epoch) == 0xff_ffff
 
-  renewed = Observer(observer.conditions, value("2"), now, observer.last.stamp)
+  renewed = Observer(observer.conditions, value("2"), now, observer.last.stamp, :acknowledgment(0))
   expect renewed.last.observe_number(epoch) == 0
 }
 
 test "of numbers, the first notice is a check, and so is every tenth, and any after a minute" {
   now = Clock.monotonic()
-  var observer = Observer(Conditions.read([]), value("0"), now), checks = List<Int>()
+  var observer = registered(Conditions.read([]), value("0"), now), checks = List<Int>()
   for n in 1..=25 {
     expect observer.wake(value("{n}"), now, u16(n), 2s) is :notify
     if observer.is_being_checked() { checks.push(n) }
@@ -80,7 +85,8 @@ test "of numbers, the first notice is a check, and so is every tenth, and any af
 test "a silent observer is tried five times and forgotten, whether or not the reading changes" {
   start = Clock.monotonic()
   keeps_changing = each(false, true)
-  var observer = Observer(Conditions.read([]), value("start"), start), seen = List<(Int, Action)>()
+  var observer = registered(Conditions.read([]), value("start"), start)
+  var seen = List<(Int, Action)>()
   for second in 0..=62 {
     current = value(if keeps_changing { "{second}" } else { "0" })
     action = observer.wake(current, start + 1s * second, u16(second), 2s)
@@ -93,7 +99,7 @@ test "a silent observer is tried five times and forgotten, whether or not the re
 
 test "a late answer to an earlier attempt counts, but one to an earlier check doesn't" {
   start = Clock.monotonic()
-  var observer = Observer(Conditions.read([]), value("0"), start)
+  var observer = registered(Conditions.read([]), value("0"), start)
   expect observer.wake(value("1"), start, 1, 2s) is :notify
   expect observer.wake(value("2"), start + 2s, 2, 2s) is :notify
   observer.acknowledge(1, start + 3s)
@@ -106,7 +112,7 @@ test "a late answer to an earlier attempt counts, but one to an earlier check do
 
 test "Observe numbers rise across the epoch" {
   now = Clock.monotonic()
-  var observer = Observer(Conditions.read([]), value("1"), now)
+  var observer = registered(Conditions.read([]), value("1"), now)
   expect observer.last.observe_number(now + 1us) == 0xff_ffff
   expect observer.wake(value("2"), now, 1, 2s) is :notify
   expect observer.last.observe_number(now + 1us) == 0

@@ -1,11 +1,13 @@
 // Everyone who is observing, and whose turn is next.
 import addr { Addr }
 import net { Peer }
+import ./carrier { Carrier, random_ack_timeout }
 import ./conditions { Conditions }
 import ./lineup { Entry, Lineup, ObserverId, turn_of }
 import ./machines { Machines }
+import ./message { Kind }
 import ./message_ids { MessageIds, exchange_lifetime }
-import ./observer { AckTimeout, Action, Carrier, Observer, Sent, has_id }
+import ./observer { Action, Observer, Sent, has_id }
 import ./reading { Name, Value }
 import ./shortages { Shortage, Shortages }
 
@@ -87,19 +89,21 @@ pub fn Roster.observer_of(self, id: ObserverId, name: Name) -> Observer? {
   if entry.name == name { entry.observer } else { none }
 }
 
-pub fn Roster.is_being_checked(self, id: ObserverId) -> Bool {
+pub fn Roster.has(self, id: ObserverId) -> Bool { @lineup.entries.has(id) }
+
+fn Roster.is_being_checked(self, id: ObserverId) -> Bool {
   @lineup.entries.get(id) is some(entry) and entry.observer.is_being_checked()
 }
 
 // Replaces any observer with the same id, and returns the new one, or none if there's no room.
-// `response_id` is none if the response goes in an acknowledgment.
+// `carrier` is what the response will go in.
 pub fn Roster.register(
   edit self,
   id: ObserverId,
   name: Name,
   conditions: Conditions,
   current: Value,
-  response_id: u16?,
+  carrier: Carrier,
   now: MonotonicTime,
 ) -> Observer? {
   claim if result is some(added) {
@@ -115,7 +119,7 @@ pub fn Roster.register(
   // The observer starts afresh, with what it has just asked for.
   claim if result is some(added) { added.conditions == conditions and added.last.sent_at == now }
 
-  claim if result is not none { @has_responded(id, response_id, old self, now) }
+  claim if result is not none { @has_responded(id, carrier.kind(), carrier.id(), now) }
 
   claim if result is some(added) and (old self).entry(id) is some(was) {
     added.last.follows(was.observer.last)
@@ -136,13 +140,6 @@ pub fn Roster.register(
   replaced = @remove(id)
   host_count = @count_by_host.get(host_of(id)) else 0
   if @lineup.entries.size >= max_observers or host_count >= max_observers_per_host { return none }
-
-  // A replacement ends any check, and nothing else would make up for a lost response.
-  carrier: Carrier = match response_id {
-    some(message_id) if replaced is not none => :check(message_id, random_ack_timeout())
-    some(message_id) => :non_confirmable(message_id)
-    none => :acknowledgment
-  }
 
   added = Observer(conditions, current, now, replaced?.last.stamp, carrier)
   index_messages(edit @by_message, id, added.messages)
@@ -334,6 +331,3 @@ fn Roster.wake(
   @lineup.set_turn(id, turn_of(woken, current, none))
   (action, woken)
 }
-
-// This spreads out the retries of checks that began together.
-fn random_ack_timeout() -> AckTimeout { 2s + 1ms * Random.below(1000) }

@@ -7,7 +7,8 @@ fn gadget(host: Int, number: Int) -> ObserverId {
 }
 
 fn Roster.admits(edit self, id: ObserverId) -> Bool {
-  @register(id, temp, Conditions.read([]), Value.read("20"), none, Clock.monotonic()) is not none
+  now = Clock.monotonic()
+  @register(id, temp, Conditions.read([]), Value.read("20"), :acknowledgment(0), now) is not none
 }
 
 test "one host can't take every place, and registering again needs no new one" {
@@ -28,9 +29,4 @@ test "a full roster keeps those that it has, and an emptied one keeps nothing" {
   for id in everyone { expect roster.remove(id) is not none }
   expect not lineup.indexes_any_reading(roster.lineup) and roster.count_by_host.is_empty()
   expect roster.next_deadline() is none
-}
-
-test "the first timeouts of checks are spread from 2 to 3 seconds" {
-  timeouts = List.filled_by(1000, _ => random_ack_timeout())
-  expect timeouts.any(timeout => timeout < 2.1s) and timeouts.any(timeout => timeout > 2.9s)
 }

@@ -68,22 +68,21 @@ pub spec fn Roster.has_kept_or_ended(self, id: ObserverId, earlier: Roster) -> B
   @entry(id) is none or @entry(id) == earlier.entry(id)
 }
 
-// Unless it's in an acknowledgment, the response to a registration can be answered, and is a check
-// just if it replaces an observation.
+// The response to a registration can be answered unless it's in an acknowledgment. The observer
+// awaits an answer just if it's confirmable.
 pub spec fn Roster.has_responded(
   self,
   id: ObserverId,
-  response_id: u16?,
-  earlier: Roster,
+  kind: Kind,
+  message_id: u16,
   now: MonotonicTime,
 ) -> Bool {
-  entry = @entry(id) else return false
-  message_id = response_id else return not entry.observer.is_being_checked()
-  @is_last_notice(id, message_id)
-    and if earlier.entry(id) is none {
-      not entry.observer.is_being_checked()
-    } else {
+  @entry(id) is some(entry)
+    and (kind is :acknowledgment or @is_last_notice(id, message_id))
+    and if kind is :confirmable {
       entry.observer.has_begun_check(message_id, now)
+    } else {
+      not entry.observer.is_being_checked()
     }
 }
 
