@@ -12,7 +12,10 @@ import ./observer { Observer }
 import ./reading { Name, Value, offline }
 import ./replies { Arrival, Fingerprint, Outcome, Replies }
 import ./request { OptionName, Refusal, Request, Response, Success, has_only_known_names }
+import ./rfc
 import ./roster { Roster }
+
+part hub_specs
 
 // The values of the Observe option in a request.
 const register = 0
@@ -59,13 +62,6 @@ pub fn Hub.next_deadline(self) -> MonotonicTime? {
 
   turn = @roster.next_deadline() else return @machines.next_lapse()
   min(turn, @machines.next_lapse() else turn)
-}
-
-spec fn Hub.can_notify(self, id: ObserverId, now: MonotonicTime) -> Bool {
-  @roster.entry(id) is some(entry)
-    and entry.observer.is_owed_notice(@machines.shown(entry.name), now)
-    and not entry.observer.is_being_checked()
-    and not @roster.is_short_of_ids(id.client, now)
 }
 
 // This comes before every turn and datagram, so no value outlives its lifetime in a busy server.
@@ -119,39 +115,6 @@ pub fn Hub.wake_next(edit self, now: MonotonicTime) -> (Peer, Message)? {
   (delivery.to.client, notice.in_message(kind, delivery.message_id, delivery.to.token))
 }
 
-// Apart from time, only a request with its own machine's key has changed a reading or its lifetime.
-// That's a PUT to it, which made it just what that says, or a sign-off, which lapsed it.
-spec fn is_fair_change(asked: Request, was: Machines, after: Machines, now: MonotonicTime) -> Bool {
-  every name: Name {
-    held = after.held(name)
-    if held != was.held(name).at(now) {
-      asked.machine_query().key is some(key)
-        and was.has_verified(key, name.machine)
-        and if asked.method == 4 {
-          asked.machine() == name.machine and held == was.held(name).lapsed()
-        } else {
-          asked.method == 3
-            and asked.name() returns named
-            and named == name
-            and is_as_written(held, asked, now)
-        }
-    }
-  }
-}
-
-spec fn is_as_written(held: Held, asked: Request, now: MonotonicTime) -> Bool {
-  has_only_known_names(asked)
-    and Value.read(asked.payload) returns written
-    and asked.machine_query().lifetime() returns lifetime
-    and held.value == written
-    and if lifetime is some(span) { held.lapses_at == now + span } else { held.lapses_at is none }
-}
-
-// A lifetime can't reach past the end of the clock, which is 18,000 years away.
-spec fn Hub.holds_nothing_lapsed(self, now: MonotonicTime) -> Bool {
-  @machines.is_up_to_date(now) or now == MonotonicTime.distant_future()
-}
-
 // Returns the reply, if there is one.
 pub fn Hub.receive(edit self, sender: Peer, bytes: [u8], now: MonotonicTime) -> Message? {
   claim @holds_nothing_lapsed(now)
@@ -171,13 +134,13 @@ pub fn Hub.receive(edit self, sender: Peer, bytes: [u8], now: MonotonicTime) -> 
       and @machines.has_only_aged(old @machines, now))
 
   // So does a write or a sign-off that changes nothing now, since its copy might later.
-  claim if result is some(reply) and reply.code is 0x41 | 0x42 | 0x44 {
+  claim if result is some(reply) and reply.code is rfc.created | rfc.deleted | rfc.changed {
     (old @replies).find(arrival.asked, now) is not none
       or @replies.accepted_writes() == (old @replies).accepted_writes() + [arrival]
   }
 
   // No write is accepted with a parameter that the server doesn't know, even if it changes nothing.
-  claim if result is some(reply) and reply.code is 0x41 | 0x44 {
+  claim if result is some(reply) and reply.code is rfc.created | rfc.changed {
     (old @replies).find(arrival.asked, now) is not none
       or (message.decode(bytes) returns decoded
         and Request.read(decoded) returns asked
@@ -232,7 +195,9 @@ pub fn Hub.receive(edit self, sender: Peer, bytes: [u8], now: MonotonicTime) -> 
   }
 
   // A prompt reset to an observer's last notice ends that observation, and no other.
-  claim if message.decode(bytes) returns decoded and decoded.kind is :reset and decoded.code == 0 {
+  claim if message.decode(bytes) returns decoded
+      and decoded.kind is :reset
+      and decoded.code == rfc.empty {
     every id: ObserverId {
       if id.client == sender
           and (old @roster).is_last_notice(id, decoded.id)
@@ -244,7 +209,7 @@ pub fn Hub.receive(edit self, sender: Peer, bytes: [u8], now: MonotonicTime) -> 
   }
 
   // A request leaves the observations with other tokens alone.
-  claim if message.decode(bytes) returns decoded and decoded.code != 0 {
+  claim if message.decode(bytes) returns decoded and decoded.code != rfc.empty {
     @roster.differs_only_in(ObserverId { client: sender, token: decoded.token }, old @roster)
   }
 
@@ -349,8 +314,9 @@ fn Hub.carry_out(
 
   claim not has_observe(result.1.options) and @roster.has_kept_or_ended(asker, old @roster)
   claim result.0 is :written(_)
-    or (@machines.reads_like(old @machines) and result.1.code is not 0x41 | 0x42 | 0x44)
-  claim if result.1.code is 0x41 | 0x44 {
+    or (@machines.reads_like(old @machines)
+      and result.1.code is not rfc.created | rfc.deleted | rfc.changed)
+  claim if result.1.code is rfc.created | rfc.changed {
     Request.read(received) returns asked and has_only_known_names(asked)
   }
 
@@ -368,13 +334,13 @@ fn Hub.carry_out(
 fn Hub.respond(edit self, asked: Request, now: MonotonicTime) -> Response fails Refusal {
   proved require @machines.is_up_to_date(now)
   claim @holds_nothing_lapsed(now) and is_fair_change(asked, old @machines, @machines, now)
-  claim (succeeds and asked.method is 3 | 4) or @machines.reads_like(old @machines)
+  claim (succeeds and asked.method is rfc.put | rfc.delete) or @machines.reads_like(old @machines)
   claim if succeeds {
     not has_observe(result.options) and @is_current(asked, result)
   }
 
-  claim if succeeds and asked.method == 1 { result.code == 0x45 }
-  claim if succeeds and result.code is 0x41 | 0x44 { has_only_known_names(asked) }
+  claim if succeeds and asked.method == rfc.get { result.code == rfc.content }
+  claim if succeeds and result.code is rfc.created | rfc.changed { has_only_known_names(asked) }
   claim @roster.has_same_observers(old @roster)
 
   if asked.method == request.put { return @write(asked, now) }
@@ -407,7 +373,7 @@ fn Hub.take_registration(
 ) -> (Outcome, Message) {
   proved require request.observe_in(received) == register and offered is not :check(..)
   proved require asker.token == received.token
-  claim result.0 is not :written(_) and result.1.code is not 0x41 | 0x42 | 0x44
+  claim result.0 is not :written(_) and result.1.code is not rfc.created | rfc.deleted | rfc.changed
   claim @is_current_reply(received, response_in(result.1))
   claim @is_truthful_reply(asker.client, result.1)
   claim @roster.differs_only_in(asker, old @roster)
@@ -450,7 +416,9 @@ fn Hub.observe(
   }
 
   claim if succeeds {
-    result.code == 0x45 and result.token == asker.token and @is_current(asked, response_in(result))
+    result.code == rfc.content
+      and result.token == asker.token
+      and @is_current(asked, response_in(result))
   }
 
   claim if succeeds {
@@ -466,7 +434,7 @@ fn Hub.observe(
 
   // A valid registration is never refused.
   claim if asked.name() returns named and @machines.can_be_observed(named) {
-    if asked.accept == 0 and Conditions.read(asked.query) succeeds { succeeds }
+    if asked.accept == rfc.plain_text and Conditions.read(asked.query) succeeds { succeeds }
   }
 
   current = @read(asked)
@@ -482,65 +450,6 @@ fn Hub.observe(
   added = @roster.register(asker, asked.name(), wanted, current, carrier, now)
   response = if added is some(observing) { @notice_for(observing) } else { content(current, 0s) }
   carrier.carrying(response, asker.token)
-}
-
-// Unless it's in an acknowledgment, the response to a registration is a check just if it replaces
-// an observation.
-spec fn Hub.is_carried_rightly(
-  self,
-  asker: ObserverId,
-  offered: Carrier,
-  reply: Message,
-  earlier: Roster,
-  now: MonotonicTime,
-) -> Bool {
-  is_check = offered is :non_confirmable(_) and earlier.entry(asker) is not none
-  reply.id == offered.id()
-    and reply.kind == (if is_check { Kind.confirmable } else { offered.kind() })
-    and (not has_observe(reply.options) or @roster.has_responded(asker, reply.kind, reply.id, now))
-}
-
-// The numbers are the RFCs': 2.05 is Content, option 6 is Observe and option 14 is Max-Age.
-spec fn Hub.is_notice_for(self, to: Observer, told: Response) -> Bool {
-  told.code == 0x45
-    and told.payload == to.last.value.text.bytes
-    and has_option(told.options, 6, to.last.observe_number(@epoch))
-    and has_option(told.options, 14, to.conditions.silence.seconds() + 5)
-}
-
-// Only an observer gets an Observe option, with the value that its changes are measured from.
-spec fn Hub.is_truthful(self, to: ObserverId, told: Response) -> Bool {
-  not has_observe(told.options)
-    or (@roster.entry(to) is some(entry) and @is_notice_for(entry.observer, told))
-}
-
-spec fn Hub.is_truthful_reply(self, client: Peer, reply: Message) -> Bool {
-  @is_truthful(ObserverId { client, token: reply.token }, response_in(reply))
-}
-
-spec fn gives_value(told: Response) -> Bool { told.code == 0x45 and not told.payload.is_empty() }
-
-// Any value in the response is that of the reading that was asked for.
-spec fn Hub.is_current(self, asked: Request, told: Response) -> Bool {
-  not gives_value(told)
-    or (asked.name() returns named and told.payload == @machines.shown(named).text.bytes)
-}
-
-spec fn Hub.is_current_reply(self, received: Message, told: Response) -> Bool {
-  not gives_value(told) or (Request.read(received) returns asked and @is_current(asked, told))
-}
-
-spec fn response_in(sent: Message) -> Response {
-  Response { code: sent.code, options: sent.options, payload: sent.payload }
-}
-
-spec fn has_observe(options: [Option]) -> Bool {
-  any option in options { option.number == 6 }
-}
-
-spec fn has_option(options: [Option], number: Int, value: Int) -> Bool {
-  (any option in options { option.number == number })
-    and every option in options { option.number != number or big_endian(option.value) == value }
 }
 
 fn Hub.notice_for(self, to: Observer) -> Response {
@@ -567,7 +476,8 @@ fn content(value: Value, fresh_for: Duration) -> Response {
 fn Hub.write(edit self, asked: Request, now: MonotonicTime) -> Response fails Refusal {
   proved require asked.method == request.put and @machines.is_up_to_date(now)
   claim @holds_nothing_lapsed(now) and is_fair_change(asked, old @machines, @machines, now)
-  claim (succeeds and result.code is 0x41 | 0x44) or @machines.reads_like(old @machines)
+  claim (succeeds and result.code is rfc.created | rfc.changed)
+    or @machines.reads_like(old @machines)
   claim if succeeds { result.options.is_empty() and has_only_known_names(asked) }
   claim if asked.name() succeeds and asked.machine_query().key is some(given) {
     auth.verify_token_text(text: given) called
@@ -578,8 +488,8 @@ fn Hub.write(edit self, asked: Request, now: MonotonicTime) -> Response fails Re
     if asked.machine_query().key is some(given)
         and (old @machines).has_verified(given, named.machine) {
       if not has_only_known_names(asked) {
-        fails Refusal(refusal) and refusal.code == 0x80
-      } else if asked.content_format == 0
+        fails Refusal(refusal) and refusal.code == rfc.bad_request
+      } else if asked.content_format == rfc.plain_text
           and Value.read(asked.payload) succeeds
           and asked.machine_query().lifetime() succeeds {
         fails :too_many_readings or (succeeds and is_as_written(@machines.held(named), asked, now))
@@ -612,7 +522,7 @@ fn Hub.sign_off(edit self, asked: Request, now: MonotonicTime) -> Response fails
   proved require asked.method == request.delete and @machines.is_up_to_date(now)
   claim @holds_nothing_lapsed(now) and is_fair_change(asked, old @machines, @machines, now)
   claim if fails { identical(@machines, old @machines) }
-  claim if succeeds { result == Response { code: 0x42 } }
+  claim if succeeds { result == Response { code: rfc.deleted } }
   claim @roster.has_same_observers(old @roster) and identical(@replies, old @replies)
   claim if asked.machine() is not none and asked.machine_query().key is some(given) {
     auth.verify_token_text(text: given) called
