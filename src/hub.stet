@@ -218,31 +218,50 @@ pub fn Hub.receive(edit self, sender: Peer, bytes: [u8], now: MonotonicTime) -> 
     return if e is :malformed(kind, id) { rejection(kind, id) } else { none }
   }
 
-  is_empty = received.code == 0
-  if is_empty and received.kind is :acknowledgment {
-    @roster.acknowledge(@machines, sender, received.id, now)
+  if not request.is_request(received) {
+    @take_answer(sender, received, now)
+    return rejection(received.kind, received.id)
   }
-
-  if is_empty and received.kind is :reset { @roster.reset(sender, received.id, now) }
-  if not request.is_request(received) { return rejection(received.kind, received.id) }
 
   fingerprint = Fingerprint(sender, bytes)
   if @replies.find(fingerprint, now) is some(earlier) {
     return @reply_to_copy(sender, received, earlier)
   }
 
+  Handled { outcome, reply } = try @take_request(sender, received, now)
+  @replies.keep(fingerprint, outcome, now)
+  reply
+}
+
+// Only an empty message is an answer to a notice.
+fn Hub.take_answer(edit self, sender: Peer, received: Message, now: MonotonicTime) {
+  if received.code != 0 { return }
+  match received.kind {
+    :acknowledgment => @roster.acknowledge(@machines, sender, received.id, now)
+    :reset => @roster.reset(sender, received.id, now)
+    :confirmable | :non_confirmable => {}
+  }
+}
+
+// There's no reply if the client has no id left for one.
+data Handled { outcome: Outcome, reply: Message? }
+
+// Returns none if the request is dropped, and has had no effect.
+fn Hub.take_request(edit self, sender: Peer, received: Message, now: MonotonicTime) -> Handled? {
+  proved require @machines.is_up_to_date(now)
+  claim @roster.is_on_schedule(@machines)
+
   asker = ObserverId { client: sender, token: received.token }
   carrier = @carrier_for(sender, received, now)
   if request.observe_in(received) == register {
     // A registration's response counts as a notice, so it can't take effect unanswered.
     (outcome, reply) = @take_registration(asker, received, try carrier, now)
-    @replies.keep(fingerprint, outcome, now)
-    return reply
+    return Handled { outcome, reply }
   }
 
   (outcome, response) = @carry_out(asker, received, now)
-  @replies.keep(fingerprint, outcome, now)
-  reply_to(received, try carrier, response)
+  offered = carrier else return Handled { outcome, reply: none }
+  Handled { outcome, reply: reply_to(received, offered, response) }
 }
 
 // A confirmable request is answered in its acknowledgment, and any other needs a new id. Returns
