@@ -117,101 +117,28 @@ pub fn Hub.wake_next(edit self, now: MonotonicTime) -> (Peer, Message)? {
 
 // Returns the reply, if there is one.
 pub fn Hub.receive(edit self, sender: Peer, bytes: [u8], now: MonotonicTime) -> Message? {
-  claim @holds_nothing_lapsed(now)
-  claim @machines.has_only_aged(old @machines, now)
-    or (message.decode(bytes) returns decoded
-      and Request.read(decoded) returns asked
-      and is_fair_change(asked, old @machines, @machines, now))
-
-  // Whatever changes a reading goes on record, and a copy of it changes none.
+  // What a datagram may do to readings. A copy of a write does nothing to them.
   spec arrival = Arrival { asked: Fingerprint(sender, bytes), at: now }
+  claim @holds_nothing_lapsed(now)
+  claim @has_changed_readings_fairly(old self, bytes, now)
+  claim @has_recorded_any_change(old self, arrival)
   claim if (old @replies).is_recent_write(arrival.asked, now) {
     @machines.has_only_aged(old @machines, now)
   }
 
-  claim @replies.accepted_writes() == (old @replies).accepted_writes() + [arrival]
-    or (@replies.accepted_writes() == (old @replies).accepted_writes()
-      and @machines.has_only_aged(old @machines, now))
-
-  // So does a write or a sign-off that changes nothing now, since its copy might later.
-  claim if result is some(reply) and reply.code is rfc.created | rfc.deleted | rfc.changed {
-    (old @replies).find(arrival.asked, now) is not none
-      or @replies.accepted_writes() == (old @replies).accepted_writes() + [arrival]
-  }
-
-  // No write is accepted with a parameter that the server doesn't know, even if it changes nothing.
-  claim if result is some(reply) and reply.code is rfc.created | rfc.changed {
-    (old @replies).find(arrival.asked, now) is not none
-      or (message.decode(bytes) returns decoded
-        and Request.read(decoded) returns asked
-        and has_only_known_names(asked))
-  }
-
-  // No datagram can end, renew or answer for another client's observation.
+  // What it may do to observations. It can't end, renew or answer for another client's.
   claim @roster.differs_only_for(sender, old @roster)
+  claim @has_spared_other_tokens(old self, sender, bytes)
+  claim @has_told_of_new_terms(old self, result)
+  claim @has_ended_checks_fairly(old self, bytes, result, now)
+  claim @has_obeyed_any_reset(old self, sender, bytes, now)
 
+  // What its reply means.
   claim if result is some(reply) { @is_truthful_reply(sender, reply) }
-
-  // A reply has its reading's current value, unless it only repeats an observer's last notice.
-  claim if result is some(reply) and gives_value(response_in(reply)) {
-    (message.decode(bytes) returns decoded and @is_current_reply(decoded, response_in(reply)))
-      or (has_observe(reply.options) and @roster.has_same_observers(old @roster))
-  }
-
-  // What an observer's changes are measured from never moves unless the reply tells it so.
-  claim every id: ObserverId {
-    @roster.keeps_terms_of(id, old @roster)
-      or (result is some(reply) and reply.token == id.token and has_observe(reply.options))
-  }
-
-  // While an observation lasts, only an acknowledgment that isn't outdated can end its check.
-  claim every id: ObserverId {
-    if (old @roster).entry(id) is some(was) and @roster.entry(id) is some(entry) {
-      entry == was
-        or (result is some(reply) and reply.token == id.token and has_observe(reply.options))
-        or (message.decode(bytes) returns decoded
-          and decoded.kind is :acknowledgment
-          and entry.observer.has_taken_answer(was.observer, decoded.id, now))
-    }
-  }
-
-  // A reply that replaces an observation can't just be lost. Either it's an acknowledgment, without
-  // which the gadget asks again, or it's the first attempt of a new check.
-  claim if result is some(reply) and has_observe(reply.options) {
-    id = ObserverId { client: sender, token: reply.token }
-    (message.decode(bytes) returns decoded
-        and decoded.kind is :confirmable
-        and reply.kind is :acknowledgment)
-      or (old @roster).entry(id) is none
-      or (reply.kind is :confirmable
-        and @roster.entry(id) is some(entry)
-        and entry.observer.has_begun_check(reply.id, now))
-  }
-
-  // A reply that counts as a notice can be answered like any other, unless it's an acknowledgment.
-  claim if result is some(reply) and has_observe(reply.options) {
-    reply.kind is :acknowledgment
-      or @roster.is_last_notice(ObserverId { client: sender, token: reply.token }, reply.id)
-  }
-
-  // A prompt reset to an observer's last notice ends that observation, and no other.
-  claim if message.decode(bytes) returns decoded
-      and decoded.kind is :reset
-      and decoded.code == rfc.empty {
-    every id: ObserverId {
-      if id.client == sender
-          and (old @roster).is_last_notice(id, decoded.id)
-          and (old @roster).entry(id) is some(was)
-          and now - was.observer.last.sent_at < 3m {
-        @roster.entry(id) is none and @roster.differs_only_in(id, old @roster)
-      }
-    }
-  }
-
-  // A request leaves the observations with other tokens alone.
-  claim if message.decode(bytes) returns decoded and decoded.code != rfc.empty {
-    @roster.differs_only_in(ObserverId { client: sender, token: decoded.token }, old @roster)
-  }
+  claim if result is some(reply) { @gives_no_old_value(old self, bytes, reply) }
+  claim if result is some(reply) { @accepts_writes_rightly(old self, arrival, bytes, reply) }
+  claim if result is some(reply) { @can_be_answered(sender, reply) }
+  claim if result is some(reply) { @cannot_just_be_lost(old self, sender, bytes, reply, now) }
 
   @lapse_all_due(now)
   received = message.decode(bytes) catch e {
@@ -249,7 +176,7 @@ data Handled { outcome: Outcome, reply: Message? }
 // Returns none if the request is dropped, and has had no effect.
 fn Hub.take_request(edit self, sender: Peer, received: Message, now: MonotonicTime) -> Handled? {
   proved require @machines.is_up_to_date(now)
-  claim @roster.is_on_schedule(@machines)
+  claim @roster.is_on_schedule(@machines) and @holds_nothing_lapsed(now)
 
   asker = ObserverId { client: sender, token: received.token }
   carrier = @carrier_for(sender, received, now)
