@@ -177,6 +177,8 @@ data Handled { outcome: Outcome, reply: Message? }
 fn Hub.take_request(edit self, sender: Peer, received: Message, now: MonotonicTime) -> Handled? {
   proved require @machines.is_up_to_date(now)
   claim @roster.is_on_schedule(@machines) and @holds_nothing_lapsed(now)
+  claim identical(@replies, old @replies)
+  claim result?.outcome is some(:written(_)) or @machines.reads_like(old @machines)
 
   asker = ObserverId { client: sender, token: received.token }
   carrier = @carrier_for(sender, received, now)

@@ -172,7 +172,9 @@ pub fn Roster.remove(edit self, id: ObserverId) -> ignorable Observer? {
 
 // A count of 0 isn't kept.
 fn lower_count<K: Key>(edit counts: Map<K, Int>, key: K) {
-  proved require counts.has(key)
+  proved require counts.get(key) is some(kept) and kept >= 1
+  claim (counts.get(key) else 0) == ((old counts).get(key) else 0) - 1 and counts.get(key) != 0
+  claim every other: K { other == key or counts.get(other) == (old counts).get(other) }
 
   edit count = counts.get(key) else never
   if count > 1 { count -= 1 } else { counts.swap_remove(key) }
