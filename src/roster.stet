@@ -91,10 +91,6 @@ pub fn Roster.observer_of(self, id: ObserverId, name: Name) -> Observer? {
 
 pub fn Roster.has(self, id: ObserverId) -> Bool { @lineup.entries.has(id) }
 
-fn Roster.is_being_checked(self, id: ObserverId) -> Bool {
-  @lineup.entries.get(id) is some(entry) and entry.observer.is_being_checked()
-}
-
 // Replaces any observer with the same id, and returns the new one, or none if there's no room.
 // `carrier` is what the response will go in.
 pub fn Roster.register(
@@ -272,12 +268,7 @@ pub fn Roster.wake_next(
 
   id = try @lineup.first_due(now)
   fresh_id = some(ids.next_for(id.client, now, @count_by_client)) catch exhausted {
-    // A check can't wait, since by then its own id could have gone to another notice.
-    if not @is_being_checked(id) {
-      @put_off(id, machines, exhausted.until, now)
-      return none
-    }
-
+    if @put_off(id, machines, exhausted.until, now) { return none }
     none
   }
 
@@ -295,21 +286,25 @@ pub fn Roster.wake_next(
   }
 }
 
-// The observer's client has no ids until `until`, so its turn waits for that.
+// Has the observer's turn wait until its client has ids again, or returns false if it can't wait.
 fn Roster.put_off(
   edit self,
   id: ObserverId,
   machines: Machines,
   until: MonotonicTime,
   now: MonotonicTime,
-) {
+) -> Bool {
   proved require @entry(id) is not none and @is_on_schedule(machines)
   claim @is_on_schedule(machines)
 
   entry = @lineup.entry(id) else never
+
+  // A check can't, since by then its own id could have gone to another notice.
+  if entry.observer.is_being_checked() { return false }
   turn = turn_of(entry.observer, machines.shown(entry.name), until)
   @lineup.set_turn(id, turn)
   @shortages.note(id.client, until, now)
+  true
 }
 
 // Wakes the observer, and brings its messages' ids and its next turn up to date.
@@ -320,7 +315,8 @@ fn Roster.wake(
   fresh_id: u16?,
   now: MonotonicTime,
 ) -> (Action, Observer) {
-  proved require @entry(id) is not none and (fresh_id is not none or @is_being_checked(id))
+  proved require @entry(id) is some(was)
+    and (fresh_id is not none or was.observer.is_being_checked())
   proved require @is_on_schedule(machines)
   claim @is_on_schedule(machines) and @differs_only_in(id, old self)
 
