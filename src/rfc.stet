@@ -1,5 +1,5 @@
 // CoAP's numbers, for claims alone (RFC 7252, section 12, and RFC 7641). The code has its own in
-// request.stet, so a slip in either makes a proof fail.
+// request.stet, so that a slip there can't change the claims too.
 
 // Codes.
 pub const empty: u8 = 0
