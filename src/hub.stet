@@ -175,10 +175,39 @@ data Handled { outcome: Outcome, reply: Message? }
 
 // Returns none if the request is dropped, and has had no effect.
 fn Hub.take_request(edit self, sender: Peer, received: Message, now: MonotonicTime) -> Handled? {
-  proved require @machines.is_up_to_date(now)
+  proved require @machines.is_up_to_date(now) and request.is_request(received)
+
+  // These are what the proof of `receive` needs. Without them it's much slower.
+  spec id = ObserverId { client: sender, token: received.token }
   claim @roster.is_on_schedule(@machines) and @holds_nothing_lapsed(now)
-  claim identical(@replies, old @replies)
-  claim result?.outcome is some(:written(_)) or @machines.reads_like(old @machines)
+  claim identical(@replies, old @replies) and @roster.differs_only_in(id, old @roster)
+  claim @roster.has_kept_or_ended(id, old @roster) or is_notice_to(id, result?.reply)
+  claim result?.outcome is some(:written(_))
+    or (@machines.reads_like(old @machines)
+      and result?.reply?.code is not some(rfc.created | rfc.deleted | rfc.changed))
+  claim if result?.reply?.code is some(rfc.created | rfc.changed) {
+    Request.read(received) returns asked and has_only_known_names(asked)
+  }
+
+  claim if result?.reply is some(reply) {
+    @is_truthful_reply(sender, reply)
+      and @is_current_reply(received, response_in(reply))
+      and @can_be_answered(sender, reply)
+  }
+
+  claim if result?.reply is some(reply) and has_observe(reply.options) {
+    reply.token == id.token
+      and if received.kind is :confirmable {
+        reply.kind is :acknowledgment
+      } else {
+        (old @roster).entry(id) is none
+          or (reply.kind is :confirmable and @roster.has_responded(id, reply.kind, reply.id, now))
+      }
+  }
+
+  claim @machines.reads_like(old @machines)
+    or (Request.read(received) returns asked
+      and is_fair_change(asked, old @machines, @machines, now))
 
   asker = ObserverId { client: sender, token: received.token }
   carrier = @carrier_for(sender, received, now)
